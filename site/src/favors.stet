@@ -1,0 +1,67 @@
+// The old favors: who did what for whom, what each of the two thinks it was worth, and who knows.
+import json { Json }
+import ./friends { Friend }
+
+// The taker owes the giver. `to_giver` and `to_taker` are what it's worth to each, in cents.
+pub table Favor | giver: Friend | taker: Friend | to_giver: Size | to_taker: Size {
+  van           | :dee          | :marcus       | 400_00         | 150_00
+  couch         | :theo         | :priya        | 50_00          | 600_00
+  bail          | :priya        | :felix        | 500_00         | 120_00
+  coat          | :june         | :dee          | 120_00         | 450_00
+  thesis        | :marcus       | :june         | 140_00         | 200_00
+  cat           | :gus          | :noor         | 180_00         | 90_00
+  piano         | :noor         | :gus          | 80_00          | 200_00
+  guitar        | :felix        | :gus          | 250_00         | 40_00
+  haircut       | :dee          | :theo         | 20_00          | 60_00
+  hospital      | :felix        | :noor         | 80_00          | 250_00
+  rent          | :noor         | :theo         | 100_00         | 380_00
+  cake          | :priya        | :dee          | 70_00          | 90_00
+  calculus      | :you          | :marcus       | 30_00          | 60_00
+  airport       | :you          | :felix        | 40_00          | 25_00
+  ticket        | :felix        | :priya        | 60_00          | 35_00
+  goldfish      | :june         | :you          | 20_00          | 45_00
+}
+
+pub Favor is Json
+
+// One of the two people in a favor may never have found out about it.
+pub table kept_from(favor: Favor) -> Friend? {
+  :coat or :goldfish => :june
+  :rent              => :theo
+  else               => none
+}
+
+// Someone else may have seen it happen.
+pub table witness(favor: Favor) -> Friend? {
+  :coat     => :felix
+  :rent     => :gus
+  :goldfish => :theo
+  :thesis   => :noor
+  else      => none
+}
+
+pub fn Favor.involves(self, friend: Friend) -> Bool { friend == @giver or friend == @taker }
+
+// Whether `friend` knew about the favor before tonight.
+pub fn Favor.is_remembered_by(self, friend: Friend) -> Bool {
+  claim if kept_from(self) == friend { not result }
+  claim if result {
+    friend == @giver or friend == @taker or witness(self) == friend
+  }
+
+  (@involves(friend) and kept_from(self) != friend) or witness(self) == friend
+}
+
+claim every favor: Favor {
+  favor.giver != favor.taker and favor.to_giver != favor.to_taker
+}
+
+test "every favor is remembered by someone who can be asked" {
+  for favor in Favor.all {
+    expect Friend.all.any(friend => friend != :you and favor.is_remembered_by(friend))
+  }
+}
+
+test "June never found out about her coat, but Dee knows and Felix saw" {
+  expect Friend.all.filter(friend => Favor.coat.is_remembered_by(friend)) == [:dee, :felix]
+}
