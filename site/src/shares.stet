@@ -1,0 +1,61 @@
+// Who pays how much of the bill.
+import ./bill
+import ./friends { Friend, friend_count }
+
+// Money only ever moves from one line to another, and other files can't write the lines.
+pub type Shares { pub readonly lines: List<Int> }
+  claim @lines.size == friend_count
+  claim @lines.sum() == bill.total
+  claim every line in @lines { line >= 0 }
+
+// The waiter hands the check to the player, so it all begins on that line.
+pub fn Shares.new() -> Shares {
+  var lines = List.filled(friend_count, 0)
+  lines[Int(Friend.you)] = bill.total
+  Shares { lines }
+}
+
+pub fn Shares.of(self, friend: Friend) -> Int { @lines[Int(friend)] }
+
+// Has `to` take over part of what `from` is paying, as far as there's that much to take.
+pub fn Shares.shift(edit self, from: Friend, to: Friend, most: Size) {
+  spec moved = if from == to { 0 } else { min(most, old @of(from)) }
+  claim @of(from) == old @of(from) - moved and @of(to) == old @of(to) + moved
+  claim every other: Friend { other == from or other == to or @of(other) == old @of(other) }
+
+  amount = min(most, @of(from))
+  @lines[Int(from)] -= amount
+  @lines[Int(to)] += amount
+}
+
+// The most that a friend can be asked for, which would leave the player paying nothing.
+pub fn Shares.most_to_ask(self, friend: Friend) -> Int { @of(friend) + @of(:you) }
+
+// Sets a friend's share. The difference goes on or comes off the player's line.
+pub fn Shares.set(edit self, friend: Friend, cents: Size) {
+  require friend != :you and cents <= @most_to_ask(friend)
+  claim @of(friend) == cents
+  claim every other: Friend {
+    other == friend or other == :you or @of(other) == old @of(other)
+  }
+
+  before = @of(friend)
+  if cents > before {
+    @shift(:you, friend, cents - before)
+  } else {
+    @shift(friend, :you, before - cents)
+  }
+}
+
+// Nine adding up to the bill is what the person at the table would check.
+pub proof fn everyone_together_pays_the_bill(shares: Shares) {
+  claim Friend.all.sum(friend => shares.of(friend)) == bill.total
+}
+
+test "the player's line takes up the difference" {
+  var shares = Shares()
+  shares.set(:marcus, 141_76)
+  expect (shares.of(:marcus), shares.of(:you)) == (141_76, 503_90)
+  shares.set(:marcus, 100_00)
+  expect (shares.of(:marcus), shares.of(:you)) == (100_00, 545_66)
+}
