@@ -1,7 +1,7 @@
 // The state of the evening, and the things that the player can do to it. The rules that must always
 // hold are claims on `Evening`, so no function can break them.
 import ./bill
-import ./favors { Favor }
+import ./favors { Favor, Side, kept_from }
 import ./friends { Friend }
 import ./shares { Shares }
 
@@ -21,9 +21,30 @@ pub type Evening {
   // People raise only events that they know about.
   claim every favor, memory in @memories { favor.is_remembered_by(memory.raised_by) }
 
-pub type Refusal = not_a_friend | more_than_is_left
+  // A favor is never spent behind the back of one of its two people.
+  claim every favor, memory in @memories {
+    memory.fate == :open or memory.is_told or kept_from(favor) is none
+  }
+
+pub type Refusal = not_a_friend | more_than_is_left | not_a_secret | not_in_play
 
 pub fn Evening.new() -> Evening { Evening { shares: Shares() } }
+
+pub fn Evening.fate(self, favor: Favor) -> Fate? { @memories.get(favor)?.fate }
+
+pub fn Evening.is_spent(self, favor: Favor) -> Bool {
+  @fate(favor) is some(:mentioned(_) | :canceled)
+}
+
+// Whether the favor has come up, but one of its two people still hasn't heard of it.
+pub fn Evening.is_secret(self, favor: Favor) -> Bool {
+  kept_from(favor) is not none and @memories.get(favor)?.is_told == false
+}
+
+// A favor is in play if it has come up, both of its people know of it, and it hasn't been spent.
+pub fn Evening.is_in_play(self, favor: Favor) -> Bool {
+  @fate(favor) == :open and not @is_secret(favor)
+}
 
 // The favors that a friend could still bring up.
 pub fn Evening.asleep_in(self, friend: Friend) -> List<Favor> {
@@ -60,4 +81,38 @@ pub fn Evening.ask(edit self, friend: Friend, cents: Size) -> Favor? {
   if woken is some(favor) { @memories[favor] = Memory { raised_by: friend } }
 
   woken
+}
+
+// Lets a favor's secret out to the person that it was kept from.
+pub fn Evening.tell(edit self, favor: Favor) {
+  claim succeeds == old @is_secret(favor)
+  claim if fails { identical(self, old self) } else { @is_in_play(favor) }
+  claim every other: Favor { @fate(other) == old @fate(other) }
+
+  if not @is_secret(favor) { fail Refusal.not_a_secret }
+  @memories[favor].is_told = true
+}
+
+// Puts a favor on the bill at the value that one of its two people gives it. The taker pays that
+// much of the giver's dinner. If the giver is down for less, the rest comes off the player's line.
+pub fn Evening.mention(edit self, favor: Favor, side: Side) {
+  claim succeeds == old @is_in_play(favor)
+  claim if fails {
+    identical(self, old self)
+  } else {
+    @fate(favor) == :mentioned(favor.price(side))
+  }
+
+  claim every other: Favor { other == favor or @fate(other) == old @fate(other) }
+
+  // The giver never pays more for it, and the taker is never charged more than the price.
+  claim @shares.of(favor.giver) <= old @shares.of(favor.giver)
+  claim @shares.of(favor.taker) <= old @shares.of(favor.taker) + favor.price(side)
+
+  if not @is_in_play(favor) { fail Refusal.not_in_play }
+  price = favor.price(side)
+  from_giver = min(price, @shares.of(favor.giver))
+  @shares.shift(favor.giver, favor.taker, from_giver)
+  @shares.shift(:you, favor.taker, price - from_giver)
+  @memories[favor].fate = :mentioned(price)
 }

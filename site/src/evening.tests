@@ -19,3 +19,34 @@ test "nobody can be asked for more than the player has left to hand over" {
   _ = evening.ask(:marcus, 645_66)
   expect evening.shares.of(:you) == 0
 }
+
+test "mentioning a favor moves its price from the giver to the taker, once" {
+  var evening = Evening()
+  _ = evening.ask(:priya, 34_15)
+  _ = evening.ask(:theo, 55_42)
+  evening.mention(:couch, :giver)
+  expect (evening.shares.of(:theo), evening.shares.of(:priya)) == (5_42, 84_15)
+  expect evening.mention(:couch, :taker) fails :not_in_play
+}
+
+test "the part of the giver's dinner that the player was holding moves too" {
+  var evening = Evening()
+  _ = evening.ask(:priya, 34_15)
+  _ = evening.ask(:theo, 15_00)
+
+  // Priya would say $600, but Theo's whole dinner was only $55.42.
+  evening.mention(:couch, :taker)
+  expect (evening.shares.of(:theo), evening.shares.of(:priya)) == (0, 89_57)
+  expect evening.shares.of(:you) == 556_09
+}
+
+test "a favor can't be mentioned until it has come up and both of its people know" {
+  var evening = Evening()
+  expect evening.mention(:coat, :giver) fails :not_in_play
+  expect evening.tell(:coat) fails :not_a_secret
+  _ = evening.ask(:dee, 50_00)
+  expect evening.mention(:coat, :giver) fails :not_in_play
+  evening.tell(:coat)
+  evening.mention(:coat, :giver)
+  expect evening.is_spent(:coat)
+}

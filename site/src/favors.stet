@@ -1,5 +1,6 @@
 // The old favors: who did what for whom, what each of the two thinks it was worth, and who knows.
 import json { Json }
+import ./bill
 import ./friends { Friend }
 
 // The taker owes the giver. `to_giver` and `to_taker` are what it's worth to each, in cents.
@@ -41,6 +42,20 @@ pub table witness(favor: Favor) -> Friend? {
 }
 
 pub fn Favor.involves(self, friend: Friend) -> Bool { friend == @giver or friend == @taker }
+
+pub type Side = giver | taker
+pub Side is Json
+
+pub fn Favor.person(self, side: Side) -> Friend {
+  if side == :giver { @giver } else { @taker }
+}
+
+pub fn Favor.worth(self, side: Side) -> Size {
+  if side == :giver { @to_giver } else { @to_taker }
+}
+
+// What the favor can take off tonight's bill, which is never more than the giver's whole dinner.
+pub fn Favor.price(self, side: Side) -> Size { min(@worth(side), bill.tab(@giver)) }
 
 // Whether `friend` knew about the favor before tonight.
 pub fn Favor.is_remembered_by(self, friend: Friend) -> Bool {
