@@ -1,6 +1,7 @@
 // The state of the evening, and the things that the player can do to it. The rules that must always
 // hold are claims on `Evening`, so no function can break them.
 import ./bill
+import ./circles
 import ./favors { Favor, Side, kept_from }
 import ./friends { Friend }
 import ./shares { Shares }
@@ -26,7 +27,13 @@ pub type Evening {
     memory.fate == :open or memory.is_told or kept_from(favor) is none
   }
 
-pub type Refusal = not_a_friend | more_than_is_left | not_a_secret | not_in_play
+pub type Refusal =
+  | not_a_friend
+  | more_than_is_left
+  | not_a_secret
+  | not_in_play
+  | not_a_circle
+  | not_accepted
 
 pub fn Evening.new() -> Evening { Evening { shares: Shares() } }
 
@@ -115,4 +122,56 @@ pub fn Evening.mention(edit self, favor: Favor, side: Side) {
   @shares.shift(favor.giver, favor.taker, from_giver)
   @shares.shift(:you, favor.taker, price - from_giver)
   @memories[favor].fate = :mentioned(price)
+}
+
+// The circles among the favors that have come up and are unspent, including any with a secret in
+// it.
+pub fn Evening.circles(self) -> List<List<Favor>> {
+  circles.find(Favor.all.filter(favor => @fate(favor) == :open))
+}
+
+// Cancels every favor in a circle. No money moves.
+pub fn Evening.cancel(edit self, circle: [Favor]) {
+  spec everyone_accepts = every at in 0..circle.size {
+    circle[(at + 1) % circle.size].to_taker >= circle[at].to_giver
+  }
+
+  spec are_in_play = every favor in circle { old @is_in_play(favor) }
+  claim succeeds == (circles.is_circle(circle) and are_in_play and everyone_accepts)
+  claim if fails { identical(self, old self) }
+  claim identical(@shares, old @shares)
+  claim if succeeds {
+    every favor: Favor {
+      @fate(favor) == if circle.has(favor) { some(Fate.canceled) } else { old @fate(favor) }
+    }
+  }
+
+  // Nobody is cheated. Whoever loses a favor is let off one that they value at least as much, and
+  // nobody loses two.
+  claim if succeeds {
+    every lost in circle {
+      any debt in circle { debt.taker == lost.giver and debt.to_taker >= lost.to_giver }
+    }
+  }
+
+  claim if succeeds {
+    every a in circle {
+      every b in circle { a == b or a.giver != b.giver }
+    }
+  }
+
+  if not circles.is_circle(circle) { fail Refusal.not_a_circle }
+  if not circle.all(favor => @is_in_play(favor)) { fail Refusal.not_in_play }
+  if not circles.is_accepted(circle) { fail Refusal.not_accepted }
+  for at, favor in circle {
+    invariant every other: Favor {
+      @memories.get(other) == (old @memories).get(other).map(memory => if circle[..at].has(other) {
+        Memory { ..memory, fate: :canceled }
+      } else {
+        memory
+      })
+    }
+
+    @memories[favor].fate = :canceled
+  }
 }

@@ -50,3 +50,26 @@ test "a favor can't be mentioned until it has come up and both of its people kno
   evening.mention(:coat, :giver)
   expect evening.is_spent(:coat)
 }
+
+test "a circle cancels once its secret is out, and its favors can't be used again" {
+  var evening = Evening()
+  for friend in [Friend.marcus, Friend.dee, Friend.june] { _ = evening.ask(friend, 50_00) }
+
+  circle: List<Favor> = [:van, :coat, :thesis]
+  expect evening.circles() == [circle]
+  expect evening.cancel(circle) fails :not_in_play
+  evening.tell(:coat)
+  evening.cancel(circle)
+  expect evening.circles().is_empty()
+  expect evening.cancel(circle) fails :not_in_play
+  expect evening.mention(:van, :giver) fails :not_in_play
+}
+
+test "a circle stands if one person in it refuses" {
+  var evening = Evening()
+  _ = evening.ask(:felix, 50_00)
+  _ = evening.ask(:felix, 100_00)
+  _ = evening.ask(:felix, 100_00)
+  _ = evening.ask(:felix, 100_00)
+  expect evening.cancel([:bail, :ticket]) fails :not_accepted
+}
