@@ -1,0 +1,72 @@
+// How each friend takes their share. Everyone does this sum with their own values.
+import ./bill
+import ./evening { Evening }
+import ./favors { Favor, kept_from }
+import ./friends { Friend }
+
+// Being let off a debt in a circle makes someone this much more generous.
+pub const relief = 10_00
+
+// Someone who's asked for this much less than they should pay has been treated by the player.
+pub const treat = 20_00
+
+pub type Reason = nagging | called_in | paid_back | let_off
+
+// What one favor adds to, or takes off, the share that someone thinks is fair.
+pub data Adjustment { key favor: Favor, reason: Reason, cents: Int }
+
+// A favor that's left to lie nags at its giver for a tenth of what they think it's worth.
+pub fn nag(favor: Favor) -> Int { favor.to_giver / 10 }
+
+fn adjustment(evening: Evening, friend: Friend, favor: Favor) -> Adjustment? {
+  // Nobody is moved by a favor that they haven't heard of.
+  claim if evening.is_secret(favor) and kept_from(favor) == friend { result is none }
+
+  if evening.is_secret(favor) and kept_from(favor) == friend { return none }
+  (reason, cents): (Reason, Int) = match try evening.fate(favor) {
+    :open if friend == favor.giver => (:nagging, -nag(favor))
+    :mentioned(_) if friend == favor.giver => (:called_in, -Int(favor.to_giver))
+    :mentioned(price) if friend == favor.taker => (:paid_back, min(price, favor.to_taker))
+    :canceled if friend == favor.taker => (:let_off, relief)
+    else => return none
+  }
+
+  Adjustment { favor, reason, cents }
+}
+
+pub fn adjustments(evening: Evening, friend: Friend) -> List<Adjustment> {
+  evening.memories.keys().filter_map(favor => adjustment(evening, friend, favor))
+}
+
+// This is below zero for someone who thinks that they should be going home with money.
+pub fn fair_share(evening: Evening, friend: Friend) -> Int {
+  bill.tab(friend) + adjustments(evening, friend).sum(adjustment => adjustment.cents)
+}
+
+pub table Mood | label: Str        | would_return: Bool {
+  waiting      | "Not asked yet"   | true
+  treated      | "Owes you dinner" | true
+  content      | "Content"         | true
+  grumbling    | "Grumbling"       | true
+  fed_up       | "Fed up"          | false
+  broke        | "Can't afford it" | false
+}
+
+// How a friend would feel about paying `cents`, as things stand.
+pub fn mood_at(evening: Evening, friend: Friend, cents: Int) -> Mood {
+  fair = fair_share(evening, friend)
+  if cents > friend.purse { return :broke }
+  if cents > fair + friend.patience { return :fed_up }
+  if cents > fair { return :grumbling }
+  if cents <= min(fair, bill.tab(friend)) - treat { :treated } else { :content }
+}
+
+// The player holds no grudges, and only has a card with a limit.
+pub fn mood(evening: Evening, friend: Friend) -> Mood {
+  share = evening.shares.of(friend)
+  if friend == :you {
+    return if share > friend.purse { :broke } else { :content }
+  }
+
+  if evening.asked.has(friend) { mood_at(evening, friend, share) } else { :waiting }
+}
