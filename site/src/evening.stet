@@ -3,7 +3,7 @@
 import ./bill
 import ./circles
 import ./favors { Favor, Side, kept_from }
-import ./friends { Friend }
+import ./friends { Friend, others }
 import ./shares { Shares }
 
 // A favor that's mentioned has moved `price` cents of the bill. A spent favor is any that isn't
@@ -18,6 +18,7 @@ pub type Evening {
   // These are in the order that they came up.
   pub readonly memories: Map<Favor, Memory> = Map(),
   pub readonly asked: Set<Friend> = Set(),
+  pub readonly is_paid: Bool = false,
 }
   // People raise only events that they know about.
   claim every favor, memory in @memories { favor.is_remembered_by(memory.raised_by) }
@@ -34,6 +35,8 @@ pub type Refusal =
   | not_in_play
   | not_a_circle
   | not_accepted
+  | not_ready_to_pay
+  | already_paid
 
 pub fn Evening.new() -> Evening { Evening { shares: Shares() } }
 
@@ -174,4 +177,21 @@ pub fn Evening.cancel(edit self, circle: [Favor]) {
 
     @memories[favor].fate = :canceled
   }
+}
+
+pub fn Evening.not_yet_asked(self) -> List<Friend> {
+  others.filter(friend => not @asked.has(friend))
+}
+
+// How much of the player's line their card wouldn't cover.
+pub fn Evening.shortfall(self) -> Int { max(0, @shares.of(:you) - Friend.you.purse) }
+
+pub fn Evening.can_pay(self) -> Bool { @not_yet_asked().is_empty() and @shortfall() == 0 }
+
+pub fn Evening.pay(edit self) {
+  claim succeeds == old @can_pay()
+  claim identical(self, Evening { ..old self, is_paid: succeeds or old @is_paid })
+
+  if not @can_pay() { fail Refusal.not_ready_to_pay }
+  @is_paid = true
 }

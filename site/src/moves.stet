@@ -1,0 +1,63 @@
+// A game is the list of the player's moves. That's what is saved, and the evening is worked out
+// from it, so a save that's been tampered with still has to go through the rules.
+import json { Json }
+import ./evening { Evening, Refusal }
+import ./favors { Favor, Side }
+import ./friends { Friend }
+
+pub type Move = ask(Friend, Size) | tell(Favor) | mention(Favor, Side) | cancel(List<Favor>) | pay
+pub Move is Json
+
+fn Move.spends(self, favor: Favor) -> Bool {
+  match self {
+    :mention(mentioned, _) => mentioned == favor
+    :cancel(circle) => circle.has(favor)
+    else => false
+  }
+}
+
+pub fn play(edit evening: Evening, move: Move) {
+  claim if fails { identical(evening, old evening) }
+  claim if old evening.is_paid { fails }
+
+  // No favor is spent twice: a spent one stays as it was spent, and a move that needs it is
+  // refused.
+  claim every favor: Favor {
+    if old evening.is_spent(favor) {
+      evening.fate(favor) == old evening.fate(favor) and (fails or not move.spends(favor))
+    }
+  }
+
+  // A move spends the favors that it names, and no others.
+  claim if succeeds {
+    every favor: Favor {
+      evening.is_spent(favor) == (old evening.is_spent(favor) or move.spends(favor))
+    }
+  }
+
+  if evening.is_paid { fail Refusal.already_paid }
+  match move {
+    :ask(friend, cents) => _ = evening.ask(friend, cents)
+    :tell(favor) => evening.tell(favor)
+    :mention(favor, side) => evening.mention(favor, side)
+    :cancel(circle) => evening.cancel(circle)
+    :pay => evening.pay()
+  }
+}
+
+// The evening as it would be after a move, or none if the move would be refused.
+pub fn after(evening: Evening, move: Move) -> Evening? {
+  var next = evening
+  play(edit next, move) catch _ { return none }
+  next
+}
+
+// Plays the moves from the start, passing over any that are refused.
+pub fn replay(moves: [Move]) -> Evening {
+  var evening = Evening()
+  for move in moves {
+    play(edit evening, move) catch _ { continue }
+  }
+
+  evening
+}

@@ -1,0 +1,88 @@
+import ./bill
+import ./favors { kept_from }
+import ./friends { others }
+import ./reunion
+
+// Asks each friend for nothing until they've run out of memories, and tells every secret.
+fn everything_out() -> List<Move> {
+  others.flat_map(friend => List.filled(6, Move.ask(friend, 0)))
+    + Favor.all.map(favor => Move.tell(favor))
+}
+
+// Asks the eight friends, in the order that they sit, for whole dollars, and then pays.
+fn settle(dollars: [Size]) -> List<Move> {
+  List.filled_by(others.size, at => Move.ask(others[at], dollars[at] * 100)) + [Move.pay]
+}
+
+const two_circles: List<Move> = [
+  :cancel([:van, :coat, :thesis]),
+  :cancel([:couch, :rent, :hospital, :bail]),
+]
+
+test "canceling the two heavy circles can bring all nine back" {
+  evening = replay(everything_out() + two_circles + settle([100, 166, 47, 15, 85, 85, 55, 75]))
+  expect evening.memories.size == 16
+  expect evening.is_paid and evening.shares.of(:you) == 17_66
+  expect reunion.guests(evening).size == 9
+}
+
+test "so can one circle, with the couch put on the bill" {
+  moves: List<Move> = [:cancel([:van, :coat, :thesis]), :mention(:couch, :taker)]
+  evening = replay(everything_out() + moves + settle([100, 166, 42, 15, 85, 85, 35, 65]))
+  expect evening.is_paid and reunion.guests(evening).size == 9
+}
+
+test "canceling every circle leaves Noor content, and with no reason to come" {
+  moves = two_circles + [Move.cancel([:cat, :piano])]
+  evening = replay(everything_out() + moves + settle([100, 166, 47, 15, 85, 85, 55, 75]))
+  expect reunion.outcome(evening, :noor) == :drifted
+  expect reunion.guests(evening).size == 8
+}
+
+test "having everyone pay for what they had leaves the player dining alone" {
+  evening = replay(others.map(friend => Move.ask(friend, bill.tab(friend))) + [Move.pay])
+  expect evening.is_paid and reunion.guests(evening) == [:you]
+}
+
+test "the check can't be paid until everyone is asked and the card covers the rest" {
+  expect not replay([:ask(:dee, 645_66), :pay]).is_paid
+  expect not replay(settle([100, 166, 47, 15, 85, 85, 55, 27])).is_paid
+  expect replay(settle([100, 166, 47, 15, 85, 85, 55, 28])).is_paid
+}
+
+// Moves that are drawn blindly would nearly all be refused, so these pick among what's on the
+// table.
+type Step = ask(Friend, u16) | tell(u8) | mention(u8, Side) | cancel(u8)
+
+fn as_move(evening: Evening, step: Step) -> Move? {
+  awake = evening.memories.keys()
+  circles = evening.circles()
+  match step {
+    :ask(friend, cents) => :ask(friend, cents % 120_00)
+    :tell(pick) => :tell(try awake.get(pick % max(1, awake.size)))
+    :mention(pick, side) => :mention(try awake.get(pick % max(1, awake.size)), side)
+    :cancel(pick) => :cancel(try circles.get(pick % max(1, circles.size)))
+  }
+}
+
+test "in any game, circles leave nobody worse off, and the endings match the guest list" (
+  starts_out: Bool,
+  steps: List<Step>,
+) {
+  var evening = replay(if starts_out { everything_out() } else { [] })
+  for step in steps {
+    move = as_move(evening, step) else continue
+    evening = after(evening, move) else continue
+  }
+
+  canceled = Favor.all.filter(favor => evening.fate(favor) == :canceled)
+  for friend in Friend.all {
+    lost = canceled.filter(favor => favor.giver == friend).sum(favor => favor.to_giver)
+    expect canceled.filter(favor => favor.taker == friend).sum(favor => favor.to_taker) >= lost
+  }
+
+  guests = reunion.guests(evening)
+  for friend in others {
+    expect guests.has(friend) == (reunion.outcome(evening, friend) is :comes(_))
+  }
+}
