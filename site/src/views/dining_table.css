@@ -1,0 +1,48 @@
+/* Everything on the table is sized in hundredths of its width, so that it scales as one picture. */
+.dining-table {
+  grid-area: table;
+  container-type: inline-size;
+  position: relative;
+  width: min(100%, max(30rem, 100dvh - 5.5rem));
+  aspect-ratio: 1;
+  margin-inline: auto;
+}
+
+.cloth { position: absolute; inset: 0; width: 100%; height: 100% }
+
+.seat {
+  position: absolute;
+  display: grid;
+  justify-items: center;
+  width: 17cqw;
+  padding: 0;
+  background: none;
+  translate: -50% -50%;
+}
+
+.seat :global(.portrait) {
+  width: 13cqw;
+  box-shadow: 0 0 0 0.6cqw var(--mood), 0 0.8cqw 2cqw #0008;
+  transition: scale 0.15s, box-shadow 0.3s;
+}
+
+button.seat:hover :global(.portrait) { scale: 1.06 }
+
+.place-card {
+  position: relative;
+  display: grid;
+  min-width: 12cqw;
+  margin-top: -1.2cqw;
+  padding: 0.3cqw 1cqw;
+  border-radius: 0.8cqw;
+  background: var(--paper);
+  color: var(--ink);
+  font-size: max(0.65rem, 2.1cqw);
+  line-height: 1.15;
+  text-align: center;
+  white-space: nowrap;
+  box-shadow: 0 0.3cqw 1cqw #0006;
+}
+
+.place-card b { font-family: var(--font-heading); font-size: 1.15em }
+.place-card .amount { color: var(--mood); font-weight: 600; font-variant-numeric: tabular-nums }

@@ -1,0 +1,83 @@
+// The round table, seen from above, with the nine friends about it.
+import ../art/looks { Face, shirt }
+import ../art/people { Portrait }
+import ../game
+import ../rules/feelings { Mood }
+import ../rules/friends { Friend }
+import ../rules/money
+import ./seating { center }
+
+pub table face_for(mood: Mood) -> Face {
+  :waiting   => :calm
+  :treated   => :beaming
+  :content   => :glad
+  :grumbling => :wary
+  :fed_up    => :angry
+  :broke     => :worried
+}
+
+pub view DiningTable() {
+  <section class="dining-table" aria-label="The table">
+    <Cloth diners={Friend.all}/>
+    for friend in Friend.all { <Seat friend={friend}/> }
+  </section>
+}
+
+// The tablecloth, with a plate for each of the diners.
+pub view Cloth(diners: [Friend]) {
+  <svg class="cloth" viewBox="0 0 1000 1000" aria-hidden="true">
+    <defs>
+      <radialGradient id="candlelight">
+        <stop offset="0" stop-color="#fffaf0"/>
+        <stop offset="0.7" stop-color="#f8ecd4"/>
+        <stop offset="1" stop-color="#e9d3ac"/>
+      </radialGradient>
+    </defs>
+    <g transform="translate({center.x} {center.y})">
+      <circle cy="14" r="338" fill="#000" opacity="0.35"/>
+      <circle r="334" fill="#b5372f"/>
+      <circle
+        r="326"
+        fill="none"
+        stroke="#f8ecd4"
+        stroke-width="16"
+        stroke-dasharray="16"
+        pathLength="2048"
+      />
+      <circle r="318" fill="url(#candlelight)"/>
+    </g>
+    for friend in diners {
+      at = seating.plate(friend)
+      <g transform="translate({at.x} {at.y}) rotate({Int(friend) * 40})">
+        <path
+          d="M-44-16v38M-48-16v10h8v-10M44-16q5 10 0 20v18"
+          fill="none"
+          stroke="#b3a58f"
+          stroke-width="2.5"
+          stroke-linecap="round"
+        />
+        <circle cy="2" r="33" fill="#000" opacity="0.12"/>
+        <circle r="32" fill="#fff" stroke={shirt(friend)} stroke-width="3"/>
+        <circle r="21" fill="none" stroke="#e5dccb" stroke-width="2"/>
+      </g>
+    }
+  </svg>
+}
+
+view Seat(friend: Friend) {
+  mood = feelings.mood(game.evening, friend)
+  at = seating.chair(friend)
+
+  <button
+    class="seat plain mood-{mood.name}"
+    aria-label={friend.label}
+    style.left="{at.x / 10.0}%"
+    style.top="{at.y / 10.0}%"
+  >
+    <Portrait friend={friend} face={face_for(mood)}/>
+    <span class="place-card">
+      <b>{friend.label}</b>
+      <span class="amount">{money.exact(game.evening.shares.of(friend))}</span>
+    </span>
+  </button>
+}
