@@ -18,6 +18,8 @@
   --bad: #b5302a;
 }
 
+h2, h3 { font-family: var(--font-heading) }
+
 body { background: var(--room) }
 
 .restaurant {

@@ -1,4 +1,6 @@
 import ./views/dining_table { DiningTable }
+import ./views/notebook { Notebook }
+import ./views/receipt { Receipt }
 
 view Page() {
   <div class="restaurant light">
@@ -7,6 +9,8 @@ view Page() {
     </header>
     <main class="dinner">
       <DiningTable/>
+      <Notebook/>
+      <Receipt/>
     </main>
   </div>
 }

@@ -43,17 +43,42 @@ pub fn fair_share(evening: Evening, friend: Friend) -> Int {
   bill.tab(friend) + adjustments(evening, friend).sum(adjustment => adjustment.cents)
 }
 
+// The most that a friend can be asked for, and still be willing to come next year.
+pub fn limit(evening: Evening, friend: Friend) -> Int {
+  min(friend.purse, fair_share(evening, friend) + friend.patience)
+}
+
+// The most that a friend can be asked for, and still feel that they've been treated.
+pub fn treat_share(evening: Evening, friend: Friend) -> Int {
+  min(friend.purse, min(fair_share(evening, friend), bill.tab(friend)) - treat)
+}
+
+// What a friend had, with the prices of any favors that are already on the bill.
+pub fn opening_share(evening: Evening, friend: Friend) -> Int {
+  var cents = bill.tab(friend)
+  for favor, memory in evening.memories {
+    :mentioned(price) = memory.fate else continue
+    if favor.taker == friend { cents += price }
+    if favor.giver == friend { cents -= price }
+  }
+
+  max(0, cents)
+}
+
 pub table Mood | label: Str        | would_return: Bool {
   waiting      | "Not asked yet"   | true
   treated      | "Owes you dinner" | true
   content      | "Content"         | true
   grumbling    | "Grumbling"       | true
   fed_up       | "Fed up"          | false
-  broke        | "Can't afford it" | false
+  broke        | "Can’t afford it" | false
 }
 
 // How a friend would feel about paying `cents`, as things stand.
 pub fn mood_at(evening: Evening, friend: Friend, cents: Int) -> Mood {
+  claim result.would_return == (cents <= limit(evening, friend))
+  claim (result == :treated) == (cents <= treat_share(evening, friend))
+
   fair = fair_share(evening, friend)
   if cents > friend.purse { return :broke }
   if cents > fair + friend.patience { return :fed_up }

@@ -46,3 +46,9 @@ button.seat:hover :global(.portrait) { scale: 1.06 }
 
 .place-card b { font-family: var(--font-heading); font-size: 1.15em }
 .place-card .amount { color: var(--mood); font-weight: 600; font-variant-numeric: tabular-nums }
+
+.seat[aria-pressed="true"] { background: none }
+
+.seat[aria-pressed="true"] :global(.portrait) {
+  box-shadow: 0 0 0 0.6cqw var(--mood), 0 0 0 1.1cqw var(--candle), 0 0 4cqw 1cqw #f3c87588;
+}

@@ -71,6 +71,8 @@ view Seat(friend: Friend) {
   <button
     class="seat plain mood-{mood.name}"
     aria-label={friend.label}
+    aria-pressed={game.selected == friend}
+    on.click={game.select(friend)}
     style.left="{at.x / 10.0}%"
     style.top="{at.y / 10.0}%"
   >

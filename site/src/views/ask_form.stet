@@ -1,0 +1,124 @@
+// Proposing one friend's share.
+import ../game
+import ../rules/bill
+import ../rules/feelings
+import ../rules/friends { Friend, friend_count }
+import ../rules/money
+
+type Dollars = Decimal(2)
+
+data Suggestion { key label: Text, cents: Int }
+
+// What someone will put up with is only known once they've been asked.
+fn suggestions(friend: Friend) -> List<Suggestion> {
+  had = Suggestion { label: "What they had", cents: bill.tab(friend) }
+  if not game.evening.asked.has(friend) {
+    return [had, Suggestion { label: "An even ninth", cents: bill.total / friend_count }]
+  }
+
+  fair = feelings.fair_share(game.evening, friend)
+  limit = feelings.limit(game.evening, friend)
+  [
+    Suggestion { label: "Treat them", cents: feelings.treat_share(game.evening, friend) },
+    Suggestion { label: "What’s fair", cents: fair },
+    Suggestion { label: "Their limit", cents: limit },
+  ].filter(suggestion => suggestion.cents >= 0)
+}
+
+pub view AskForm(friend: Friend) {
+  live is_asked = game.evening.asked.has(friend)
+  live most = game.evening.shares.most_to_ask(friend)
+
+  live offer = first_offer(friend)
+
+  var amount: Dollars? = Dollars.units(first_offer(friend))
+
+  // A mention or an undo can change the share while the form is showing.
+  task follow_share {
+    restart on @offer
+
+    @amount = Dollars.units(@offer)
+  }
+
+  // This is none while the field holds something that can't be asked for.
+  live cents: Size? = if @amount is some(typed) and typed.units <= @most {
+    Size.of(typed.units)
+  } else {
+    none
+  }
+
+  <form class="ask" on.submit={if @cents is some(cents) { game.ask(friend, cents) }}>
+    <label>
+      "{friend.label}’s share"
+      <span class="input">
+        "$"
+        <input
+          id="share"
+          aria-label="Share in dollars"
+          inputmode="decimal"
+          autocomplete="off"
+          value={edit @amount}
+        />
+      </span>
+    </label>
+    <div class="suggestions">
+      for suggestion in suggestions(friend) {
+        <button
+          type="button"
+          aria-label={suggestion.label}
+          aria-pressed={@cents == suggestion.cents}
+          disabled={suggestion.cents > @most}
+          on.click={@amount = Dollars.units(suggestion.cents)}
+        >
+          {suggestion.label} <b>{money.exact(suggestion.cents)}</b>
+        </button>
+      }
+    </div>
+    if @cents is some(cents) {
+      <Forecast friend={friend} cents={cents}/>
+    } else {
+      <p class="forecast mood-broke" role="alert">
+        "Enter an amount from $0 to {money.exact(@most)}, which is all that’s left to pay."
+      </p>
+    }
+    <button class="primary" disabled={@cents is none}>
+      if @is_asked { "Ask {friend.label} again" } else { "Ask {friend.label} to pay" }
+    </button>
+  </form>
+}
+
+fn first_offer(friend: Friend) -> Int {
+  shares = game.evening.shares
+  if game.evening.asked.has(friend) { return shares.of(friend) }
+
+  // A favor may be on the bill already, and asking shouldn't quietly take it off again.
+  min(feelings.opening_share(game.evening, friend), shares.most_to_ask(friend))
+}
+
+view Forecast(friend: Friend, cents: Int) {
+  if not game.evening.asked.has(friend) {
+    <p class="forecast">
+      "Ask for more than they had, and they’ll think of what they’re owed. Go easy, and they’ll think of what they owe."
+    </p>
+    return
+  }
+
+  mood = feelings.mood_at(game.evening, friend, cents)
+
+  <p class="forecast mood-{mood.name}">
+    <b>
+      match mood {
+        :treated => "{friend.label} would owe you dinner, which is a new thread."
+        :content | :waiting => "{friend.label} would be content."
+        :grumbling => "{friend.label} would grumble, but get over it."
+        :fed_up => "{friend.label} would be fed up, and stay home next year."
+        :broke => "{friend.label} can only afford {money.spoken(friend.purse)}, and would stay home next year."
+      }
+    </b>
+    if game.evening.asleep_in(friend).is_empty() {
+      " They have nothing left to bring up."
+    } else {
+      " Asking again wakes another favor."
+    }
+  </p>
+}

@@ -1,0 +1,38 @@
+// One friend's side of things, and the form that asks them for a share.
+import ../art/people { Portrait }
+import ../game
+import ../rules/bill
+import ../rules/feelings
+import ../rules/friends { Friend }
+import ../rules/money
+import ./ask_form { AskForm }
+import ./dining_table { face_for }
+import ./small_talk
+
+pub view FriendCard(friend: Friend) {
+  live mood = feelings.mood(game.evening, friend)
+
+  <article class="friend-card mood-{@mood.name}">
+    <header>
+      <Portrait friend={friend} face={face_for(@mood)}/>
+      <div>
+        <h2>{friend.label} <span class="mood">{@mood.label}</span></h2>
+        <p>{small_talk.these_days(friend)}</p>
+      </div>
+    </header>
+    <blockquote>"“{small_talk.remark(friend, @mood)}”"</blockquote>
+    <Reckoning friend={friend}/>
+    <AskForm friend={friend} key={friend}/>
+  </article>
+}
+
+// The sum that the friend is doing in their head.
+view Reckoning(friend: Friend) {
+  <dl class="reckoning">
+    <div><dt>"Had {bill.order(friend).dishes}"</dt><dd>{money.exact(bill.tab(friend))}</dd></div>
+    <div class="fair">
+      <dt>"Thinks it’s fair to pay"</dt>
+      <dd>{money.exact(feelings.fair_share(game.evening, friend))}</dd>
+    </div>
+  </dl>
+}

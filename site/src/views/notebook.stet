@@ -1,0 +1,39 @@
+// The panel beside the table.
+import ../game
+import ../rules/bill
+import ../rules/friends { Friend }
+import ../rules/money
+import ./friend_card { FriendCard }
+
+pub view Notebook() {
+  <section class="notebook" id="notebook" tabindex="-1" aria-label="Your notes">
+    if game.selected == :you { <Briefing/> } else { <FriendCard friend={game.selected}/> }
+  </section>
+}
+
+// This is the player's own card, and the first thing that they read.
+view Briefing() {
+  <article class="briefing">
+    <h2>"The check arrives."</h2>
+    <p>
+      "Twenty years after the house on Alder Street, all nine of you are at one table. Everyone looks at you, because you’re good at math."
+    </p>
+    <p>
+      "It’s "
+      <b>{money.exact(bill.total)}</b>
+      ", and your card is good for "
+      <b>{money.spoken(Friend.you.purse)}</b>
+      ". Ask each friend for a share. Every time you do, someone remembers an old favor."
+    </p>
+    <p>
+      "Push people too far and they won’t come next year. But "
+      <em>"friends who owe each other nothing drift apart"</em>
+      ", so don’t settle everything."
+    </p>
+    if game.evening.asked.is_empty() {
+      <button class="primary" on.click={game.select(:marcus)}>
+        "Start with Marcus, who had the steak"
+      </button>
+    }
+  </article>
+}

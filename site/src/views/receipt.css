@@ -1,0 +1,27 @@
+/* The bottom edge is torn. */
+.receipt {
+  grid-area: receipt;
+  padding: 1.1rem 1rem 1.6rem;
+  background: #fffdf7;
+  font: 0.85rem var(--font-receipt);
+  mask: conic-gradient(from -45deg at bottom, #0000, #000 1deg 89deg, #0000 90deg) 50% / 1rem 100%;
+}
+
+header { padding-bottom: 0.6rem; border-bottom: 1px dashed var(--faded-ink); text-align: center }
+header h2 { margin: 0; font-size: 1.5rem; font-style: italic; font-weight: 500 }
+header p { margin: 0.1rem 0 0; color: var(--faded-ink); font-size: 0.75rem }
+
+.receipt :global(:is(div, table, tr, th, td)) { background: none; box-shadow: none; font-size: inherit }
+.receipt :global(div:has(> table)) { border: 0; border-radius: 0 }
+.receipt :global(:is(th, td)) { height: auto; padding: 0.3rem 0; border: 0 }
+.receipt :global(th button) { margin: 0; padding: 0; font-size: inherit }
+
+.had { color: var(--faded-ink) }
+
+/* The last column is the player's own pencil work. */
+.pays { color: #24509c; font-weight: 700 }
+
+dl { display: grid; gap: 0.3rem; margin: 0.4rem 0 0; padding-top: 0.6rem; border-top: 1px dashed var(--faded-ink) }
+dl div { display: flex; align-items: baseline; justify-content: space-between }
+dt, dd { margin: 0; color: inherit; font-weight: inherit }
+dl .total { font-size: 1.05rem; font-weight: 700 }

@@ -1,0 +1,51 @@
+// The check: what everyone had, and what they're down for.
+import fields
+import extra/data_table
+import ../game
+import ../rules/bill
+import ../rules/friends { Friend }
+import ../rules/money
+
+data Line { friend: Friend, had: Int, pays: Int }
+Line is fields.Fields
+
+const columns: List<data_table.Column> = [
+  data_table.column("friend", "Guest", sortable: false),
+  data_table.column("had", "Had", numeric: true),
+  data_table.column("pays", "Pays", numeric: true),
+]
+
+pub view Receipt() {
+  <section class="receipt" aria-label="The check">
+    <header>
+      <h2>"Trattoria Lucia"</h2>
+      <p>"Table 4 · party of 9"</p>
+    </header>
+    <Lines/>
+    <dl>
+      <div><dt>"Food and drink"</dt><dd>{money.exact(bill.subtotal)}</dd></div>
+      <div><dt>"Tax and tip"</dt><dd>{money.exact(bill.tax + bill.tip)}</dd></div>
+      <div class="total"><dt>"Total"</dt><dd>{money.exact(bill.total)}</dd></div>
+    </dl>
+  </section>
+}
+
+view Lines() {
+  live lines = Friend.all.map(friend => Line {
+    friend,
+    had: bill.tab(friend),
+    pays: game.evening.shares.of(friend),
+  })
+
+  live table = data_table.table(@lines, line => line.friend.name, columns)
+
+  <data_table.Table table={@table} label="Shares, with tax and tip" cards={false}>
+    view cell(line, field) {
+      match field {
+        "friend" => <span class="guest">{line.friend.label}</span>
+        "had" => <span class="had">{money.exact(line.had)}</span>
+        else => <span class="pays">{money.exact(line.pays)}</span>
+      }
+    }
+  </data_table.Table>
+}

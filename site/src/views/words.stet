@@ -1,0 +1,26 @@
+// Small pieces of grammar, since one of the nine is "you".
+import ../rules/friends { Friend }
+
+// A name as it's written in the middle of a sentence.
+pub fn name(friend: Friend) -> Str {
+  if friend == :you { "you" } else { friend.label }
+}
+
+pub fn possessive(friend: Friend) -> Text {
+  if friend == :you { "your" } else { "{friend.label}’s" }
+}
+
+// The start of a sentence, as in "Dee owes" or "You owe". The verb has to be a regular one.
+pub fn does(friend: Friend, verb: Str) -> Text {
+  if friend == :you { "You {verb}" } else { "{friend.label} {verb}s" }
+}
+
+// Joins names, as in "Dee, Gus and Noor".
+pub fn names(friends: [Friend]) -> Text {
+  last = friends.last() else return ""
+  rest = friends[..friends.size - 1].map(friend => name(friend))
+  if rest.is_empty() { name(last) } else { "{rest.join(", ")} and {name(last)}" }
+}
+
+expect names([:dee]) == "Dee" and names([:dee, :gus, :you]) == "Dee, Gus and you"
+expect does(:you, "owe") == "You owe" and does(:gus, "owe") == "Gus owes"
