@@ -61,3 +61,15 @@ body { background: var(--room) }
 /* The outline that all the drawings share. */
 .ink { fill: none; stroke: #33231f; stroke-width: 2; stroke-linecap: round; stroke-linejoin: round }
 .portrait { display: block; flex: none; width: 3rem; height: auto; border-radius: 50% }
+
+dialog { background: var(--paper); color: var(--ink) }
+dialog::backdrop { background: #160c0fc0 }
+
+.eyebrow {
+  margin: 0;
+  color: var(--bad);
+  font-size: 0.75rem;
+  font-weight: 700;
+  letter-spacing: 0.1em;
+  text-transform: uppercase;
+}

@@ -1,4 +1,7 @@
+import widgets/toasts
+import ./game
 import ./views/dining_table { DiningTable }
+import ./views/flashback { Flashback }
 import ./views/notebook { Notebook }
 import ./views/receipt { Receipt }
 
@@ -12,5 +15,10 @@ view Page() {
       <Notebook/>
       <Receipt/>
     </main>
+    match game.overlay {
+      some(:flashback(favor)) => <Flashback favor={favor} key={favor}/>
+      none => {}
+    }
+    <toasts.ToastList/>
   </div>
 }

@@ -1,7 +1,10 @@
 // The game in progress, which is kept in the browser.
 import json { Json }
 import storage
+import widgets/toasts
+import ./rules/favors { Favor }
 import ./rules/friends { Friend }
+import ./rules/money
 import ./rules/moves { Move }
 
 data Saved { moves: List<Move> = [] }
@@ -19,6 +22,15 @@ pub fn select(friend: Friend) {
   Window.focus("notebook")
 }
 
+pub type Overlay = flashback(Favor)
+
+// The dialog that's open.
+pub var overlay: Overlay? = none
+
+pub fn show(overlay: Overlay) { @overlay = overlay }
+
+pub fn close() { @overlay = none }
+
 // Returns false if the rules refuse the move, as they may if another tab has played meanwhile.
 fn make(move: Move) -> Bool {
   @saved.change(it => {
@@ -28,4 +40,14 @@ fn make(move: Move) -> Bool {
   })
 }
 
-pub fn ask(friend: Friend, cents: Size) { _ = make(:ask(friend, cents)) }
+pub fn ask(friend: Friend, cents: Size) {
+  known_before = @evening.memories.size
+  if not make(:ask(friend, cents)) { return }
+  if @evening.memories.keys().get(known_before) is some(woken) {
+    show(:flashback(woken))
+  } else {
+    toasts.show(
+      "{friend.label} is down for {money.exact(cents)}, and has nothing left to bring up."
+    )
+  }
+}

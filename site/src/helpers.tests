@@ -1,9 +1,15 @@
 import test_tabs { BrowserTab, css }
 
-pub fn ask(tab: BrowserTab, name: Str, dollars: Str) {
+// Asks for a share, and leaves any flashback open.
+pub fn propose(tab: BrowserTab, name: Str, dollars: Str) {
   tab.click(css(".seat[aria-label={name}]"))
   tab.type("Share in dollars", dollars)
   tab.click(css(".ask > button"))
+}
+
+pub fn ask(tab: BrowserTab, name: Str, dollars: Str) {
+  propose(tab, name, dollars)
+  if tab.count(css("dialog")) > 0 { tab.press("escape") }
 }
 
 // What each of the nine pays, in the order that they sit, as the check shows it.

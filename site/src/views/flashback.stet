@@ -1,0 +1,57 @@
+// One favor, as it happened, and what can be done about it.
+import widgets/dialog
+import ../art/looks { Face }
+import ../art/people { Portrait }
+import ../game
+import ../rules/favors { Favor, Side, kept_from }
+import ../rules/money
+import ./stories
+import ./words
+
+pub view Flashback(favor: Favor) {
+  memory = game.evening.memories.get(favor) else return
+
+  <dialog.Dialog
+    class="flashback light"
+    aria-label={stories.heading(favor)}
+    on.close={game.close()}
+  >
+    <div class="spread">
+      <div class="then">
+        <p class="eyebrow">"{memory.raised_by.label} remembers"</p>
+        <h2 tabindex="-1" autofocus>{stories.heading(favor)}</h2>
+        <p class="story">{stories.story(favor)}</p>
+      </div>
+      <div class="now">
+        <h3>"{words.does(favor.taker, "owe")} {words.name(favor.giver)}. But how much?"</h3>
+        for side in Side.all { <Opinion favor={favor} side={side}/> }
+        <button on.click={game.close()}>"Let it lie"</button>
+      </div>
+    </div>
+  </dialog.Dialog>
+}
+
+view Opinion(favor: Favor, side: Side) {
+  friend = favor.person(side)
+  is_unaware = game.evening.is_secret(favor) and kept_from(favor) == friend
+
+  // When the giver puts the higher value on it, there's something to argue about.
+  face: Face = if is_unaware {
+    :calm
+  } else if favor.to_giver > favor.to_taker {
+    :wary
+  } else {
+    :glad
+  }
+
+  <div class="opinion">
+    <Portrait friend={friend} face={face}/>
+    if is_unaware {
+      <p><b>"{friend.label} doesn’t know."</b> <q>"What are you two whispering about?"</q></p>
+      <strong>"?"</strong>
+    } else {
+      <p><b>{words.does(friend, "say")}</b> <q>{stories.opinion(favor, side)}</q></p>
+      <strong>{money.spoken(favor.worth(side))}</strong>
+    }
+  </div>
+}

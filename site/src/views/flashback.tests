@@ -1,0 +1,27 @@
+import test_tabs { css, open_tab }
+import ../helpers { ask, propose }
+
+with test_tabs
+
+test "asking for a share brings up a favor, with each person's own value" {
+  tab = open_tab("/")
+  propose(tab, "Marcus", "141.76")
+  expect tab.texts(css("dialog :is(.eyebrow, h2, h3)"))
+    == ["Marcus remembers", "The borrowed van", "Marcus owes Dee. But how much?"]
+  expect tab.texts(css(".opinion :is(b, strong)")) == ["Dee says", "$400", "Marcus says", "$150"]
+}
+
+test "someone who never found out has no value to give" {
+  tab = open_tab("/")
+  propose(tab, "Dee", "80")
+  expect tab.texts(css(".opinion :is(b, strong)"))
+    == ["June doesn’t know.", "?", "Dee says", "$450"]
+}
+
+test "a friend with nothing left to remember says so" {
+  tab = open_tab("/")
+  ask(tab, "June", "60")
+  propose(tab, "June", "61")
+  expect tab.count(css("dialog")) == 0
+  expect tab.is_visible("June is down for $61.00, and has nothing left to bring up.")
+}
