@@ -60,6 +60,8 @@ body { background: var(--room) }
 
 /* The outline that all the drawings share. */
 .ink { fill: none; stroke: #33231f; stroke-width: 2; stroke-linecap: round; stroke-linejoin: round }
+.scene { display: block; width: 100%; height: auto }
+.lettering { stroke: none; font-family: "Trebuchet MS", var(--font-sans); font-weight: 700; text-anchor: middle }
 .portrait { display: block; flex: none; width: 3rem; height: auto; border-radius: 50% }
 
 dialog { background: var(--paper); color: var(--ink) }

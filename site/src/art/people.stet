@@ -5,7 +5,7 @@ import ./looks { Face, hair, shirt, skin }
 // The hair that hangs behind the head.
 table back_hair(friend: Friend, is_young: Bool) -> Str {
   :dee   | _    => "M-22 18a13 13 0 0 1-11-19a13 13 0 0 1 4-21a14 14 0 0 1 18-14a15 15 0 0 1 22 0a14 14 0 0 1 18 14a13 13 0 0 1 4 21a13 13 0 0 1-11 19z"
-  :priya | _    => "M-27-4q0-28 27-28t27 28q1 22 5 42q-14 6-32 0q-18 6-32 0q4-20 5-42z"
+  :priya | _    => "M-27-4q0-28 27-28t27 28q1 22 5 42q-10 6-20 1q-3-10-2-21h-20q1 11-2 21q-10 5-20-1q4-20 5-42z"
   :june  | _    => "M-28-2q0-30 28-30t28 30v20q-2 6-10 6h-36q-8 0-10-6z"
   :noor  | _    => "M-27-2q0-30 27-30t27 30q1 16-3 26q6 6 4 12q-28 16-56 0q-2-6 4-12q-4-10-3-26z"
   :theo  | _    => "M-26 14q-8-46 26-46t26 46l-6-3h-40z"

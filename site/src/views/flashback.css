@@ -7,6 +7,18 @@ h2 { margin: -0.6rem 0 0; outline: none; font-size: 2rem }
 h3 { margin: 0; font-size: 1.2rem }
 .story { margin: 0; font: 1.15rem/1.45 var(--font-heading) }
 
+/* The drawing is a snapshot, which develops as the dialog opens. */
+figure { margin: 0 0 0.3rem; padding: 0.6rem 0.6rem 0.4rem; background: #fff; box-shadow: 0 0.2rem 0.8rem #0004; rotate: -1deg }
+figcaption { margin-top: 0.35rem; color: var(--faded-ink); font: italic 1rem var(--font-heading); text-align: center }
+
+@media (prefers-reduced-motion: no-preference) {
+  figure :global(.scene) { animation: develop 0.9s ease-out }
+}
+
+@keyframes develop {
+  from { opacity: 0.2; filter: sepia(1) blur(4px) }
+}
+
 .opinion { display: flex; align-items: center; gap: 0.7rem }
 .opinion p { display: grid; flex: 1; margin: 0; font-size: 0.8rem; line-height: 1.25 }
 .opinion q { font: italic 1rem/1.2 var(--font-heading) }

@@ -2,6 +2,7 @@
 import widgets/dialog
 import ../art/looks { Face }
 import ../art/people { Portrait }
+import ../art/scenes { Scene }
 import ../game
 import ../rules/favors { Favor, Side, kept_from }
 import ../rules/money
@@ -20,6 +21,10 @@ pub view Flashback(favor: Favor) {
       <div class="then">
         <p class="eyebrow">"{memory.raised_by.label} remembers"</p>
         <h2 tabindex="-1" autofocus>{stories.heading(favor)}</h2>
+        <figure>
+          <Scene favor={favor} label={stories.caption(favor)}/>
+          <figcaption>{stories.caption(favor)}</figcaption>
+        </figure>
         <p class="story">{stories.story(favor)}</p>
       </div>
       <div class="now">

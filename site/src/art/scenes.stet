@@ -1,0 +1,22 @@
+// The drawing for each favor.
+import ../rules/favors { Favor }
+import ./mishaps
+import ./shelter
+
+pub view Scene(favor: Favor, label: Str) {
+  <svg class="scene" viewBox="0 0 480 300" role="img" aria-label={label} data-scene={favor.name}>
+    <g class="ink">
+      match favor {
+        :van => <mishaps.Van/>
+        :coat => <mishaps.Coat/>
+        :guitar => <mishaps.Guitar/>
+        :goldfish => <mishaps.Goldfish/>
+        :couch => <shelter.Couch/>
+        :cat => <shelter.Cat/>
+        :hospital => <shelter.Hospital/>
+        :rent => <shelter.Rent/>
+        else => {}
+      }
+    </g>
+  </svg>
+}
