@@ -1,6 +1,8 @@
 // The drawing for each favor.
 import ../rules/favors { Favor }
+import ./labors
 import ./mishaps
+import ./outings
 import ./shelter
 
 pub view Scene(favor: Favor, label: Str) {
@@ -15,7 +17,14 @@ pub view Scene(favor: Favor, label: Str) {
         :cat => <shelter.Cat/>
         :hospital => <shelter.Hospital/>
         :rent => <shelter.Rent/>
-        else => {}
+        :thesis => <labors.Thesis/>
+        :piano => <labors.Piano/>
+        :haircut => <labors.Haircut/>
+        :cake => <labors.Cake/>
+        :calculus => <labors.Calculus/>
+        :bail => <outings.Bail/>
+        :airport => <outings.Airport/>
+        :ticket => <outings.Ticket/>
       }
     </g>
   </svg>

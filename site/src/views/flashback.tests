@@ -25,3 +25,19 @@ test "a friend with nothing left to remember says so" {
   expect tab.count(css("dialog")) == 0
   expect tab.is_visible("June is down for $61.00, and has nothing left to bring up.")
 }
+
+test "all sixteen favors come up in the end, each with its own drawing" {
+  tab = open_tab("/")
+  var seen = Set<Text>()
+  for name in ["Dee", "Marcus", "Priya", "Theo", "June", "Gus", "Noor", "Felix"] {
+    loop {
+      propose(tab, name, "10")
+      if tab.count(css("dialog")) == 0 { break }
+      expect tab.count(css(".scene path")) > 20
+      seen.add(tab.attribute(css(".scene"), "data-scene") else "")
+      tab.press("escape")
+    }
+  }
+
+  expect seen.size == 16
+}
