@@ -75,3 +75,6 @@ dialog::backdrop { background: #160c0fc0 }
   letter-spacing: 0.1em;
   text-transform: uppercase;
 }
+
+.good-news { color: var(--good); font-weight: 600 }
+.bad-news { color: var(--bad); font-weight: 600 }

@@ -2,7 +2,7 @@
 import json { Json }
 import storage
 import widgets/toasts
-import ./rules/favors { Favor }
+import ./rules/favors { Favor, Side }
 import ./rules/friends { Friend }
 import ./rules/money
 import ./rules/moves { Move }
@@ -50,4 +50,13 @@ pub fn ask(friend: Friend, cents: Size) {
       "{friend.label} is down for {money.exact(cents)}, and has nothing left to bring up."
     )
   }
+}
+
+// The flashback stays open, since there's now more that can be done with the favor.
+pub fn tell(favor: Favor) { _ = make(:tell(favor)) }
+
+pub fn mention(favor: Favor, side: Side) {
+  if not make(:mention(favor, side)) { return }
+  close()
+  toasts.show("It’s on the bill for {money.spoken(favor.price(side))}, and that favor is spent.")
 }

@@ -12,5 +12,7 @@ pub fn ask(tab: BrowserTab, name: Str, dollars: Str) {
   if tab.count(css("dialog")) > 0 { tab.press("escape") }
 }
 
+pub fn choose(tab: BrowserTab, label: Str) { tab.click(css(".choice b", text: label)) }
+
 // What each of the nine pays, in the order that they sit, as the check shows it.
 pub fn payments(tab: BrowserTab) -> Text { tab.texts(css(".receipt .pays")).join(" ") }

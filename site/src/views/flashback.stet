@@ -6,13 +6,14 @@ import ../art/scenes { Scene }
 import ../game
 import ../rules/favors { Favor, Side, kept_from }
 import ../rules/money
+import ./choices { Choices }
 import ./stories
 import ./words
 
 pub view Flashback(favor: Favor) {
   memory = game.evening.memories.get(favor) else return
 
-  <dialog.Dialog
+  <dialog.AlertDialog
     class="flashback light"
     aria-label={stories.heading(favor)}
     on.close={game.close()}
@@ -30,10 +31,10 @@ pub view Flashback(favor: Favor) {
       <div class="now">
         <h3>"{words.does(favor.taker, "owe")} {words.name(favor.giver)}. But how much?"</h3>
         for side in Side.all { <Opinion favor={favor} side={side}/> }
-        <button on.click={game.close()}>"Let it lie"</button>
+        <Choices favor={favor}/>
       </div>
     </div>
-  </dialog.Dialog>
+  </dialog.AlertDialog>
 }
 
 view Opinion(favor: Favor, side: Side) {

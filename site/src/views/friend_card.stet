@@ -8,6 +8,7 @@ import ../rules/money
 import ./ask_form { AskForm }
 import ./dining_table { face_for }
 import ./small_talk
+import ./stories
 
 pub view FriendCard(friend: Friend) {
   live mood = feelings.mood(game.evening, friend)
@@ -26,10 +27,31 @@ pub view FriendCard(friend: Friend) {
   </article>
 }
 
+table wording(reason: feelings.Reason) -> Str {
+  :nagging   => "Brooding on"
+  :called_in => "Cashed in"
+  :paid_back => "Paying back"
+  :let_off   => "Let off"
+}
+
 // The sum that the friend is doing in their head.
 view Reckoning(friend: Friend) {
   <dl class="reckoning">
     <div><dt>"Had {bill.order(friend).dishes}"</dt><dd>{money.exact(bill.tab(friend))}</dd></div>
+    for adjustment in feelings.adjustments(game.evening, friend) {
+      <div>
+        <dt>
+          "{wording(adjustment.reason)} "
+          <button class="link" on.click={game.show(:flashback(adjustment.favor))}>
+            {stories.title(adjustment.favor)}
+          </button>
+        </dt>
+        <dd class={if adjustment.cents < 0 { "bad-news" } else { "good-news" }}>
+          if adjustment.cents > 0 { "+" }
+          {money.exact(adjustment.cents)}
+        </dd>
+      </div>
+    }
     <div class="fair">
       <dt>"Thinks it’s fair to pay"</dt>
       <dd>{money.exact(feelings.fair_share(game.evening, friend))}</dd>

@@ -1,0 +1,82 @@
+// What the player can do about one favor.
+import icons { Icon }
+import ../game
+import ../rules/favors { Favor, Side, kept_from }
+import ../rules/feelings
+import ../rules/friends { Friend }
+import ../rules/money
+import ./consequences { Consequences }
+import ./words
+
+pub view Choices(favor: Favor) {
+  <div class="choices" tabindex="-1">
+    match game.evening.fate(favor) {
+      some(:mentioned(price)) => <Spent>
+        "You put this on the bill for {money.spoken(price)}."
+      </Spent>
+      some(:canceled) => <Spent>"This was canceled in a circle."</Spent>
+      else => if game.evening.is_secret(favor) and kept_from(favor) is some(unaware) {
+        <Secret favor={favor} unaware={unaware}/>
+      } else {
+        <InPlay favor={favor}/>
+      }
+    }
+  </div>
+}
+
+pub view Choice(label: Str, icon: icons.Drawing, on.choose, children: view()) {
+  // The second click of a double click lands on a choice that has only just appeared, so it's
+  // ignored.
+  <button class="choice plain" on.click={if event.click_count <= 1 { on.choose() }}>
+    <Icon name={icon}/>
+    <span><b>{label}</b> <small>children()</small></span>
+  </button>
+}
+
+view Spent(children: view()) {
+  <p class="spent">children() " It’s spent, and can’t be used again."</p>
+  <button on.click={game.close()}>"Back to the table"</button>
+}
+
+view Secret(favor: Favor, unaware: Friend) {
+  <Choice label="Tell {unaware.label}" icon={icons.megaphone} on.choose={game.tell(favor)}>
+    "Then it can be mentioned or canceled, and until it is, it ties the two together. "
+    if unaware == favor.giver { "It will nag at {unaware.label}. " }
+    <Consequences move={:tell(favor)}/>
+  </Choice>
+  <Choice label="Keep it quiet" icon={icons.eye_off} on.choose={game.close()}>
+    "A secret ties nobody to anybody. "
+    if unaware != favor.giver { <Nagging favor={favor}/> }
+  </Choice>
+}
+
+view InPlay(favor: Favor) {
+  // If both values are more than the giver's dinner, the two prices are the same.
+  sides: List<Side> = if favor.price(:giver) == favor.price(:taker) { [:giver] } else { Side.all }
+
+  for side in sides {
+    price = favor.price(side)
+    <Choice
+      label="Mention it for {money.spoken(price)}"
+      icon={icons.receipt}
+      on.choose={game.mention(favor, side)}
+    >
+      if price < favor.worth(side) {
+        "That’s {words.possessive(favor.giver)} whole dinner. "
+      } else {
+        "That’s {words.possessive(favor.person(side))} figure. "
+      }
+      <Consequences move={:mention(favor, side)}/>
+    </Choice>
+  }
+  <Choice label="Let it lie" icon={icons.spline} on.choose={game.close()}>
+    "It stays as a thread between {words.names([favor.giver, favor.taker])}. "
+    <Nagging favor={favor}/>
+  </Choice>
+}
+
+view Nagging(favor: Favor) {
+  if favor.giver != :you {
+    "It nags at {favor.giver.label}, who wants {money.spoken(feelings.nag(favor))} off the bill."
+  }
+}

@@ -1,0 +1,70 @@
+import test_tabs { browser_only, css, open_tab }
+import ../helpers { ask, choose, payments, propose }
+
+with test_tabs
+
+test "mentioning the couch does what its button said that it would" {
+  tab = open_tab("/")
+  ask(tab, "Theo", "55.42")
+  propose(tab, "Priya", "34.15")
+  expect tab.texts(css(".choice b"))
+    == ["Mention it for $50", "Mention it for $55.42", "Let it lie"]
+  expect tab.texts(css(".choice small"))[0]
+    == "That’s Theo’s figure. Priya pays $50 more. Theo pays $50 less. Theo would be won back."
+  choose(tab, "Mention it for $50")
+  expect payments(tab) == "$556.09 $0.00 $0.00 $84.15 $5.42 $0.00 $0.00 $0.00 $0.00"
+  expect tab.texts(css(".reckoning dd")) == ["$34.15", "+$50.00", "$84.15"]
+  expect tab.value("Share in dollars") == "84.15"
+}
+
+test "a favor that's been mentioned offers no way to spend it again" {
+  tab = open_tab("/")
+  propose(tab, "Priya", "34.15")
+  choose(tab, "Mention it for $50")
+  tab.click("the month on the couch")
+  expect tab.count(css(".choice")) == 0
+  expect tab.is_visible("You put this on the bill for $50. It’s spent, and can’t be used again.")
+}
+
+test "someone who hasn't been asked yet keeps the benefit of a mention" {
+  tab = open_tab("/")
+  propose(tab, "Priya", "34.15")
+  choose(tab, "Mention it for $50")
+  tab.click("Theo")
+  expect tab.value("Share in dollars") == "5.42"
+}
+
+test "a favor that's left to lie shows in the giver's sum" {
+  tab = open_tab("/")
+  propose(tab, "Marcus", "141.76")
+  expect tab.texts(css(".choice b")) == ["Mention it for $82.48", "Let it lie"]
+  expect tab.has_text(css(".choices"), "It nags at Dee, who wants $40 off the bill.")
+  choose(tab, "Let it lie")
+  tab.click("Dee")
+  expect tab.texts(css(".reckoning dd")) == ["$82.48", "−$40.00", "$42.48"]
+}
+
+test "a secret has to be told before it can be mentioned" {
+  tab = open_tab("/")
+  propose(tab, "Dee", "80")
+  expect tab.texts(css(".choice b")) == ["Tell June", "Keep it quiet"]
+  choose(tab, "Tell June")
+  expect tab.texts(css(".opinion strong")) == ["$120", "$450"]
+  expect tab.texts(css(".choice b")) == ["Mention it for $67.01", "Let it lie"]
+}
+
+test "a double click on Tell doesn't go on to mention the favor" {
+  browser_only()
+  tab = open_tab("/")
+  propose(tab, "Dee", "80")
+  tab.double_click(css(".choice b", text: "Tell June"))
+  expect tab.texts(css(".choice b")) == ["Mention it for $67.01", "Let it lie"]
+}
+
+test "a double click on Ask wakes one favor, and leaves it showing" {
+  browser_only()
+  tab = open_tab("/")
+  tab.click("Marcus")
+  tab.double_click("Ask Marcus to pay")
+  expect tab.texts(css("dialog h2")) == ["The borrowed van"]
+}
