@@ -78,3 +78,14 @@ dialog::backdrop { background: #160c0fc0 }
 
 .good-news { color: var(--good); font-weight: 600 }
 .bad-news { color: var(--bad); font-weight: 600 }
+
+.note { margin: 0; color: var(--faded-ink); font-size: 0.85rem }
+
+/* The lists of favors and of circles. */
+.entries { display: grid; margin: 0.4rem 0 0; padding: 0; list-style: none }
+.entries li { margin: 0; border-top: 1px solid var(--rule) }
+.entry { display: flex; align-items: center; gap: 0.7rem; width: 100%; padding: 0.45rem 0.25rem; text-align: left }
+.entry > svg { flex: none; width: 1.3rem; height: 1.3rem }
+.entry > span { display: grid; flex: 1; line-height: 1.3 }
+.entry small, .entry em { color: var(--faded-ink); font-size: 0.8rem }
+.entry.is-spent b { color: var(--faded-ink); font-weight: 400; text-decoration: line-through }

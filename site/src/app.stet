@@ -1,4 +1,5 @@
 import widgets/toasts
+import widgets/tooltips
 import ./game
 import ./views/dining_table { DiningTable }
 import ./views/flashback { Flashback }
@@ -20,5 +21,6 @@ view Page() {
       none => {}
     }
     <toasts.ToastList/>
+    <tooltips.Tooltips/>
   </div>
 }

@@ -6,6 +6,7 @@ import ./rules/favors { Favor, Side }
 import ./rules/friends { Friend }
 import ./rules/money
 import ./rules/moves { Move }
+import ./rules/reunion
 
 data Saved { moves: List<Move> = [] }
 Saved is Json
@@ -14,11 +15,21 @@ live saved = storage.slot("nine-friends", Saved {})
 
 pub live evening = moves.replay(@saved.value.moves)
 
+pub live adrift = reunion.adrift(@evening)
+
+pub type Leaf = person | favors
+
+// Which part of the notebook is showing.
+pub var leaf = Leaf.person
+
+pub fn turn_to(leaf: Leaf) { @leaf = leaf }
+
 // Whose card is showing.
 pub var selected = Friend.you
 
 pub fn select(friend: Friend) {
   @selected = friend
+  @leaf = :person
   Window.focus("notebook")
 }
 

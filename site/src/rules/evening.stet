@@ -56,6 +56,9 @@ pub fn Evening.is_in_play(self, favor: Favor) -> Bool {
   @fate(favor) == :open and not @is_secret(favor)
 }
 
+// The favors that have come up and are unspent, including any that are still secret.
+pub fn Evening.open_favors(self) -> List<Favor> { Favor.all.filter(favor => @fate(favor) == :open) }
+
 // The favors that a friend could still bring up.
 pub fn Evening.asleep_in(self, friend: Friend) -> List<Favor> {
   Favor.all.filter(favor => favor.is_remembered_by(friend) and not @memories.has(favor))
@@ -127,11 +130,8 @@ pub fn Evening.mention(edit self, favor: Favor, side: Side) {
   @memories[favor].fate = :mentioned(price)
 }
 
-// The circles among the favors that have come up and are unspent, including any with a secret in
-// it.
-pub fn Evening.circles(self) -> List<List<Favor>> {
-  circles.find(Favor.all.filter(favor => @fate(favor) == :open))
-}
+// A circle is listed even if there's still a secret in it.
+pub fn Evening.circles(self) -> List<List<Favor>> { circles.find(@open_favors()) }
 
 // Cancels every favor in a circle. No money moves.
 pub fn Evening.cancel(edit self, circle: [Favor]) {

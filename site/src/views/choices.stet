@@ -25,9 +25,7 @@ pub view Choices(favor: Favor) {
 }
 
 pub view Choice(label: Str, icon: icons.Drawing, on.choose, children: view()) {
-  // The second click of a double click lands on a choice that has only just appeared, so it's
-  // ignored.
-  <button class="choice plain" on.click={if event.click_count <= 1 { on.choose() }}>
+  <button class="choice plain" on.click={on.choose()}>
     <Icon name={icon}/>
     <span><b>{label}</b> <small>children()</small></span>
   </button>

@@ -1,4 +1,4 @@
-import test_tabs { browser_only, css, open_tab }
+import test_tabs { css, open_tab }
 import ../helpers { ask, choose, payments, propose }
 
 with test_tabs
@@ -54,17 +54,20 @@ test "a secret has to be told before it can be mentioned" {
 }
 
 test "a double click on Tell doesn't go on to mention the favor" {
-  browser_only()
   tab = open_tab("/")
   propose(tab, "Dee", "80")
-  tab.double_click(css(".choice b", text: "Tell June"))
+  first_choice = css(".choice:first-child")
+  told_at = tab.bounding_box(first_choice)
+  tab.double_click(first_choice)
+  expect tab.bounding_box(first_choice).overlaps(told_at)
   expect tab.texts(css(".choice b")) == ["Mention it for $67.01", "Let it lie"]
 }
 
 test "a double click on Ask wakes one favor, and leaves it showing" {
-  browser_only()
   tab = open_tab("/")
   tab.click("Marcus")
+  asked_at = tab.bounding_box("Ask Marcus to pay")
   tab.double_click("Ask Marcus to pay")
+  expect tab.bounding_box(css("dialog")).overlaps(asked_at)
   expect tab.texts(css("dialog h2")) == ["The borrowed van"]
 }

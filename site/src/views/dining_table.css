@@ -52,3 +52,13 @@ button.seat:hover :global(.portrait) { scale: 1.06 }
 .seat[aria-pressed="true"] :global(.portrait) {
   box-shadow: 0 0 0 0.6cqw var(--mood), 0 0 0 1.1cqw var(--candle), 0 0 4cqw 1cqw #f3c87588;
 }
+
+.adrift {
+  position: absolute;
+  top: -0.5cqw;
+  padding: 0 1cqw;
+  border-radius: 2cqw;
+  background: #cfe0ee;
+  color: #1f3d57;
+  font: italic 600 max(0.6rem, 2cqw) / 1.35 var(--font-heading);
+}

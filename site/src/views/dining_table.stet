@@ -5,7 +5,9 @@ import ../game
 import ../rules/feelings { Mood }
 import ../rules/friends { Friend }
 import ../rules/money
+import ../rules/reunion
 import ./seating { center }
+import ./threads { Threads, Token }
 
 pub table face_for(mood: Mood) -> Face {
   :waiting   => :calm
@@ -17,9 +19,16 @@ pub table face_for(mood: Mood) -> Face {
 }
 
 pub view DiningTable() {
+  open = game.evening.open_favors()
+
   <section class="dining-table" aria-label="The table">
     <Cloth diners={Friend.all}/>
+    <Threads
+      threads={reunion.threads(game.evening)}
+      secrets={open.filter(favor => game.evening.is_secret(favor))}
+    />
     for friend in Friend.all { <Seat friend={friend}/> }
+    for favor in open { <Token favor={favor}/> }
   </section>
 }
 
@@ -77,6 +86,7 @@ view Seat(friend: Friend) {
     style.top="{at.y / 10.0}%"
   >
     <Portrait friend={friend} face={face_for(mood)}/>
+    if mood != :waiting and game.adrift.has(friend) { <span class="adrift">"adrift"</span> }
     <span class="place-card">
       <b>{friend.label}</b>
       <span class="amount">{money.exact(game.evening.shares.of(friend))}</span>

@@ -23,6 +23,11 @@ pub view FriendCard(friend: Friend) {
     </header>
     <blockquote>"“{small_talk.remark(friend, @mood)}”"</blockquote>
     <Reckoning friend={friend}/>
+    if game.adrift.has(friend) and @mood != :waiting {
+      <p class="note">
+        "Adrift: no chain of open favors leads from you to {friend.label}, so next year’s invitation won’t get there."
+      </p>
+    }
     <AskForm friend={friend} key={friend}/>
   </article>
 }

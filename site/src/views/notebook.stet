@@ -1,13 +1,38 @@
 // The panel beside the table.
-import ../game
+import widgets/tabs
+import ../game { Leaf }
 import ../rules/bill
 import ../rules/friends { Friend }
 import ../rules/money
+import ./favor_list { FavorList }
 import ./friend_card { FriendCard }
 
 pub view Notebook() {
   <section class="notebook" id="notebook" tabindex="-1" aria-label="Your notes">
-    if game.selected == :you { <Briefing/> } else { <FriendCard friend={game.selected}/> }
+    <tabs.Tabs
+      id="leaves"
+      aria-label="Notes"
+      items={Leaf.all}
+      selected={game.leaf}
+      on.select={game.turn_to(value)}
+    >
+      view label(leaf) {
+        match leaf {
+          :person => "{game.selected.label}"
+          :favors => "Favors ({game.evening.memories.size})"
+        }
+      }
+    </tabs.Tabs>
+    <tabs.Panel id="leaves" class="leaf">
+      match game.leaf {
+        :person => if game.selected == :you {
+          <Briefing/>
+        } else {
+          <FriendCard friend={game.selected}/>
+        }
+        :favors => <FavorList/>
+      }
+    </tabs.Panel>
   </section>
 }
 

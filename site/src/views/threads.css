@@ -1,0 +1,42 @@
+.threads { position: absolute; inset: 0; width: 100%; height: 100% }
+
+.strand { fill: none; stroke-width: 4; stroke-linecap: round }
+.strand.heavy { stroke-width: 8 }
+.strand.secret { stroke-dasharray: 2 3; opacity: 0.7 }
+.strand.treat { stroke: #d9a021; stroke-width: 7; stroke-dasharray: 0 3 }
+.arrowhead.treat { fill: #d9a021 }
+
+.token {
+  position: absolute;
+  display: grid;
+  place-items: center;
+  width: 5.8cqw;
+  min-width: 0;
+  height: 5.8cqw;
+  min-height: 0;
+  padding: 0;
+  border: 0.35cqw solid currentColor;
+  border-radius: 50%;
+  background: #fff;
+  box-shadow: 0 0.3cqw 0.7cqw #0004;
+  translate: -50% -50%;
+  transition: scale 0.15s;
+}
+
+.token:hover { background: #fff; scale: 1.2 }
+.token.secret { border-style: dashed; background: var(--paper-shade) }
+.token :global(svg) { width: 3.3cqw; height: 3.3cqw }
+
+@media (prefers-reduced-motion: no-preference) {
+  .strand.open { animation: unwind 0.8s ease-out }
+  .token { animation: land 0.5s ease-out }
+}
+
+@keyframes unwind {
+  from { stroke-dasharray: 0 100 }
+  to { stroke-dasharray: 100 0 }
+}
+
+@keyframes land {
+  from { opacity: 0; scale: 2 }
+}

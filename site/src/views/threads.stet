@@ -1,0 +1,59 @@
+// The debts that lie across the table. Each is an arrow from whoever owes to whoever is owed.
+import icons { Icon }
+import ../art/looks { shirt }
+import ../game
+import ../rules/favors { Favor }
+import ../rules/friends { Friend }
+import ../rules/reunion { Thread }
+import ./seating
+import ./stories
+import ./words
+
+pub view Threads(threads: [Thread], secrets: [Favor]) {
+  <svg class="threads" viewBox="0 0 1000 1000" aria-hidden="true">
+    for thread in threads key (thread.taker, thread.cause) {
+      match thread.cause {
+        :favor(favor) => <Strand
+          curve={seating.favor_curve(favor)}
+          owed_to={favor.giver}
+          kind="open"
+          is_heavy={favor.to_giver > 150_00}
+        />
+        :treat => <Strand curve={seating.treat_curve(thread.taker)} owed_to={:you} kind="treat"/>
+      }
+    }
+    for favor in secrets {
+      <Strand curve={seating.favor_curve(favor)} owed_to={favor.giver} kind="secret"/>
+    }
+  </svg>
+}
+
+view Strand(curve: seating.Curve, owed_to: Friend, kind: Literal, is_heavy: Bool = false) {
+  <path
+    class="strand {kind}"
+    class.heavy={is_heavy}
+    d={curve.path()}
+    pathLength="100"
+    stroke={shirt(owed_to)}
+  />
+  <path class="arrowhead {kind}" d={curve.arrowhead()} fill={shirt(owed_to)}/>
+}
+
+// The button on a thread, which brings its flashback up again.
+pub view Token(favor: Favor) {
+  at = seating.token(favor)
+  label = "{stories.heading(favor)}: {words.does(favor.taker, "owe")} {words.name(favor.giver)}"
+
+  <button
+    class="token plain"
+    class.secret={game.evening.is_secret(favor)}
+    aria-label={label}
+    data-tip={label}
+    style.left="{at.x / 10.0}%"
+    style.top="{at.y / 10.0}%"
+    style.color={shirt(favor.giver)}
+    on.click={game.show(:flashback(favor))}
+  >
+    <Icon name={stories.icon(favor)}/>
+  </button>
+}

@@ -1,0 +1,49 @@
+import test_tabs { css, open_tab }
+import ../helpers { ask, choose, propose }
+
+with test_tabs
+
+test "a thread runs from the plate of whoever owes to the plate of whoever is owed" {
+  tab = open_tab("/")
+  expect tab.count(css(".strand")) == 0
+  ask(tab, "Marcus", "141.76")
+
+  // Marcus's plate is at 232,542 and Dee's is at 325,703.
+  expect tab.attribute(css(".strand.open"), "d") == "M242,573 Q261,633 292,666"
+  expect (tab.attribute(css(".arrowhead"), "d") else "").starts_with("M303,679 ")
+}
+
+test "a secret is dashed until it's told, and its thread goes when it's spent" {
+  tab = open_tab("/")
+  ask(tab, "Dee", "80")
+  expect (tab.count(css(".strand.secret")), tab.count(css(".strand.open"))) == (1, 0)
+  tab.click("The ruined coat: Dee owes June")
+  choose(tab, "Tell June")
+  expect (tab.count(css(".strand.secret")), tab.count(css(".strand.open"))) == (0, 1)
+  choose(tab, "Mention it for $67.01")
+  expect tab.count(css(".strand")) == 0 and tab.count(css(".token")) == 0
+}
+
+test "a friend is adrift until a thread leads to them, and a treat is one" {
+  tab = open_tab("/")
+  ask(tab, "June", "67.01")
+  expect tab.count(css(".seat[aria-label=June] .adrift")) == 1
+  ask(tab, "June", "47.01")
+  expect tab.count(css(".adrift")) == 0 and tab.count(css(".strand.treat")) == 1
+}
+
+test "the list of favors says what became of each" {
+  tab = open_tab("/")
+  tab.click("Favors (0)")
+  expect tab.is_visible("Nobody has brought anything up yet. Ask someone for a share.")
+  ask(tab, "Marcus", "141.76")
+  ask(tab, "Dee", "80")
+  propose(tab, "Priya", "30")
+  choose(tab, "Mention it for $50")
+  tab.click("Favors (3)")
+  expect tab.texts(css(".entry :is(b, small, em)")) == [
+    "The month on the couch", "Priya owes Theo", "Mentioned, $50",
+    "The ruined coat", "Dee owes June", "Secret",
+    "The borrowed van", "Marcus owes Dee", "Open",
+  ]
+}
