@@ -1,6 +1,7 @@
 import widgets/toasts
 import widgets/tooltips
 import ./game
+import ./views/circle_vote { CircleVote }
 import ./views/dining_table { DiningTable }
 import ./views/flashback { Flashback }
 import ./views/notebook { Notebook }
@@ -18,6 +19,7 @@ view Page() {
     </main>
     match game.overlay {
       some(:flashback(favor)) => <Flashback favor={favor} key={favor}/>
+      some(:circle(circle)) => <CircleVote circle={circle}/>
       none => {}
     }
     <toasts.ToastList/>

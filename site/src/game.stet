@@ -2,6 +2,7 @@
 import json { Json }
 import storage
 import widgets/toasts
+import ./rules/answers
 import ./rules/favors { Favor, Side }
 import ./rules/friends { Friend }
 import ./rules/money
@@ -15,9 +16,10 @@ live saved = storage.slot("nine-friends", Saved {})
 
 pub live evening = moves.replay(@saved.value.moves)
 
+pub live circles = answers.ranked_circles(@evening)
 pub live adrift = reunion.adrift(@evening)
 
-pub type Leaf = person | favors
+pub type Leaf = person | favors | circles
 
 // Which part of the notebook is showing.
 pub var leaf = Leaf.person
@@ -33,7 +35,7 @@ pub fn select(friend: Friend) {
   Window.focus("notebook")
 }
 
-pub type Overlay = flashback(Favor)
+pub type Overlay = flashback(Favor) | circle(List<Favor>)
 
 // The dialog that's open.
 pub var overlay: Overlay? = none
@@ -63,11 +65,20 @@ pub fn ask(friend: Friend, cents: Size) {
   }
 }
 
-// The flashback stays open, since there's now more that can be done with the favor.
+// The dialog stays open, since there's now more that can be done with the favor.
 pub fn tell(favor: Favor) { _ = make(:tell(favor)) }
 
 pub fn mention(favor: Favor, side: Side) {
   if not make(:mention(favor, side)) { return }
   close()
   toasts.show("It’s on the bill for {money.spoken(favor.price(side))}, and that favor is spent.")
+}
+
+pub fn cancel(circle: [Favor]) {
+  if not make(:cancel(circle)) { return }
+  close()
+  toasts.show(
+    "Everyone laughs. {circle.size} old debts are gone, and no money moved.",
+    kind: :success,
+  )
 }

@@ -1,3 +1,4 @@
+import ./answers
 import ./bill
 import ./favors { kept_from }
 import ./friends { others }
@@ -65,7 +66,7 @@ fn as_move(evening: Evening, step: Step) -> Move? {
   }
 }
 
-test "in any game, circles leave nobody worse off, and the endings match the guest list" (
+test "in any game, circles leave nobody worse off, and what the page predicts is what happens" (
   starts_out: Bool,
   steps: List<Step>,
 ) {
@@ -79,6 +80,11 @@ test "in any game, circles leave nobody worse off, and the endings match the gue
   for friend in Friend.all {
     lost = canceled.filter(favor => favor.giver == friend).sum(favor => favor.to_giver)
     expect canceled.filter(favor => favor.taker == friend).sum(favor => favor.to_taker) >= lost
+  }
+
+  for circle in evening.circles() {
+    expect (answers.prospect(evening, circle) == :agreed)
+      == (after(evening, :cancel(circle)) is not none)
   }
 
   guests = reunion.guests(evening)

@@ -5,11 +5,22 @@ import ../rules/favors { Favor, Side, kept_from }
 import ../rules/feelings
 import ../rules/friends { Friend }
 import ../rules/money
+import ../rules/answers
+import ./circle_list
 import ./consequences { Consequences }
 import ./words
 
 pub view Choices(favor: Favor) {
   <div class="choices" tabindex="-1">
+    if game.circles.first_where(circle => circle.has(favor)) is some(circle) {
+      <Choice
+        label="It’s part of a circle"
+        icon={icons.refresh_cw}
+        on.choose={game.show(:circle(circle))}
+      >
+        "{circle_list.route(circle)}. {circle_list.verdict(answers.prospect(game.evening, circle))}."
+      </Choice>
+    }
     match game.evening.fate(favor) {
       some(:mentioned(price)) => <Spent>
         "You put this on the bill for {money.spoken(price)}."

@@ -4,6 +4,8 @@ import ../game { Leaf }
 import ../rules/bill
 import ../rules/friends { Friend }
 import ../rules/money
+import ../rules/answers
+import ./circle_list { CircleList }
 import ./favor_list { FavorList }
 import ./friend_card { FriendCard }
 
@@ -20,6 +22,9 @@ pub view Notebook() {
         match leaf {
           :person => "{game.selected.label}"
           :favors => "Favors ({game.evening.memories.size})"
+          :circles => <span class.good-news={has_agreed_circle()}>
+            "Circles ({game.circles.size})"
+          </span>
         }
       }
     </tabs.Tabs>
@@ -31,9 +36,14 @@ pub view Notebook() {
           <FriendCard friend={game.selected}/>
         }
         :favors => <FavorList/>
+        :circles => <CircleList/>
       }
     </tabs.Panel>
   </section>
+}
+
+fn has_agreed_circle() -> Bool {
+  game.circles.any(circle => answers.prospect(game.evening, circle) == :agreed)
 }
 
 // This is the player's own card, and the first thing that they read.

@@ -1,0 +1,44 @@
+import test_tabs { css, open_tab }
+import ../helpers { ask, choose, payments, propose }
+
+with test_tabs
+
+test "a circle with a secret in it can be canceled once that's told, and no money moves" {
+  tab = open_tab("/")
+  ask(tab, "Marcus", "100")
+  ask(tab, "Dee", "80")
+  expect tab.is_visible("Circles (0)")
+  propose(tab, "June", "60")
+  choose(tab, "It’s part of a circle")
+  expect tab.name_of(css(".ring")) == "Marcus → Dee → June → Marcus"
+  expect tab.texts(css(".vote b")) == ["Dee accepts", "June doesn’t know", "Marcus accepts"]
+  expect tab.count(css(".choice")) == 0
+
+  tab.click("Tell June")
+  expect tab.texts(css(".vote strong")) == ["$450", "$400", "$200", "$120", "$150", "$140"]
+  choose(tab, "Cancel the circle")
+  expect payments(tab) == "$405.66 $80.00 $100.00 $0.00 $0.00 $60.00 $0.00 $0.00 $0.00"
+  expect tab.count(css(".token")) == 0 and tab.is_visible("Circles (0)")
+  expect tab.texts(css(".reckoning dd")) == ["$67.01", "+$10.00", "$77.01"]
+}
+
+test "a circle that one person refuses can't be canceled" {
+  tab = open_tab("/")
+  ask(tab, "Felix", "70")
+  ask(tab, "Priya", "30")
+  ask(tab, "Priya", "30")
+  tab.click("Circles (1)")
+  expect tab.texts(css(".entry :is(b, small)")) == ["Felix → Priya → Felix", "Someone refuses"]
+  tab.click(css(".entry"))
+  expect tab.texts(css(".vote :is(b, strong)"))
+    == ["Priya refuses", "$35", "$500", "Felix accepts", "$120", "$60"]
+  expect tab.count(css(".choice")) == 0
+}
+
+test "the player is warned when a circle would cut someone loose" {
+  tab = open_tab("/")
+  ask(tab, "Gus", "80")
+  propose(tab, "Noor", "10")
+  choose(tab, "It’s part of a circle")
+  expect tab.has_text(css(".choice"), "No thread would lead from you to Gus.")
+}
