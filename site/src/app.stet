@@ -3,6 +3,7 @@ import widgets/tooltips
 import ./game
 import ./views/circle_vote { CircleVote }
 import ./views/dining_table { DiningTable }
+import ./views/ending { Ending }
 import ./views/flashback { Flashback }
 import ./views/notebook { Notebook }
 import ./views/receipt { Receipt }
@@ -12,11 +13,15 @@ view Page() {
     <header class="masthead">
       <h1>"Nine Friends, " <em>"One Bill"</em></h1>
     </header>
-    <main class="dinner">
-      <DiningTable/>
-      <Notebook/>
-      <Receipt/>
-    </main>
+    if game.evening.is_paid {
+      <Ending/>
+    } else {
+      <main class="dinner">
+        <DiningTable/>
+        <Notebook/>
+        <Receipt/>
+      </main>
+    }
     match game.overlay {
       some(:flashback(favor)) => <Flashback favor={favor} key={favor}/>
       some(:circle(circle)) => <CircleVote circle={circle}/>

@@ -82,3 +82,13 @@ pub fn cancel(circle: [Favor]) {
     kind: :success,
   )
 }
+
+pub fn pay() { _ = make(:pay) }
+
+pub fn undo() { @saved.change(it => _ = it.moves.pop()) }
+
+pub fn start_over() {
+  @saved.set(Saved {})
+  @selected = :you
+  @leaf = :person
+}

@@ -12,6 +12,20 @@ pub fn ask(tab: BrowserTab, name: Str, dollars: Str) {
   if tab.count(css("dialog")) > 0 { tab.press("escape") }
 }
 
+// Asks the eight friends for these amounts, in the order that they sit.
+pub fn ask_everyone(tab: BrowserTab, dollars: Str) {
+  names = ["Dee", "Marcus", "Priya", "Theo", "June", "Gus", "Noor", "Felix"]
+  for at, amount in dollars.words().list() { ask(tab, names[at], amount) }
+}
+
+// Cancels the circle with this route, telling any secret that's in the way.
+pub fn cancel(tab: BrowserTab, route: Str) {
+  tab.click(css("[role=tab]:last-child"))
+  tab.click(css(".entry b", text: route))
+  if tab.count(css(".vote button")) > 0 { tab.click(css(".vote button")) }
+  choose(tab, "Cancel the circle")
+}
+
 pub fn choose(tab: BrowserTab, label: Str) { tab.click(css(".choice b", text: label)) }
 
 // What each of the nine pays, in the order that they sit, as the check shows it.

@@ -75,6 +75,9 @@ pub fn outcome(evening: Evening, friend: Friend) -> Outcome {
     }
   }
 
-  thread = own.first() else return :drifted
-  :cut_off(if thread.giver == friend { thread.taker } else { thread.giver })
+  // Someone who chose to stay home explains more than someone else who was cut off.
+  partners = own.map(thread => if thread.giver == friend { thread.taker } else { thread.giver })
+  :cut_off(
+    partners.min_by(partner => feelings.mood(evening, partner).would_return) else return :drifted
+  )
 }

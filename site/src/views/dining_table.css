@@ -62,3 +62,6 @@ button.seat:hover :global(.portrait) { scale: 1.06 }
   color: #1f3d57;
   font: italic 600 max(0.6rem, 2cqw) / 1.35 var(--font-heading);
 }
+
+.chair { width: 13cqw; height: 13cqw }
+.vacant .place-card { background: #4b3835; color: #d5c3b4; box-shadow: none }

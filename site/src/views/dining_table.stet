@@ -32,8 +32,48 @@ pub view DiningTable() {
   </section>
 }
 
+// The same table, with a place set only for those who come, and the threads that brought them.
+pub view NextYearsTable(guests: [Friend]) {
+  threads = reunion.threads(game.evening)
+    .filter(thread => guests.has(thread.giver) and guests.has(thread.taker))
+
+  <section class="dining-table" aria-label="Next year’s table">
+    <Cloth diners={guests}/>
+    <Threads threads={threads} secrets={[]}/>
+    for friend in Friend.all {
+      at = seating.chair(friend)
+      <div
+        class="seat mood-content"
+        class.vacant={not guests.has(friend)}
+        style.left="{at.x / 10.0}%"
+        style.top="{at.y / 10.0}%"
+      >
+        if guests.has(friend) {
+          <Portrait friend={friend} face={if guests.size > 1 { :beaming } else { :worried }}/>
+        } else {
+          <EmptyChair/>
+        }
+        <span class="place-card"><b>{friend.label}</b></span>
+      </div>
+    }
+  </section>
+}
+
+view EmptyChair() {
+  <svg class="chair" viewBox="0 0 92 92" role="img" aria-label="An empty chair">
+    <path
+      d="M26 90V32q0-22 20-22t20 22v58M36 58V34q0-12 10-12t10 12v24"
+      fill="none"
+      stroke="#a8764c"
+      stroke-width="4.5"
+      stroke-linecap="round"
+    />
+    <rect x="19" y="56" width="54" height="10" rx="5" fill="#c4915e"/>
+  </svg>
+}
+
 // The tablecloth, with a plate for each of the diners.
-pub view Cloth(diners: [Friend]) {
+view Cloth(diners: [Friend]) {
   <svg class="cloth" viewBox="0 0 1000 1000" aria-hidden="true">
     <defs>
       <radialGradient id="candlelight">

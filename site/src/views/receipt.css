@@ -4,7 +4,7 @@
   padding: 1.1rem 1rem 1.6rem;
   background: #fffdf7;
   font: 0.85rem var(--font-receipt);
-  mask: conic-gradient(from -45deg at bottom, #0000, #000 1deg 89deg, #0000 90deg) 50% / 1rem 100%;
+  mask: conic-gradient(from -45deg at bottom, #0000, #000 1deg 89deg, #0000 90deg) 50% / 1rem calc(100% + 1px) repeat-x;
 }
 
 header { padding-bottom: 0.6rem; border-bottom: 1px dashed var(--faded-ink); text-align: center }
@@ -25,3 +25,8 @@ dl { display: grid; gap: 0.3rem; margin: 0.4rem 0 0; padding-top: 0.6rem; border
 dl div { display: flex; align-items: baseline; justify-content: space-between }
 dt, dd { margin: 0; color: inherit; font-weight: inherit }
 dl .total { font-size: 1.05rem; font-weight: 700 }
+
+footer { display: grid; gap: 0.7rem; margin-top: 0.7rem; padding-top: 0.8rem; border-top: 1px dashed var(--faded-ink); font-family: var(--font-sans) }
+ul { display: grid; gap: 0.4rem; margin: 0; padding: 0; list-style: none }
+li { display: flex; gap: 0.5rem; margin: 0; line-height: 1.35 }
+li :global(svg) { flex: none; width: 1.1rem; height: 1.1rem }

@@ -1,10 +1,12 @@
 // The check: what everyone had, and what they're down for.
 import fields
+import icons { Icon }
 import extra/data_table
 import ../game
 import ../rules/bill
 import ../rules/friends { Friend }
 import ../rules/money
+import ./words
 
 data Line { friend: Friend, had: Int, pays: Int }
 Line is fields.Fields
@@ -27,7 +29,39 @@ pub view Receipt() {
       <div><dt>"Tax and tip"</dt><dd>{money.exact(bill.tax + bill.tip)}</dd></div>
       <div class="total"><dt>"Total"</dt><dd>{money.exact(bill.total)}</dd></div>
     </dl>
+    <Payment/>
   </section>
+}
+
+view Payment() {
+  unasked = game.evening.not_yet_asked()
+  shortfall = game.evening.shortfall()
+  card = money.spoken(Friend.you.purse)
+
+  <footer>
+    <ul aria-label="Before you can pay">
+      <Step is_done={unasked.is_empty()}>
+        if unasked.is_empty() { "Everyone has been asked." } else { "Ask {words.names(unasked)}." }
+      </Step>
+      <Step is_done={shortfall == 0}>
+        if shortfall == 0 {
+          "Your {card} card covers the rest."
+        } else {
+          "Find {money.exact(shortfall)} more. Your card only takes {card}."
+        }
+      </Step>
+    </ul>
+    <button class="primary" disabled={not game.evening.can_pay()} on.click={game.pay()}>
+      "Pay the check"
+    </button>
+  </footer>
+}
+
+view Step(is_done: Bool, children: view()) {
+  <li class.good-news={is_done}>
+    <Icon name={if is_done { icons.square_check } else { icons.square }}/>
+    <span>children()</span>
+  </li>
 }
 
 view Lines() {

@@ -1,0 +1,58 @@
+// Next year's dinner.
+import ../art/people { Portrait }
+import ../game
+import ../rules/friends { Friend, friend_count, others }
+import ../rules/reunion
+import ./dining_table { NextYearsTable }
+import ./epilogues
+
+pub view Ending() {
+  guests = reunion.guests(game.evening)
+
+  <main class="ending">
+    <NextYearsTable guests={guests}/>
+    <section class="letter">
+      <p class="eyebrow">"One year later · {guests.size} of {friend_count} at the table"</p>
+      <h2 tabindex="-1" autofocus>{epilogues.headline(guests.size)}</h2>
+      <p class="moral">{epilogues.moral(guests.size)}</p>
+      <ul>
+        for friend in others.sorted_by(friend => not guests.has(friend)) {
+          <Epilogue friend={friend}/>
+        }
+      </ul>
+      <p class="note">{tally()}</p>
+      <footer class="row">
+        <button class="primary" on.click={game.start_over()}>"Play the evening again"</button>
+        <button on.click={game.undo()}>"Go back to before you paid"</button>
+      </footer>
+    </section>
+  </main>
+}
+
+view Epilogue(friend: Friend) {
+  outcome = reunion.outcome(game.evening, friend)
+  is_coming = outcome is :comes(_)
+
+  <li class.absent={not is_coming}>
+    <Portrait
+      friend={friend}
+      face={if is_coming { :beaming } else if outcome == :fed_up { :angry } else { :calm }}
+    />
+    <p>
+      <span>
+        <b>
+          "{friend.label} " if is_coming { "comes." } else { "stays away." }
+        </b>
+        " {epilogues.glimpse(friend, outcome)}"
+      </span>
+      <small>{epilogues.reason(friend, outcome)}</small>
+    </p>
+  </li>
+}
+
+fn tally() -> Text {
+  fates = game.evening.memories.values().map(memory => memory.fate)
+  mentioned = fates.count(fate => fate is :mentioned(_))
+  canceled = fates.count(fate => fate == :canceled)
+  "Of the {fates.size} favors that came up, you mentioned {mentioned}, canceled {canceled} and let {fates.count(fate => fate == :open)} lie."
+}

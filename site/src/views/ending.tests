@@ -1,0 +1,83 @@
+import test_tabs { BrowserTab, css, open_tab }
+import ../helpers { ask, ask_everyone, cancel, choose, payments }
+
+with test_tabs
+
+const what_they_had = "82.48 141.76 34.15 55.42 67.01 83.77 38.02 94.08"
+
+// Wakes all sixteen favors, cancels the two heavy circles and owns up about the goldfish.
+fn clear_the_air(tab: BrowserTab) {
+  for _ in 0..3 { ask_everyone(tab, "10 10 10 10 10 10 10 10") }
+
+  cancel(tab, "Marcus → Dee → June → Marcus")
+  cancel(tab, "Priya → Theo → Noor → Felix → Priya")
+  tab.click("The goldfish: You owe June")
+  choose(tab, "Tell June")
+  choose(tab, "Let it lie")
+}
+
+test "the check says what's left to do, and can't be paid until that's done" {
+  tab = open_tab("/")
+  ask_everyone(tab, "100 166 47 15 85 85")
+  expect tab.texts(css(".receipt li"))
+    == ["Ask Noor and Felix.", "Find $82.66 more. Your card only takes $65."]
+  ask(tab, "Noor", "55")
+  ask(tab, "Felix", "27.65")
+  expect tab.is_disabled("Pay the check")
+  ask(tab, "Felix", "27.66")
+  expect tab.texts(css(".receipt li"))
+    == ["Everyone has been asked.", "Your $65 card covers the rest."]
+  expect tab.is_enabled("Pay the check")
+}
+
+test "a well-played evening brings all nine back" {
+  tab = open_tab("/")
+  clear_the_air(tab)
+  ask_everyone(tab, "100 166 47 15 85 85 55 75")
+  expect payments(tab) == "$17.66 $100.00 $166.00 $47.00 $15.00 $85.00 $85.00 $55.00 $75.00"
+  tab.click("Pay the check")
+  expect tab.texts(css(".letter :is(.eyebrow, h2)"))
+    == ["One year later · 9 of 9 at the table", "The same table, please."]
+  expect tab.count(css(".vacant")) == 0 and tab.count(css(".strand")) == 10
+  expect tab.is_visible("Of the 16 favors that came up, you mentioned 0, canceled 7 and let 9 lie.")
+}
+
+test "the ending leaves a chair empty for each friend who stays away, and says why" {
+  tab = open_tab("/")
+  clear_the_air(tab)
+  ask_everyone(tab, "101 166 47 15 85 85 55 76")
+  tab.click("Pay the check")
+  expect tab.texts(css(".vacant b")) == ["Dee", "Priya", "Gus", "Noor", "Felix"]
+  expect tab.texts(css(".letter li :is(b, small)")) == [
+    "Marcus comes.",
+    "Still owes you for the calculus final.",
+    "Theo comes.",
+    "Still owes you dinner.",
+    "June comes.",
+    "You still owe June for the goldfish.",
+    "Dee stays away.",
+    "Still fed up about last year’s bill.",
+    "Priya stays away.",
+    "Would have come with Dee, who isn’t coming.",
+    "Gus stays away.",
+    "Would have come with Felix, who isn’t coming.",
+    "Noor stays away.",
+    "Would have come with Gus, who isn’t coming.",
+    "Felix stays away.",
+    "Couldn’t afford last year’s dinner, and won’t risk another.",
+  ]
+  expect tab.count(css(".strand")) == 3
+}
+
+test "the ending outlasts a reload, and can be taken back or played again" {
+  tab = open_tab("/")
+  ask_everyone(tab, what_they_had)
+  tab.click("Pay the check")
+  tab.reload()
+  expect tab.is_visible("A table for one.")
+  tab.click("Go back to before you paid")
+  expect payments(tab).starts_with("$48.97 $82.48")
+  tab.click("Pay the check")
+  tab.click("Play the evening again")
+  expect payments(tab).starts_with("$645.66 $0.00") and tab.is_visible("Favors (0)")
+}
