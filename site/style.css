@@ -28,21 +28,6 @@ body { background: var(--room) }
   background: radial-gradient(ellipse 60% 70% at 48% 50%, #5a3027, #33201f 60%, var(--room));
 }
 
-.masthead {
-  display: flex;
-  flex-wrap: wrap;
-  align-items: center;
-  justify-content: space-between;
-  gap: 0.25rem 1rem;
-  max-width: 100rem;
-  margin-inline: auto;
-  padding: 0.75rem 1.25rem;
-  color: var(--paper);
-}
-
-.masthead h1 { margin: 0; font-size: 1.7rem; font-weight: 600 }
-.masthead em { color: var(--candle); font-weight: 400 }
-
 .dinner {
   display: grid;
   grid-template: "receipt table notebook" / 18rem minmax(0, 1fr) 22rem;

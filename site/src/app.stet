@@ -1,3 +1,4 @@
+import widgets/dialog
 import widgets/toasts
 import widgets/tooltips
 import ./game
@@ -5,14 +6,14 @@ import ./views/circle_vote { CircleVote }
 import ./views/dining_table { DiningTable }
 import ./views/ending { Ending }
 import ./views/flashback { Flashback }
+import ./views/help { Help }
+import ./views/masthead { Masthead }
 import ./views/notebook { Notebook }
 import ./views/receipt { Receipt }
 
 view Page() {
   <div class="restaurant light">
-    <header class="masthead">
-      <h1>"Nine Friends, " <em>"One Bill"</em></h1>
-    </header>
+    <Masthead/>
     if game.evening.is_paid {
       <Ending/>
     } else {
@@ -25,8 +26,10 @@ view Page() {
     match game.overlay {
       some(:flashback(favor)) => <Flashback favor={favor} key={favor}/>
       some(:circle(circle)) => <CircleVote circle={circle}/>
+      some(:help) => <Help/>
       none => {}
     }
+    <dialog.ConfirmDialog/>
     <toasts.ToastList/>
     <tooltips.Tooltips/>
   </div>

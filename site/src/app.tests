@@ -1,5 +1,5 @@
 import test_tabs { css, open_tab }
-import ./helpers { ask, payments }
+import ./helpers { ask, ask_everyone, choose, payments, propose }
 
 with test_tabs
 
@@ -52,4 +52,80 @@ test "Theo's trouble comes out once he's asked, and the form then knows his limi
   expect tab.texts(css(".suggestions b")) == ["$15.00", "$55.42", "$15.00"]
   tab.click("Their limit")
   expect tab.texts(css(".forecast b")) == ["Theo would owe you dinner, which is a new thread."]
+}
+
+test "Undo takes back one move at a time, and puts its favor back to sleep" {
+  tab = open_tab("/")
+  expect tab.is_disabled("Undo")
+  propose(tab, "Priya", "30")
+  choose(tab, "Mention it for $50")
+  tab.click("Undo")
+  expect payments(tab).starts_with("$615.66 $0.00 $0.00 $30.00") and tab.count(css(".token")) == 1
+  expect tab.value("Share in dollars") == "30.00"
+  tab.click("Undo")
+  expect payments(tab).starts_with("$645.66") and tab.is_visible("Favors (0)")
+  expect tab.is_disabled("Undo")
+}
+
+test "asking again for the same share, to no effect, isn't a step to undo" {
+  tab = open_tab("/")
+  ask(tab, "June", "60")
+  ask(tab, "June", "60")
+  tab.click("Undo")
+  expect tab.is_disabled("Undo")
+}
+
+test "starting over asks first" {
+  tab = open_tab("/")
+  ask(tab, "June", "60")
+  tab.click("Start over")
+  tab.press("escape")
+  expect payments(tab).starts_with("$585.66")
+  tab.click("Start over")
+  tab.click("Yes, start over")
+  expect payments(tab).starts_with("$645.66") and tab.is_visible("The check arrives.")
+}
+
+test "two tabs play one game, and can't both spend a favor" {
+  first = open_tab("/")
+  second = open_tab("/")
+  propose(first, "Priya", "30")
+  second.click("The month on the couch: Priya owes Theo")
+  expect second.count(css(".choice")) == 3
+  choose(first, "Mention it for $50")
+  expect second.count(css(".choice")) == 0
+  ask(second, "Gus", "80")
+  expect payments(first) == "$485.66 $0.00 $0.00 $80.00 $0.00 $0.00 $80.00 $0.00 $0.00"
+  expect payments(second) == payments(first)
+}
+
+test "a save that breaks the rules is played only as far as they allow" {
+  tab = open_tab("/")
+  mention = `{"mention":["couch","giver"]}`
+  moves = [`{"ask":["priya",3000]}`, mention, mention, `{"ask":["gus",99999]}`, `"pay"`]
+  tab.store(:local, "nine-friends", "\{\"moves\":[{moves.join(",")}]}")
+  expect payments(tab) == "$565.66 $0.00 $0.00 $80.00 $0.00 $0.00 $0.00 $0.00 $0.00"
+}
+
+test "a save that can't be read starts a new game" {
+  tab = open_tab("/")
+  tab.store(:local, "nine-friends", "not a game")
+  tab.reload()
+  ask(tab, "June", "60")
+  expect payments(tab).starts_with("$585.66")
+}
+
+test "the help opens and closes" {
+  tab = open_tab("/")
+  tab.click("How it works")
+  expect tab.is_visible("Who comes next year")
+  tab.click("Back to the table")
+  expect not tab.is_visible("Who comes next year")
+}
+
+test "pressing things at random breaks nothing" {
+  set_time_limit(180s)
+  tab = open_tab("/")
+  ask_everyone(tab, "80 140 30 15 60 80 30 70")
+  tab.run_random_steps(100)
 }

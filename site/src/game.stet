@@ -12,10 +12,12 @@ import ./rules/reunion
 data Saved { moves: List<Move> = [] }
 Saved is Json
 
-live saved = storage.slot("nine-friends", Saved {})
+// If another tab plays, an open dialog may be offering something that's gone.
+live saved = storage.slot("nine-friends", Saved {}, on.outside_change: close())
 
 pub live evening = moves.replay(@saved.value.moves)
 
+pub live has_begun = not @saved.value.moves.is_empty()
 pub live circles = answers.ranked_circles(@evening)
 pub live adrift = reunion.adrift(@evening)
 
@@ -35,7 +37,7 @@ pub fn select(friend: Friend) {
   Window.focus("notebook")
 }
 
-pub type Overlay = flashback(Favor) | circle(List<Favor>)
+pub type Overlay = flashback(Favor) | circle(List<Favor>) | help
 
 // The dialog that's open.
 pub var overlay: Overlay? = none
@@ -47,9 +49,12 @@ pub fn close() { @overlay = none }
 // Returns false if the rules refuse the move, as they may if another tab has played meanwhile.
 fn make(move: Move) -> Bool {
   @saved.change(it => {
-    is_allowed = moves.after(moves.replay(it.moves), move) is not none
-    if is_allowed { it.moves.push(copy move) }
-    is_allowed
+    before = moves.replay(it.moves)
+    after = moves.after(before, move) else return false
+
+    // A move that changed nothing would be a step of Undo that did nothing.
+    if after != before { it.moves.push(copy move) }
+    true
   })
 }
 

@@ -1,0 +1,43 @@
+// The rules, as the player needs them.
+import widgets/dialog
+import ../game
+import ../rules/feelings
+import ../rules/friends { Friend }
+import ../rules/money
+
+pub view Help() {
+  <dialog.Dialog class="help light" aria-label="How it works" on.close={game.close()}>
+    <h2 tabindex="-1" autofocus>"How it works"</h2>
+    <p>
+      "Ask all eight friends for a share, and get your own line down to {money.spoken(Friend.you.purse)}. Each time that you ask someone, they bring up a favor, for as long as they remember any."
+    </p>
+    <h3>"Who comes next year"</h3>
+    <p>
+      "A friend comes if their share was within their limit, and a chain of threads leads from you to them, through friends who also come. A favor that never came up ties nobody."
+    </p>
+    <h3>"What you can do with a favor"</h3>
+    <ul>
+      <li>
+        <b>"Let it lie."</b>
+        " It stays as a thread, but the giver wants a tenth of its worth off their share."
+      </li>
+      <li>
+        <b>"Mention it."</b>
+        " The taker pays toward the giver’s dinner, and the thread is cut. Each judges the deal by their own value, so this goes badly with a favor that’s worth more to its giver than dinner."
+      </li>
+      <li>
+        <b>"Cancel a circle."</b>
+        " If everyone in it accepts, its threads are cut, no money moves, and {money.spoken(feelings.relief)} more seems fair to each friend in it."
+      </li>
+      <li>
+        <b>"Tell a secret."</b>
+        " Until both people know of a favor, it can’t be spent, and isn’t a thread."
+      </li>
+    </ul>
+    <h3>"Making a new debt"</h3>
+    <p>
+      "Ask someone for {money.spoken(feelings.treat)} less than both what they had and what they think is fair, and they owe you dinner. That’s a thread too."
+    </p>
+    <button class="primary" on.click={game.close()}>"Back to the table"</button>
+  </dialog.Dialog>
+}

@@ -1,0 +1,41 @@
+// The title, and the buttons that apply to the whole game.
+import icons { Icon }
+import widgets/dialog
+import ../game
+
+pub view Masthead() {
+  <header class="masthead">
+    <h1>"Nine Friends, " <em>"One Bill"</em></h1>
+    <div class="tools">
+      <Tool label="Undo" icon={icons.undo_2} is_enabled={game.has_begun} on.use={game.undo()}/>
+      <Tool
+        label="Start over"
+        icon={icons.rotate_ccw}
+        is_enabled={game.has_begun}
+        on.use={confirm_start_over()}
+      />
+      <Tool label="How it works" icon={icons.circle_question_mark} on.use={game.show(:help)}/>
+    </div>
+  </header>
+}
+
+view Tool(label: Str, icon: icons.Drawing, is_enabled: Bool = true, on.use) {
+  <button class="ghost" aria-label={label} disabled={not is_enabled} on.click={on.use()}>
+    <Icon name={icon}/>
+    <span class="wide-only">{label}</span>
+  </button>
+}
+
+action confirm_start_over() {
+  skip if running
+
+  detail = "The check goes back to the waiter, and every favor goes back to sleep."
+  if await dialog.confirm(
+    "Start the evening over?",
+    detail: detail,
+    accept: "Yes, start over",
+    is_destructive: true,
+  ) {
+    game.start_over()
+  }
+}
