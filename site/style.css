@@ -30,12 +30,20 @@ body { background: var(--room) }
 
 .dinner {
   display: grid;
-  grid-template: "receipt table notebook" / 18rem minmax(0, 1fr) 22rem;
+  grid-template: "receipt table notebook" auto "receipt legend notebook" 1fr / 18rem minmax(0, 1fr) 22rem;
   align-items: start;
-  gap: 1rem;
+  gap: 0.5rem 1rem;
   max-width: 100rem;
   margin-inline: auto;
   padding: 0 1.25rem 1rem;
+}
+
+@media (width < 75rem) {
+  .dinner { grid-template: "table notebook" auto "legend notebook" auto "receipt notebook" 1fr / minmax(0, 1fr) 22rem }
+}
+
+@media (width < 50rem) {
+  .dinner { grid-template: "table" "legend" "notebook" "receipt" / minmax(0, 36rem); justify-content: center; padding-inline: 0.5rem }
 }
 
 .mood-waiting { --mood: #8a7a6e }
@@ -48,6 +56,9 @@ body { background: var(--room) }
 .scene { display: block; width: 100%; height: auto }
 .lettering { stroke: none; font-family: "Trebuchet MS", var(--font-sans); font-weight: 700; text-anchor: middle }
 .portrait { display: block; flex: none; width: 3rem; height: auto; border-radius: 50% }
+
+/* At the bottom, a toast would cover the button that asks for the next share. */
+.toasts { --toasts-inset: 3.25rem 0 auto 0; margin-inline: auto }
 
 dialog { background: var(--paper); color: var(--ink) }
 dialog::backdrop { background: #160c0fc0 }

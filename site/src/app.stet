@@ -10,6 +10,7 @@ import ./views/help { Help }
 import ./views/masthead { Masthead }
 import ./views/notebook { Notebook }
 import ./views/receipt { Receipt }
+import ./views/threads { Legend }
 
 view Page() {
   <div class="restaurant light">
@@ -19,6 +20,7 @@ view Page() {
     } else {
       <main class="dinner">
         <DiningTable/>
+        <Legend/>
         <Notebook/>
         <Receipt/>
       </main>

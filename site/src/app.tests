@@ -129,3 +129,27 @@ test "pressing things at random breaks nothing" {
   ask_everyone(tab, "80 140 30 15 60 80 30 70")
   tab.run_random_steps(100)
 }
+
+test "the page leads from the first friend to the next, and flags anyone who's upset" {
+  tab = open_tab("/")
+  tab.click("Start with Marcus, who had the steak")
+  tab.click("Ask Marcus to pay")
+  choose(tab, "Let it lie")
+  tab.click("Next, ask Dee")
+  tab.click("Ask Dee to pay")
+  choose(tab, "Keep it quiet")
+  expect tab.texts(css(".seat .tag")) == ["Fed up", "Adrift"]
+  expect tab.is_visible("Next, ask Priya")
+}
+
+test "the table and a flashback fit a phone and a tablet" {
+  set_time_limit(120s)
+  tab = open_tab("/")
+  width = each(340, 390, 820)
+  tab.resize(width, 800)
+  propose(tab, "Marcus", "141.76")
+  expect not tab.overflows_horizontally(css("dialog"))
+  expect tab.bounding_box(css("dialog")).width <= F64(width)
+  choose(tab, "Let it lie")
+  expect not tab.overflows_horizontally(css("html"))
+}

@@ -61,13 +61,7 @@ fn make(move: Move) -> Bool {
 pub fn ask(friend: Friend, cents: Size) {
   known_before = @evening.memories.size
   if not make(:ask(friend, cents)) { return }
-  if @evening.memories.keys().get(known_before) is some(woken) {
-    show(:flashback(woken))
-  } else {
-    toasts.show(
-      "{friend.label} is down for {money.exact(cents)}, and has nothing left to bring up."
-    )
-  }
+  if @evening.memories.keys().get(known_before) is some(woken) { show(:flashback(woken)) }
 }
 
 // The dialog stays open, since there's now more that can be done with the favor.
@@ -80,7 +74,7 @@ pub fn mention(favor: Favor, side: Side) {
 }
 
 pub fn cancel(circle: [Favor]) {
-  if not make(:cancel(circle)) { return }
+  if not make(:cancel(copy circle)) { return }
   close()
   toasts.show(
     "Everyone laughs. {circle.size} old debts are gone, and no money moved.",

@@ -3,6 +3,7 @@
 .choice {
   display: flex;
   align-items: start;
+  justify-content: start;
   gap: 0.65rem;
   width: 100%;
   padding: 0.55rem 0.75rem;

@@ -13,7 +13,7 @@ test "mentioning the couch does what its button said that it would" {
     == "That’s Theo’s figure. Priya pays $50 more. Theo pays $50 less. Theo would be won back."
   choose(tab, "Mention it for $50")
   expect payments(tab) == "$556.09 $0.00 $0.00 $84.15 $5.42 $0.00 $0.00 $0.00 $0.00"
-  expect tab.texts(css(".reckoning dd")) == ["$34.15", "+$50.00", "$84.15"]
+  expect tab.texts(css(".reckoning dd")) == ["$34.15", "+$50.00", "$84.15", "$84.15"]
   expect tab.value("Share in dollars") == "84.15"
 }
 

@@ -19,7 +19,7 @@ test "a circle with a secret in it can be canceled once that's told, and no mone
   choose(tab, "Cancel the circle")
   expect payments(tab) == "$405.66 $80.00 $100.00 $0.00 $0.00 $60.00 $0.00 $0.00 $0.00"
   expect tab.count(css(".token")) == 0 and tab.is_visible("Circles (0)")
-  expect tab.texts(css(".reckoning dd")) == ["$67.01", "+$10.00", "$77.01"]
+  expect tab.texts(css(".reckoning dd")) == ["$67.01", "+$10.00", "$77.01", "$60.00"]
 }
 
 test "a circle that one person refuses can't be canceled" {

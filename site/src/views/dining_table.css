@@ -3,7 +3,7 @@
   grid-area: table;
   container-type: inline-size;
   position: relative;
-  width: min(100%, max(30rem, 100dvh - 5.5rem));
+  width: min(100%, max(30rem, 100dvh - 6.5rem));
   aspect-ratio: 1;
   margin-inline: auto;
 }
@@ -53,15 +53,18 @@ button.seat:hover :global(.portrait) { scale: 1.06 }
   box-shadow: 0 0 0 0.6cqw var(--mood), 0 0 0 1.1cqw var(--candle), 0 0 4cqw 1cqw #f3c87588;
 }
 
-.adrift {
+.tag {
   position: absolute;
   top: -0.5cqw;
   padding: 0 1cqw;
   border-radius: 2cqw;
-  background: #cfe0ee;
-  color: #1f3d57;
+  background: var(--bad);
+  color: #fff;
+  white-space: nowrap;
   font: italic 600 max(0.6rem, 2cqw) / 1.35 var(--font-heading);
 }
+
+.tag.adrift { background: #cfe0ee; color: #1f3d57 }
 
 .chair { width: 13cqw; height: 13cqw }
 .vacant .place-card { background: #4b3835; color: #d5c3b4; box-shadow: none }

@@ -1,7 +1,9 @@
 // The round table, seen from above, with the nine friends about it.
 import ../art/looks { Face, shirt }
 import ../art/people { Portrait }
+import ../art/props { Lettering }
 import ../game
+import ../rules/bill
 import ../rules/feelings { Mood }
 import ../rules/friends { Friend }
 import ../rules/money
@@ -23,6 +25,7 @@ pub view DiningTable() {
 
   <section class="dining-table" aria-label="The table">
     <Cloth diners={Friend.all}/>
+    if game.evening.memories.is_empty() { <CheckOnTray/> }
     <Threads
       threads={reunion.threads(game.evening)}
       secrets={open.filter(favor => game.evening.is_secret(favor))}
@@ -57,6 +60,47 @@ pub view NextYearsTable(guests: [Friend]) {
       </div>
     }
   </section>
+}
+
+// This has the middle of the table until the first thread needs it.
+view CheckOnTray() {
+  <svg class="cloth" viewBox="0 0 1000 1000" aria-hidden="true">
+    <g class="ink" transform="translate({center.x} {center.y}) rotate(-7)">
+      <rect
+        x="-108"
+        y="-132"
+        width="224"
+        height="280"
+        rx="20"
+        fill="#000"
+        opacity="0.15"
+        stroke="none"
+      />
+      <rect x="-112" y="-140" width="224" height="280" rx="20" fill="#4a2f2a"/>
+      <path
+        d="M-84-162h168v268l-14 10l-14-10l-14 10l-14-10l-14 10l-14-10l-14 10l-14-10l-14 10l-14-10l-14 10l-14-10z"
+        fill="#fffdf7"
+      />
+      <path
+        d="M-64-98h70m30 0h28M-64-76h52m48 0h28M-64-54h80m20 0h28M-64-32h44m56 0h28M-64-10h64m36 0h28"
+        stroke="#c9bba6"
+        stroke-width="6"
+      />
+      <path d="M-66 14h132" stroke-dasharray="5 7"/>
+      <Lettering x={0} y={-126} words="Grazie!" size={22} color="#b5372f"/>
+      <Lettering x={0} y={64} words={money.exact(bill.total)} size={38}/>
+      <circle cx="108" cy="112" r="19" fill="#fff"/>
+      <circle
+        cx="108"
+        cy="112"
+        r="11"
+        stroke="#d23f48"
+        stroke-width="12"
+        stroke-dasharray="6 7.8"
+        stroke-linecap="butt"
+      />
+    </g>
+  </svg>
 }
 
 view EmptyChair() {
@@ -120,13 +164,18 @@ view Seat(friend: Friend) {
   <button
     class="seat plain mood-{mood.name}"
     aria-label={friend.label}
+    aria-description="Pays {money.exact(game.evening.shares.of(friend))}. {mood.label}."
     aria-pressed={game.selected == friend}
     on.click={game.select(friend)}
     style.left="{at.x / 10.0}%"
     style.top="{at.y / 10.0}%"
   >
     <Portrait friend={friend} face={face_for(mood)}/>
-    if mood != :waiting and game.adrift.has(friend) { <span class="adrift">"adrift"</span> }
+    if friend != :you and not mood.would_return {
+      <span class="tag">{mood.label}</span>
+    } else if mood != :waiting and game.adrift.has(friend) {
+      <span class="tag adrift">"Adrift"</span>
+    }
     <span class="place-card">
       <b>{friend.label}</b>
       <span class="amount">{money.exact(game.evening.shares.of(friend))}</span>

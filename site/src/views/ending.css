@@ -3,6 +3,8 @@
   grid-template: "table letter" / minmax(0, 1fr) 33rem;
   align-items: center;
   gap: 1.5rem;
+  outline: none;
+  scroll-margin-top: 5rem;
   max-width: 84rem;
   margin-inline: auto;
   padding: 0 1.25rem 1rem;
@@ -10,7 +12,7 @@
 
 .letter { grid-area: letter; padding: 1.25rem 1.5rem; border-radius: 0.75rem; background: var(--paper); box-shadow: 0 0.5rem 2rem #0006 }
 
-h2 { margin: 0.1rem 0; outline: none; font-size: 2rem }
+h2 { margin: 0.1rem 0; font-size: 2rem }
 .moral { margin: 0; font: 1.1rem/1.35 var(--font-heading) }
 
 ul { display: grid; gap: 0.55rem; margin: 0.9rem 0; padding: 0; list-style: none }

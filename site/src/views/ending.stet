@@ -7,13 +7,16 @@ import ./dining_table { NextYearsTable }
 import ./epilogues
 
 pub view Ending() {
+  // On a phone, the button that pays is a long way down the page.
+  task scroll_to_top { Window.scroll_to("ending") }
+
   guests = reunion.guests(game.evening)
 
-  <main class="ending">
+  <main class="ending" id="ending" tabindex="-1" autofocus>
     <NextYearsTable guests={guests}/>
     <section class="letter">
       <p class="eyebrow">"One year later · {guests.size} of {friend_count} at the table"</p>
-      <h2 tabindex="-1" autofocus>{epilogues.headline(guests.size)}</h2>
+      <h2>{epilogues.headline(guests.size)}</h2>
       <p class="moral">{epilogues.moral(guests.size)}</p>
       <ul>
         for friend in others.sorted_by(friend => not guests.has(friend)) {

@@ -1,4 +1,4 @@
-import test_tabs { BrowserTab, css, open_tab }
+import test_tabs { BrowserTab, css, open_tab, wait }
 import ../helpers { ask, ask_everyone, cancel, choose, payments }
 
 with test_tabs
@@ -80,4 +80,14 @@ test "the ending outlasts a reload, and can be taken back or played again" {
   tab.click("Pay the check")
   tab.click("Play the evening again")
   expect payments(tab).starts_with("$645.66 $0.00") and tab.is_visible("Favors (0)")
+}
+
+test "on a phone, the ending opens on the table" {
+  set_time_limit(120s)
+  tab = open_tab("/")
+  tab.resize(390, 800)
+  ask_everyone(tab, what_they_had)
+  tab.click("Pay the check")
+  wait(1s)
+  expect 0.0 <= tab.bounding_box(css(".dining-table")).y < 100.0
 }

@@ -23,7 +23,8 @@ test "a friend with nothing left to remember says so" {
   ask(tab, "June", "60")
   propose(tab, "June", "61")
   expect tab.count(css("dialog")) == 0
-  expect tab.is_visible("June is down for $61.00, and has nothing left to bring up.")
+  expect tab.texts(css(".agreed dd")) == ["$61.00"]
+  expect tab.has_text(css(".forecast"), "They have nothing left to bring up.")
 }
 
 test "all sixteen favors come up in the end, each with its own drawing" {

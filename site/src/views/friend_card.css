@@ -21,4 +21,5 @@ blockquote { margin: 0; padding: 0; border: 0; color: var(--ink); font: italic 1
 dt, dd { margin: 0; color: inherit; font-weight: inherit }
 dd { font-variant-numeric: tabular-nums; white-space: nowrap }
 .fair { padding-top: 0.25rem; border-top: 1px solid var(--ink); font-weight: 700 }
+.agreed { color: var(--mood); font-weight: 700 }
 .link { color: inherit; font: inherit; text-decoration: underline dotted }

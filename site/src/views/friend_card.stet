@@ -1,4 +1,5 @@
 // One friend's side of things, and the form that asks them for a share.
+import icons { Icon }
 import ../art/people { Portrait }
 import ../game
 import ../rules/bill
@@ -29,6 +30,11 @@ pub view FriendCard(friend: Friend) {
       </p>
     }
     <AskForm friend={friend} key={friend}/>
+    if @mood != :waiting and game.evening.not_yet_asked().first() is some(next) {
+      <button class="ghost" on.click={game.select(next)}>
+        "Next, ask {next.label}" <Icon name={icons.arrow_right}/>
+      </button>
+    }
   </article>
 }
 
@@ -61,5 +67,11 @@ view Reckoning(friend: Friend) {
       <dt>"Thinks it’s fair to pay"</dt>
       <dd>{money.exact(feelings.fair_share(game.evening, friend))}</dd>
     </div>
+    if game.evening.asked.has(friend) {
+      <div class="agreed" aria-live="polite">
+        <dt>"Is down for"</dt>
+        <dd>{money.exact(game.evening.shares.of(friend))}</dd>
+      </div>
+    }
   </dl>
 }

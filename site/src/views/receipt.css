@@ -1,6 +1,8 @@
 /* The bottom edge is torn. */
 .receipt {
   grid-area: receipt;
+  width: min(100%, 26rem);
+  margin-inline: auto;
   padding: 1.1rem 1rem 1.6rem;
   background: #fffdf7;
   font: 0.85rem var(--font-receipt);

@@ -27,6 +27,26 @@
 .token.secret { border-style: dashed; background: var(--paper-shade) }
 .token :global(svg) { width: 3.3cqw; height: 3.3cqw }
 
+.legend {
+  grid-area: legend;
+  display: flex;
+  flex-wrap: wrap;
+  justify-content: center;
+  gap: 0.1rem 1rem;
+  margin: 0;
+  padding: 0;
+  color: #d5c3b4;
+  font-size: 0.78rem;
+  list-style: none;
+}
+
+.legend li { display: flex; align-items: center; gap: 0.3rem; margin: 0 }
+.legend svg { width: 1.7rem }
+.sample { stroke: currentColor; stroke-width: 4 }
+.sample.heavy { stroke-width: 10 }
+.sample.secret { stroke-dasharray: 10 7 }
+.sample.treat { stroke: #d9a021; stroke-width: 8; stroke-dasharray: 0 13; stroke-linecap: round }
+
 @media (prefers-reduced-motion: no-preference) {
   .strand.open { animation: unwind 0.8s ease-out }
   .token { animation: land 0.5s ease-out }

@@ -39,6 +39,25 @@ view Strand(curve: seating.Curve, owed_to: Friend, kind: Literal, is_heavy: Bool
   <path class="arrowhead {kind}" d={curve.arrowhead()} fill={shirt(owed_to)}/>
 }
 
+pub view Legend() {
+  <ul class="legend" aria-label="What the threads mean">
+    <Sample kind="open">"owes"</Sample>
+    <Sample kind="heavy">"owes a lot"</Sample>
+    <Sample kind="secret">"a secret"</Sample>
+    <Sample kind="treat">"owes you dinner"</Sample>
+  </ul>
+}
+
+view Sample(kind: Literal, children: view()) {
+  <li>
+    <svg viewBox="0 0 70 20" aria-hidden="true">
+      <path class="sample {kind}" d="M5 10h46"/>
+      <path d="M50 1l18 9l-18 9z" fill="currentColor"/>
+    </svg>
+    children()
+  </li>
+}
+
 // The button on a thread, which brings its flashback up again.
 pub view Token(favor: Favor) {
   at = seating.token(favor)
