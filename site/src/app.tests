@@ -1,5 +1,5 @@
 import test_tabs { css, open_tab }
-import ./helpers { ask, ask_everyone, choose, payments, propose }
+import ./helpers { ask, ask_everyone, choose, payments, propose, share_field }
 
 with test_tabs
 
@@ -30,19 +30,19 @@ test "a share comes off the player's line, and is still there after a reload" {
 test "an amount that's blank, negative, not money or more than the bill can't be asked for" {
   tab = open_tab("/")
   tab.click("Dee")
-  tab.type("Share in dollars", each("", "-1", "ten", "1.005", "645.67", "99999999999999999999"))
+  tab.type(share_field, each("", "-1", "ten", "1.005", "645.67", "99999999999999999999"))
   expect tab.is_disabled("Ask Dee to pay")
   expect tab.is_visible("Enter an amount from $0 to $645.66, which is all that’s left to pay.")
-  tab.press_in("Share in dollars", "enter")
+  tab.press_in(share_field, "enter")
   expect payments(tab).starts_with("$645.66 $0.00")
 }
 
 test "a half-typed amount doesn't follow the player to another friend" {
   tab = open_tab("/")
   tab.click("Dee")
-  tab.type("Share in dollars", "7")
+  tab.type(share_field, "7")
   tab.click("Gus")
-  expect tab.value("Share in dollars") == "83.77"
+  expect tab.value(share_field) == "83.77"
 }
 
 test "Theo's trouble comes out once he's asked, and the form then knows his limit" {
@@ -61,7 +61,7 @@ test "Undo takes back one move at a time, and puts its favor back to sleep" {
   choose(tab, "Mention it for $50")
   tab.click("Undo")
   expect payments(tab).starts_with("$615.66 $0.00 $0.00 $30.00") and tab.count(css(".token")) == 1
-  expect tab.value("Share in dollars") == "30.00"
+  expect tab.value(share_field) == "30.00"
   tab.click("Undo")
   expect payments(tab).starts_with("$645.66") and tab.is_visible("Favors (0)")
   expect tab.is_disabled("Undo")

@@ -1,9 +1,11 @@
 import test_tabs { BrowserTab, css }
 
+pub const share_field = css(".ask input")
+
 // Asks for a share, and leaves any flashback open.
 pub fn propose(tab: BrowserTab, name: Str, dollars: Str) {
   tab.click(css(".seat[aria-label={name}]"))
-  tab.type("Share in dollars", dollars)
+  tab.type(share_field, dollars)
   tab.click(css(".ask > button"))
 }
 

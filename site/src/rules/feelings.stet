@@ -2,7 +2,7 @@
 import ./bill
 import ./evening { Evening }
 import ./favors { Favor, kept_from }
-import ./friends { Friend }
+import ./friends { Friend, others }
 
 // Being let off a debt in a circle makes someone this much more generous.
 pub const relief = 10_00
@@ -46,6 +46,11 @@ pub fn fair_share(evening: Evening, friend: Friend) -> Int {
 // The most that a friend can be asked for, and still be willing to come next year.
 pub fn limit(evening: Evening, friend: Friend) -> Int {
   min(friend.purse, fair_share(evening, friend) + friend.patience)
+}
+
+// What the eight friends would pay between them, if each were asked for their limit.
+pub fn combined_limit(evening: Evening) -> Int {
+  others.sum(friend => max(0, limit(evening, friend)))
 }
 
 // The most that a friend can be asked for, and still feel that they've been treated.

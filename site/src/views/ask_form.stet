@@ -11,9 +11,11 @@ data Suggestion { key label: Text, cents: Int }
 
 // What someone will put up with is only known once they've been asked.
 fn suggestions(friend: Friend) -> List<Suggestion> {
-  had = Suggestion { label: "What they had", cents: bill.tab(friend) }
   if not game.evening.asked.has(friend) {
-    return [had, Suggestion { label: "An even ninth", cents: bill.total / friend_count }]
+    return [
+      Suggestion { label: "What they had", cents: bill.tab(friend) },
+      Suggestion { label: "An even ninth", cents: bill.total / friend_count },
+    ]
   }
 
   fair = feelings.fair_share(game.evening, friend)
@@ -28,7 +30,6 @@ fn suggestions(friend: Friend) -> List<Suggestion> {
 pub view AskForm(friend: Friend) {
   live is_asked = game.evening.asked.has(friend)
   live most = game.evening.shares.most_to_ask(friend)
-
   live offer = first_offer(friend)
 
   var amount: Dollars? = Dollars.units(first_offer(friend))
@@ -52,13 +53,7 @@ pub view AskForm(friend: Friend) {
       "{friend.label}’s share"
       <span class="input">
         "$"
-        <input
-          id="share"
-          aria-label="Share in dollars"
-          inputmode="decimal"
-          autocomplete="off"
-          value={edit @amount}
-        />
+        <input inputmode="decimal" autocomplete="off" value={edit @amount}/>
       </span>
     </label>
     <div class="suggestions">
@@ -118,7 +113,7 @@ view Forecast(friend: Friend, cents: Int) {
     if game.evening.asleep_in(friend).is_empty() {
       " They have nothing left to bring up."
     } else {
-      " Asking again wakes another favor."
+      " Asking again wakes another favor, which may change that."
     }
   </p>
 }

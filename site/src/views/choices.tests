@@ -1,5 +1,5 @@
 import test_tabs { css, open_tab }
-import ../helpers { ask, choose, payments, propose }
+import ../helpers { ask, choose, payments, propose, share_field }
 
 with test_tabs
 
@@ -14,7 +14,7 @@ test "mentioning the couch does what its button said that it would" {
   choose(tab, "Mention it for $50")
   expect payments(tab) == "$556.09 $0.00 $0.00 $84.15 $5.42 $0.00 $0.00 $0.00 $0.00"
   expect tab.texts(css(".reckoning dd")) == ["$34.15", "+$50.00", "$84.15", "$84.15"]
-  expect tab.value("Share in dollars") == "84.15"
+  expect tab.value(share_field) == "84.15"
 }
 
 test "a favor that's been mentioned offers no way to spend it again" {
@@ -31,7 +31,7 @@ test "someone who hasn't been asked yet keeps the benefit of a mention" {
   propose(tab, "Priya", "34.15")
   choose(tab, "Mention it for $50")
   tab.click("Theo")
-  expect tab.value("Share in dollars") == "5.42"
+  expect tab.value(share_field) == "5.42"
 }
 
 test "a favor that's left to lie shows in the giver's sum" {

@@ -91,3 +91,18 @@ test "on a phone, the ending opens on the table" {
   wait(1s)
   expect 0.0 <= tab.bounding_box(css(".dining-table")).y < 100.0
 }
+
+test "once everyone is asked, the check says whether their limits would cover it" {
+  tab = open_tab("/")
+  expect tab.count(css(".receipt .note")) == 0
+  ask_everyone(tab, what_they_had)
+
+  // In order: 50.48, 142.76, nothing from Priya, 15, 77.01, 85.77, 45.02 and 75.
+  expect tab.texts(css(".receipt .note")) == [
+    "Their limits add up to $491.04, and you need $580.66. A circle or a mention may raise them.",
+  ]
+  clear_the_air(tab)
+  expect tab.texts(css(".receipt .note")) == [
+    "Their limits add up to $630.19, and you need $580.66. That’s enough, if you share it out well.",
+  ]
+}

@@ -4,6 +4,7 @@ import icons { Icon }
 import extra/data_table
 import ../game
 import ../rules/bill
+import ../rules/feelings
 import ../rules/friends { Friend }
 import ../rules/money
 import ./words
@@ -51,10 +52,29 @@ view Payment() {
         }
       </Step>
     </ul>
+    if unasked.is_empty() { <Headroom/> }
     <button class="primary" disabled={not game.evening.can_pay()} on.click={game.pay()}>
       "Pay the check"
     </button>
   </footer>
+}
+
+// Tells the player whether asking is enough, or whether they have to do something about the favors.
+view Headroom() {
+  needed = bill.total - Friend.you.purse
+  offered = feelings.combined_limit(game.evening)
+
+  <p class="note">
+    "Their limits add up to "
+    <b>{money.exact(offered)}</b>
+    ", and you need "
+    <b>{money.exact(needed)}</b> ". "
+    if offered < needed {
+      "A circle or a mention may raise them."
+    } else {
+      "That’s enough, if you share it out well."
+    }
+  </p>
 }
 
 view Step(is_done: Bool, children: view()) {
