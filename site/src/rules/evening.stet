@@ -1,13 +1,12 @@
-// The state of the evening, and the things that the player can do to it. The rules that must always
-// hold are claims on `Evening`, so no function can break them.
+// The state of the evening, and the things that the player can do to it. Other files can read an
+// `Evening`, but can only change it by the methods here.
 import ./bill
 import ./circles
 import ./favors { Favor, Side, kept_from }
 import ./friends { Friend, others }
 import ./shares { Shares }
 
-// A favor that's mentioned has moved `price` cents of the bill. A spent favor is any that isn't
-// open.
+// A favor is spent once it has been mentioned or canceled.
 pub type Fate = open | mentioned(price: Size) | canceled
 
 // A favor that has come up tonight. `is_told` means that the player has let its secret out.
@@ -121,6 +120,12 @@ pub fn Evening.mention(edit self, favor: Favor, side: Side) {
   // The giver never pays more for it, and the taker is never charged more than the price.
   claim @shares.of(favor.giver) <= old @shares.of(favor.giver)
   claim @shares.of(favor.taker) <= old @shares.of(favor.taker) + favor.price(side)
+
+  // If the giver was down for that much, the whole price moves from the one to the other.
+  claim if succeeds and old @shares.of(favor.giver) >= favor.price(side) {
+    @shares.of(favor.giver) == old @shares.of(favor.giver) - favor.price(side)
+      and @shares.of(favor.taker) == old @shares.of(favor.taker) + favor.price(side)
+  }
 
   if not @is_in_play(favor) { fail Refusal.not_in_play }
   price = favor.price(side)

@@ -35,6 +35,16 @@ pub fn play(edit evening: Evening, move: Move) {
     }
   }
 
+  // Whatever the move, a favor is only canceled if its giver is let off, in the same move, a debt
+  // that they value at least as much.
+  claim every lost: Favor {
+    if evening.fate(lost) == :canceled and old evening.fate(lost) != :canceled {
+      any debt: Favor {
+        move.spends(debt) and debt.taker == lost.giver and debt.to_taker >= lost.to_giver
+      }
+    }
+  }
+
   if evening.is_paid { fail Refusal.already_paid }
   match move {
     :ask(friend, cents) => _ = evening.ask(friend, cents)
