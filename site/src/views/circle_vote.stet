@@ -15,7 +15,7 @@ import ./consequences { Consequences }
 import ./stories
 import ./words
 
-pub view CircleVote(circle: [Favor]) {
+pub view CircleVote(circle: List<Favor>) {
   prospect = answers.prospect(game.evening, circle)
 
   <dialog.Dialog class="circle-vote light" aria-label="A circle of debt" on.close={game.close()}>

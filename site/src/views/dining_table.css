@@ -8,8 +8,6 @@
   margin-inline: auto;
 }
 
-.cloth { position: absolute; inset: 0; width: 100%; height: 100% }
-
 .seat {
   position: absolute;
   display: grid;
@@ -66,5 +64,4 @@ button.seat:hover :global(.portrait) { scale: 1.06 }
 
 .tag.adrift { background: #cfe0ee; color: #1f3d57 }
 
-.chair { width: 13cqw; height: 13cqw }
 .vacant .place-card { background: #4b3835; color: #d5c3b4; box-shadow: none }
