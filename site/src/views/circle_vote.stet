@@ -15,7 +15,7 @@ import ./consequences { Consequences }
 import ./stories
 import ./words
 
-pub view CircleVote(circle: List<Favor>) {
+pub view CircleVote(circle: [Favor]) {
   prospect = answers.prospect(game.evening, circle)
 
   <dialog.Dialog class="circle-vote light" aria-label="A circle of debt" on.close={game.close()}>
@@ -31,7 +31,7 @@ pub view CircleVote(circle: List<Favor>) {
         if prospect == :agreed {
           <Choice label="Cancel the circle" icon={icons.scissors} on.choose={game.cancel(circle)}>
             "These favors stop nagging, and each friend is so relieved that {money.spoken(feelings.relief)} more seems fair. The threads are cut. "
-            <Consequences move={:cancel(circle)}/>
+            <Consequences move={:cancel(copy circle)}/>
           </Choice>
         }
         <button on.click={game.close()}>"Leave it for now"</button>
