@@ -153,3 +153,22 @@ test "the table and a flashback fit a phone and a tablet" {
   choose(tab, "Let it lie")
   expect not tab.overflows_horizontally(css("html"))
 }
+
+test "a first ask suggests what they had, or an even ninth" {
+  tab = open_tab("/")
+  tab.click("Gus")
+  expect tab.texts(css(".suggestions b")) == ["$83.77", "$71.74"]
+  tab.click("An even ninth")
+  tab.click("Ask Gus to pay")
+  expect payments(tab) == "$573.92 $0.00 $0.00 $0.00 $0.00 $0.00 $71.74 $0.00 $0.00"
+}
+
+test "a friend's face follows their share" {
+  tab = open_tab("/")
+  for (dollars, face) in [
+    ("47", "beaming"), ("67", "glad"), ("77", "wary"), ("78", "angry"), ("101", "worried"),
+  ] {
+    ask(tab, "June", dollars)
+    expect tab.attribute(css(".seat[aria-label=June] .portrait"), "data-face") == face
+  }
+}

@@ -29,7 +29,7 @@ table front_hair(friend: Friend, is_young: Bool) -> Str {
 }
 
 pub view Head(friend: Friend, face: Face, is_young: Bool = false) {
-  <g class="ink">
+  <g class="ink" data-friend={friend.name}>
     <path d={back_hair(friend, is_young)} fill={hair(friend)}/>
     if friend is :you | :marcus | :gus | :felix | :dee {
       <path d="M-21-3a5 6 0 1 0 1 12M21-3a5 6 0 1 1-1 12" fill={skin(friend)}/>

@@ -71,3 +71,12 @@ test "a double click on Ask wakes one favor, and leaves it showing" {
   expect tab.bounding_box(css("dialog")).overlaps(asked_at)
   expect tab.texts(css("dialog h2")) == ["The borrowed van"]
 }
+
+test "mentioning a favor at the taker's price moves that price" {
+  tab = open_tab("/")
+  ask(tab, "Felix", "70")
+  propose(tab, "Felix", "70")
+  expect tab.texts(css(".choice b")) == ["Mention it for $40", "Mention it for $25", "Let it lie"]
+  choose(tab, "Mention it for $25")
+  expect payments(tab) == "$550.66 $0.00 $0.00 $0.00 $0.00 $0.00 $0.00 $0.00 $95.00"
+}

@@ -14,6 +14,15 @@ test "a circle with a secret in it can be canceled once that's told, and no mone
   expect tab.texts(css(".vote b")) == ["Dee accepts", "June doesn’t know", "Marcus accepts"]
   expect tab.count(css(".choice")) == 0
 
+  // Clockwise from Marcus at the top come the van, Dee, the coat, June and the thesis.
+  for at, degrees in [60, 120, 180, 240, 300, 360] {
+    expect (tab.attribute(css(".on-ring:nth-of-type({at + 1})"), "style") else "").contains(
+      "{degrees}deg"
+    )
+  }
+
+  expect tab.texts(css(".on-ring b")) == ["Dee", "June", "Marcus"]
+
   tab.click("Tell June")
   expect tab.texts(css(".vote strong")) == ["$450", "$400", "$200", "$120", "$150", "$140"]
   choose(tab, "Cancel the circle")

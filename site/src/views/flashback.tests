@@ -1,5 +1,7 @@
 import test_tabs { css, open_tab }
 import ../helpers { ask, propose }
+import ../rules/favors { Favor, kept_from }
+import ../rules/friends { Friend }
 
 with test_tabs
 
@@ -29,13 +31,22 @@ test "a friend with nothing left to remember says so" {
 
 test "all sixteen favors come up in the end, each with its own drawing" {
   tab = open_tab("/")
-  var seen = Set<Text>()
+  var seen = Set<Favor>()
   for name in ["Dee", "Marcus", "Priya", "Theo", "June", "Gus", "Noor", "Felix"] {
     loop {
       propose(tab, name, "10")
       if tab.count(css("dialog")) == 0 { break }
       expect tab.count(css(".scene path")) > 20
-      seen.add(tab.attribute(css(".scene"), "data-scene") else "")
+      favor = Favor.from_name(tab.attribute(css(".scene"), "data-scene") else "")
+        else panic("no such favor")
+      seen.add(favor)
+
+      // The picture has everyone who remembers the favor, and nobody who had no part in it.
+      for friend in Friend.all {
+        is_drawn = tab.count(css(".scene [data-friend={friend.name}]")) > 0
+        expect is_drawn == favor.is_remembered_by(friend) or kept_from(favor) == friend
+      }
+
       tab.press("escape")
     }
   }

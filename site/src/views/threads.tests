@@ -11,6 +11,9 @@ test "a thread runs from the plate of whoever owes to the plate of whoever is ow
   // Marcus's plate is at 232,542 and Dee's is at 325,703.
   expect tab.attribute(css(".strand.open"), "d") == "M242,573 Q261,633 292,666"
   expect (tab.attribute(css(".arrowhead"), "d") else "").starts_with("M303,679 ")
+
+  // Dee thinks that the van was worth $400, and that is what makes its thread thick.
+  expect tab.count(css(".strand.heavy")) == 1
 }
 
 test "a secret is dashed until it's told, and its thread goes when it's spent" {
