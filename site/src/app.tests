@@ -172,3 +172,12 @@ test "a friend's face follows their share" {
     expect tab.attribute(css(".seat[aria-label=June] .portrait"), "data-face") == face
   }
 }
+
+test "the form says when no share at all would do" {
+  tab = open_tab("/")
+  ask(tab, "Felix", "70")
+  ask(tab, "Priya", "0")
+  expect tab.count(css(".suggestions button")) == 0
+  expect tab.texts(css(".forecast b"))
+    == ["Even $0 would leave Priya fed up. Look to the favors above."]
+}

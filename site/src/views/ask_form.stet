@@ -106,6 +106,9 @@ view Forecast(friend: Friend, cents: Int) {
         :treated => "{friend.label} would owe you dinner, which is a new thread."
         :content | :waiting => "{friend.label} would be content."
         :grumbling => "{friend.label} would grumble, but get over it."
+        :fed_up
+          if feelings.limit(game.evening, friend)
+            < 0 => "Even $0 would leave {friend.label} fed up. Look to the favors above."
         :fed_up => "{friend.label} would be fed up, and stay home next year."
         :broke => "{friend.label} can only afford {money.spoken(friend.purse)}, and would stay home next year."
       }

@@ -26,7 +26,7 @@ pub view FriendCard(friend: Friend) {
     <Reckoning friend={friend}/>
     if game.adrift.has(friend) and @mood != :waiting {
       <p class="note">
-        "Adrift: no chain of open favors leads from you to {friend.label}, so next year’s invitation won’t get there."
+        "Adrift: no chain of open favors leads from you to {friend.label}, so next year’s invitation won’t get there. Keep asking to turn up a favor of your own, or treat someone to dinner."
       </p>
     }
     <AskForm friend={friend} key={friend}/>
