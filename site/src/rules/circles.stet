@@ -22,6 +22,16 @@ pub fn stakes(circle: [Favor]) -> List<Stake> {
 
 // Whether the favors close up, passing through each person once.
 pub fn is_circle(favors: [Favor]) -> Bool {
+  spec closes_up = every at in 0..favors.size {
+    favors[(at + 1) % favors.size].taker == favors[at].giver
+  }
+
+  spec repeats_nobody = every later in 0..favors.size {
+    every earlier in 0..later { favors[earlier].giver != favors[later].giver }
+  }
+
+  claim result == (favors.size > 0 and closes_up and repeats_nobody)
+
   for at, favor in favors {
     if stake(favors, at).let_off.taker != favor.giver { return false }
     if favors[..at].any(earlier => earlier.giver == favor.giver) { return false }

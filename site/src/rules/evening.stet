@@ -80,7 +80,11 @@ pub fn Evening.ask(edit self, friend: Friend, cents: Size) -> Favor? {
   claim every favor, memory in old @memories { @memories.get(favor) == memory }
 
   // Every proposed share wakes a favor, until the friend has none left to remember.
-  claim if succeeds { (result is none) == old @asleep_in(friend).is_empty() }
+  spec has_run_out = every favor: Favor {
+    not favor.is_remembered_by(friend) or (old @memories).has(favor)
+  }
+
+  claim if succeeds { (result is none) == has_run_out }
   claim if succeeds and result is some(favor) {
     not old @memories.has(favor) and @memories.get(favor) == Memory { raised_by: friend }
   }

@@ -60,6 +60,11 @@ pub fn Favor.price(self, side: Side) -> Size { min(@worth(side), bill.tab(@giver
 // Whether `friend` knew about the favor before tonight.
 pub fn Favor.is_remembered_by(self, friend: Friend) -> Bool {
   claim if kept_from(self) == friend { not result }
+  claim if kept_from(self) != friend
+      and (friend == @giver or friend == @taker or witness(self) == friend) {
+    result
+  }
+
   claim if result {
     friend == @giver or friend == @taker or witness(self) == friend
   }

@@ -22,6 +22,11 @@ pub fn threads(evening: Evening) -> List<Thread> {
 }
 
 fn is_tied(threads: [Thread], friend: Friend, group: [Friend]) -> Bool {
+  claim result == any thread in threads {
+    (thread.giver == friend and group.has(thread.taker))
+      or (thread.taker == friend and group.has(thread.giver))
+  }
+
   threads.any(thread => group.any(member => thread.joins(friend, member)))
 }
 
