@@ -57,8 +57,10 @@ body { background: var(--room) }
 .lettering { stroke: none; font-family: "Trebuchet MS", var(--font-sans); font-weight: 700; text-anchor: middle }
 .portrait { display: block; flex: none; width: 3rem; height: auto; border-radius: 50% }
 
-/* At the bottom, a toast would cover the button that asks for the next share. */
-.toasts { --toasts-inset: 3.25rem 0 auto 0; margin-inline: auto }
+/* Wherever a toast goes it may cover a seat or a button, so presses pass through it. */
+.toasts { --toasts-inset: 0.25rem 0 auto 0; margin-inline: auto }
+.toasts, .toasts * { pointer-events: none }
+.toasts button { display: none }
 
 dialog { background: var(--paper); color: var(--ink) }
 dialog::backdrop { background: #160c0fc0 }

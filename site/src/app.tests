@@ -181,3 +181,17 @@ test "the form says when no share at all would do" {
   expect tab.texts(css(".forecast b"))
     == ["Even $0 would leave Priya fed up. Look to the favors above."]
 }
+
+test "a toast doesn't stop a seat or Undo from being pressed" {
+  set_time_limit(120s)
+  tab = open_tab("/")
+
+  // The window is tall enough that the page doesn't scroll Undo out from under the toast.
+  tab.resize(390, 1200)
+  propose(tab, "Priya", "30")
+  choose(tab, "Mention it for $50")
+  expect tab.bounding_box(css(".toast")).overlaps(tab.bounding_box("Undo"))
+  tab.click("Undo")
+  tab.click("Theo")
+  expect payments(tab).starts_with("$615.66") and tab.is_visible("Ask Theo to pay")
+}
