@@ -42,16 +42,23 @@ pub fn Evening.new() -> Evening { Evening { shares: Shares() } }
 pub fn Evening.fate(self, favor: Favor) -> Fate? { @memories.get(favor)?.fate }
 
 pub fn Evening.is_spent(self, favor: Favor) -> Bool {
+  claim result == (@memories.get(favor) is some(memory) and memory.fate != :open)
+
   @fate(favor) is some(:mentioned(_) | :canceled)
 }
 
 // Whether the favor has come up, but one of its two people still hasn't heard of it.
 pub fn Evening.is_secret(self, favor: Favor) -> Bool {
+  spec both_knew = favor.is_remembered_by(favor.giver) and favor.is_remembered_by(favor.taker)
+  claim result == (@memories.get(favor) is some(memory) and not memory.is_told and not both_knew)
+
   kept_from(favor) is not none and @memories.get(favor)?.is_told == false
 }
 
 // A favor is in play if it has come up, both of its people know of it, and it hasn't been spent.
 pub fn Evening.is_in_play(self, favor: Favor) -> Bool {
+  claim result == (@memories.has(favor) and not @is_secret(favor) and not @is_spent(favor))
+
   @fate(favor) == :open and not @is_secret(favor)
 }
 
@@ -189,13 +196,22 @@ pub fn Evening.cancel(edit self, circle: [Favor]) {
 }
 
 pub fn Evening.not_yet_asked(self) -> List<Friend> {
+  claim every friend: Friend {
+    result.has(friend) == (friend != :you and not @asked.has(friend))
+  }
+
   others.filter(friend => not @asked.has(friend))
 }
 
 // How much of the player's line their card wouldn't cover.
 pub fn Evening.shortfall(self) -> Int { max(0, @shares.of(:you) - Friend.you.purse) }
 
-pub fn Evening.can_pay(self) -> Bool { @not_yet_asked().is_empty() and @shortfall() == 0 }
+pub fn Evening.can_pay(self) -> Bool {
+  spec everyone_is_asked = every friend: Friend { friend == :you or @asked.has(friend) }
+  claim result == (everyone_is_asked and @shares.of(:you) <= 65_00)
+
+  @not_yet_asked().is_empty() and @shortfall() == 0
+}
 
 pub fn Evening.pay(edit self) {
   claim succeeds == old @can_pay()

@@ -55,7 +55,13 @@ pub fn Favor.worth(self, side: Side) -> Size {
 }
 
 // What the favor can take off tonight's bill, which is never more than the giver's whole dinner.
-pub fn Favor.price(self, side: Side) -> Size { min(@worth(side), bill.tab(@giver)) }
+pub fn Favor.price(self, side: Side) -> Size {
+  spec own_value = if side == :giver { @to_giver } else { @to_taker }
+  claim result <= own_value and result <= bill.tab(@giver)
+  claim result == own_value or result == bill.tab(@giver)
+
+  min(@worth(side), bill.tab(@giver))
+}
 
 // Whether `friend` knew about the favor before tonight.
 pub fn Favor.is_remembered_by(self, friend: Friend) -> Bool {
@@ -76,6 +82,13 @@ claim every favor: Favor {
   favor.giver != favor.taker and favor.to_giver != favor.to_taker
 }
 
+// A secret is kept from one of its own two people, and never from the player, who sees them all.
+claim every favor: Favor {
+  if kept_from(favor) is some(unaware) {
+    unaware != :you and (unaware == favor.giver or unaware == favor.taker)
+  }
+}
+
 test "every favor is remembered by someone who can be asked" {
   for favor in Favor.all {
     expect Friend.all.any(friend => friend != :you and favor.is_remembered_by(friend))
@@ -84,4 +97,10 @@ test "every favor is remembered by someone who can be asked" {
 
 test "June never found out about her coat, but Dee knows and Felix saw" {
   expect Friend.all.filter(friend => Favor.coat.is_remembered_by(friend)) == [:dee, :felix]
+}
+
+test "the envelope is kept from Theo, the goldfish from June, and there's no fourth secret" {
+  expect Friend.all.filter(friend => Favor.rent.is_remembered_by(friend)) == [:gus, :noor]
+  expect Friend.all.filter(friend => Favor.goldfish.is_remembered_by(friend)) == [:you, :theo]
+  expect Favor.all.filter(favor => kept_from(favor) is not none) == [:coat, :rent, :goldfish]
 }

@@ -10,6 +10,10 @@ pub type Shares { pub readonly lines: List<Int> }
 
 // The waiter hands the check to the player, so it all begins on that line.
 pub fn Shares.new() -> Shares {
+  claim every friend: Friend {
+    result.of(friend) == if friend == :you { bill.total } else { 0 }
+  }
+
   var lines = List.filled(friend_count, 0)
   lines[Int(Friend.you)] = bill.total
   Shares { lines }
@@ -29,7 +33,16 @@ pub fn Shares.shift(edit self, from: Friend, to: Friend, most: Size) {
 }
 
 // The most that a friend can be asked for, which would leave the player paying nothing.
-pub fn Shares.most_to_ask(self, friend: Friend) -> Int { @of(friend) + @of(:you) }
+pub fn Shares.most_to_ask(self, friend: Friend) -> Int {
+  // It's all of the bill that the other seven aren't paying.
+  claim if friend != :you {
+    result
+      == bill.total
+        - Friend.all.sum(other => if other == friend or other == :you { 0 } else { @of(other) })
+  }
+
+  @of(friend) + @of(:you)
+}
 
 // Sets a friend's share. The difference goes on or comes off the player's line.
 pub fn Shares.set(edit self, friend: Friend, cents: Size) {
@@ -50,6 +63,7 @@ pub fn Shares.set(edit self, friend: Friend, cents: Size) {
 // Nine adding up to the bill is what the person at the table would check.
 pub proof fn everyone_together_pays_the_bill(shares: Shares) {
   claim Friend.all.sum(friend => shares.of(friend)) == bill.total
+  claim every friend: Friend { shares.of(friend) >= 0 }
 }
 
 test "the player's line takes up the difference" {
