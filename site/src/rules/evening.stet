@@ -85,6 +85,18 @@ pub fn Evening.ask(edit self, friend: Friend, cents: Size) -> Favor? {
   claim succeeds == (friend != :you and cents <= old @shares.most_to_ask(friend))
   claim if fails { identical(self, old self) } else { @shares.of(friend) == cents }
   claim every favor, memory in old @memories { @memories.get(favor) == memory }
+  claim @is_paid == old @is_paid
+
+  // Only the player's line takes up the difference, and nobody else counts as asked.
+  claim every other: Friend {
+    other == friend or other == :you or @shares.of(other) == old @shares.of(other)
+  }
+
+  claim if succeeds {
+    every other: Friend {
+      @asked.has(other) == (other == friend or old @asked.has(other))
+    }
+  }
 
   // Every proposed share wakes a favor, until the friend has none left to remember.
   spec has_run_out = every favor: Favor {
@@ -94,6 +106,14 @@ pub fn Evening.ask(edit self, friend: Friend, cents: Size) -> Favor? {
   claim if succeeds { (result is none) == has_run_out }
   claim if succeeds and result is some(favor) {
     not old @memories.has(favor) and @memories.get(favor) == Memory { raised_by: friend }
+  }
+
+  // No other favor wakes. The new one goes last, which is where the page looks for it.
+  claim if succeeds {
+    match result {
+      some(favor) => @memories.keys() == old @memories.keys() + [favor]
+      none => identical(@memories, old @memories)
+    }
   }
 
   if friend == :you { fail Refusal.not_a_friend }
@@ -112,6 +132,12 @@ pub fn Evening.tell(edit self, favor: Favor) {
   claim if fails { identical(self, old self) } else { @is_in_play(favor) }
   claim every other: Favor { @fate(other) == old @fate(other) }
 
+  // No money moves, and no other secret gets out.
+  claim identical(self, Evening { ..old self, memories: @memories })
+  claim every other: Favor {
+    other == favor or @memories.get(other) == old @memories.get(other)
+  }
+
   if not @is_secret(favor) { fail Refusal.not_a_secret }
   @memories[favor].is_told = true
 }
@@ -126,7 +152,11 @@ pub fn Evening.mention(edit self, favor: Favor, side: Side) {
     @fate(favor) == :mentioned(favor.price(side))
   }
 
-  claim every other: Favor { other == favor or @fate(other) == old @fate(other) }
+  claim every other: Favor {
+    other == favor or @memories.get(other) == old @memories.get(other)
+  }
+
+  claim identical(self, Evening { ..old self, shares: @shares, memories: @memories })
 
   // The giver never pays more for it, and the taker is never charged more than the price.
   claim @shares.of(favor.giver) <= old @shares.of(favor.giver)
@@ -136,6 +166,20 @@ pub fn Evening.mention(edit self, favor: Favor, side: Side) {
   claim if succeeds and old @shares.of(favor.giver) >= favor.price(side) {
     @shares.of(favor.giver) == old @shares.of(favor.giver) - favor.price(side)
       and @shares.of(favor.taker) == old @shares.of(favor.taker) + favor.price(side)
+  }
+
+  // Otherwise the giver pays nothing, and the taker takes what else there is on the player's line.
+  spec rest = favor.price(side) - old @shares.of(favor.giver)
+  claim if succeeds and rest > 0 {
+    spec from_player = if favor.involves(:you) { 0 } else { min(rest, old @shares.of(:you)) }
+    @shares.of(favor.giver) == 0
+      and @shares.of(favor.taker)
+        == old @shares.of(favor.taker) + old @shares.of(favor.giver) + from_player
+  }
+
+  // It never touches the share of a friend who had no part in the favor.
+  claim every other: Friend {
+    other == :you or favor.involves(other) or @shares.of(other) == old @shares.of(other)
   }
 
   if not @is_in_play(favor) { fail Refusal.not_in_play }
@@ -158,7 +202,11 @@ pub fn Evening.cancel(edit self, circle: [Favor]) {
   spec are_in_play = every favor in circle { old @is_in_play(favor) }
   claim succeeds == (circles.is_circle(circle) and are_in_play and everyone_accepts)
   claim if fails { identical(self, old self) }
-  claim identical(@shares, old @shares)
+  claim identical(self, Evening { ..old self, memories: @memories })
+  claim every favor: Favor {
+    circle.has(favor) or @memories.get(favor) == old @memories.get(favor)
+  }
+
   claim if succeeds {
     every favor: Favor {
       @fate(favor) == if circle.has(favor) { some(Fate.canceled) } else { old @fate(favor) }

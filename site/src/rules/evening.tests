@@ -40,6 +40,15 @@ test "the part of the giver's dinner that the player was holding moves too" {
   expect evening.shares.of(:you) == 556_09
 }
 
+test "when the player's line runs out, a mention moves what there is and spares everyone else" {
+  var evening = Evening()
+  _ = evening.ask(:priya, 34_15)
+  _ = evening.ask(:theo, 15_00)
+  _ = evening.ask(:gus, 586_51)
+  evening.mention(:couch, :giver)
+  expect evening.shares.lines == [0, 0, 0, 59_15, 0, 0, 586_51, 0, 0]
+}
+
 test "a favor can't be mentioned until it has come up and both of its people know" {
   var evening = Evening()
   expect evening.mention(:coat, :giver) fails :not_in_play
