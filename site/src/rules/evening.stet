@@ -27,6 +27,56 @@ pub type Evening {
     memory.fate == :open or memory.is_told or kept_from(favor) is none
   }
 
+  // Only a friend who has been asked raises anything, and the player is never asked.
+  claim every _, memory in @memories { @asked.has(memory.raised_by) }
+  claim not @asked.has(:you)
+
+  // These cover any method that's added later, too.
+  claim every method { forgets_nothing(old self, self) }
+  claim every method { cancels_fairly(old self, self) }
+
+// What has come up stays up, a secret stays out, and a spent favor stays as it was spent.
+spec fn forgets_nothing(before: Evening, after: Evening) -> Bool {
+  every favor, was in before.memories {
+    after.memories.get(favor) is some(now)
+      and now.raised_by == was.raised_by
+      and (now.is_told or not was.is_told)
+      and (now.fate == was.fate or was.fate == :open)
+  }
+}
+
+spec fn is_newly_canceled(before: Evening, after: Evening, favor: Favor) -> Bool {
+  after.fate(favor) == :canceled and before.fate(favor) != :canceled
+}
+
+spec fn is_repaid(before: Evening, after: Evening, lost: Favor) -> Bool {
+  any debt: Favor {
+    is_newly_canceled(before, after, debt)
+      and debt.taker == lost.giver
+      and debt.to_taker >= lost.to_giver
+  }
+}
+
+// This hands the prover the debt that `is_repaid` asks for.
+proof fn repaid_by(before: Evening, after: Evening, lost: Favor, debt: Favor) {
+  require is_newly_canceled(before, after, debt)
+  require debt.taker == lost.giver and debt.to_taker >= lost.to_giver
+  claim is_repaid(before, after, lost)
+}
+
+// Whoever loses a favor loses no other, and is let off a debt that they value at least as much.
+pub spec fn cancels_fairly(before: Evening, after: Evening) -> Bool {
+  every lost: Favor {
+    if is_newly_canceled(before, after, lost) {
+      is_only_loss = every other: Favor {
+        other == lost or other.giver != lost.giver or not is_newly_canceled(before, after, other)
+      }
+
+      is_only_loss and is_repaid(before, after, lost)
+    }
+  }
+}
+
 pub type Refusal =
   | not_a_friend
   | more_than_is_left
@@ -240,6 +290,14 @@ pub fn Evening.cancel(edit self, circle: [Favor]) {
     }
 
     @memories[favor].fate = :canceled
+  }
+
+  prove every favor: Favor {
+    is_newly_canceled(old self, self, favor) == circle.has(favor)
+  }
+
+  prove every at in 0..circle.size { is_repaid(old self, self, circle[at]) } by {
+    repaid_by(old self, self, circle[at], circle[(at + 1) % circle.size])
   }
 }
 
