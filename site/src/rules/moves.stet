@@ -4,6 +4,7 @@ import json { Json }
 import ./evening { Evening, Refusal }
 import ./favors { Favor, Side }
 import ./friends { Friend }
+import ./rulebook
 
 pub type Move = ask(Friend, Size) | tell(Favor) | mention(Favor, Side) | cancel(List<Favor>) | pay
 pub Move is Json
@@ -17,6 +18,8 @@ fn Move.spends(self, favor: Favor) -> Bool {
 }
 
 pub fn play(edit evening: Evening, move: Move) {
+  claim succeeds == rulebook.allows(old evening, move)
+  claim if succeeds { rulebook.follows(old evening, move, evening) }
   claim if fails { identical(evening, old evening) }
   claim if old evening.is_paid { fails }
 
@@ -57,6 +60,9 @@ pub fn play(edit evening: Evening, move: Move) {
 
 // The evening as it would be after a move, or none if the move would be refused.
 pub fn after(evening: Evening, move: Move) -> Evening? {
+  claim (result is not none) == rulebook.allows(evening, move)
+  claim if result is some(changed) { rulebook.follows(evening, move, changed) }
+
   var next = evening
   play(edit next, move) catch _ { return none }
   next

@@ -51,6 +51,14 @@ test "the check can't be paid until everyone is asked and the card covers the re
   expect replay(settle([100, 166, 47, 15, 85, 85, 55, 28])).is_paid
 }
 
+test "once the check is paid, no move is allowed" {
+  moves = everything_out() + settle([100, 166, 47, 15, 85, 85, 55, 75])
+  (unpaid, paid) = (replay(moves[..moves.size - 1]), replay(moves))
+  for move in [Move.ask(:dee, 99_00), :mention(:van, :giver), :cancel([:cat, :piano]), :pay] {
+    expect after(unpaid, move) is not none and after(paid, move) is none
+  }
+}
+
 // Moves that are drawn blindly would nearly all be refused, so these pick among what's on the
 // table.
 type Step = ask(Friend, u16) | tell(u8) | mention(u8, Side) | cancel(u8)
