@@ -87,7 +87,12 @@ pub type Refusal =
   | not_ready_to_pay
   | already_paid
 
-pub fn Evening.new() -> Evening { Evening { shares: Shares() } }
+pub fn Evening.new() -> Evening {
+  claim result.memories.is_empty() and result.asked.is_empty() and not result.is_paid
+  claim result.shares.of(:you) == bill.total
+
+  Evening { shares: Shares() }
+}
 
 pub fn Evening.fate(self, favor: Favor) -> Fate? { @memories.get(favor)?.fate }
 

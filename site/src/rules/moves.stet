@@ -70,10 +70,25 @@ pub fn after(evening: Evening, move: Move) -> Evening? {
 
 // Plays the moves from the start, passing over any that are refused.
 pub fn replay(moves: [Move]) -> Evening {
+  claim identical(result, in_turn(moves))
+
+  // However the game went, a paid check never leaves the player with more than their card takes.
+  claim if result.is_paid { result.can_pay() }
+
   var evening = Evening()
-  for move in moves {
+  for at, move in moves {
+    invariant identical(evening, in_turn(moves[..at]))
+    invariant if evening.is_paid { evening.can_pay() }
+
     play(edit evening, move) catch _ { continue }
   }
 
   evening
+}
+
+// Each move is made on the evening that the ones before it left.
+spec fn in_turn(moves: [Move]) -> Evening {
+  last = moves.last() else return Evening()
+  before = in_turn(moves[..moves.size - 1])
+  after(before, last) else before
 }
