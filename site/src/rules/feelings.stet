@@ -18,7 +18,30 @@ pub data Adjustment { key favor: Favor, reason: Reason, cents: Int }
 // A favor that's left to lie nags at its giver for a tenth of what they think it's worth.
 pub fn nag(favor: Favor) -> Int { favor.to_giver / 10 }
 
+// What a favor that has come up adds to a friend's fair share. Only their own value of it counts.
+spec fn weight(evening: Evening, friend: Friend, favor: Favor) -> Int {
+  if evening.is_secret(favor) and not favor.is_remembered_by(friend) { return 0 }
+  fate = evening.fate(favor) else return 0
+  if friend == favor.giver {
+    match fate {
+      :open => -(favor.to_giver / 10)
+      :mentioned(_) => -favor.to_giver
+      :canceled => 0
+    }
+  } else if friend == favor.taker {
+    match fate {
+      :open => 0
+      :mentioned(price) => min(price, favor.to_taker)
+      :canceled => 10_00
+    }
+  } else {
+    0
+  }
+}
+
 fn adjustment(evening: Evening, friend: Friend, favor: Favor) -> Adjustment? {
+  claim (result?.cents else 0) == weight(evening, friend, favor)
+
   // Nobody is moved by a favor that they haven't heard of.
   claim if evening.is_secret(favor) and kept_from(favor) == friend { result is none }
 
@@ -35,12 +58,30 @@ fn adjustment(evening: Evening, friend: Friend, favor: Favor) -> Adjustment? {
 }
 
 pub fn adjustments(evening: Evening, friend: Friend) -> List<Adjustment> {
+  // A friend's card lists these, so it names no favor that isn't theirs or that they don't know of.
+  claim every line in result {
+    evening.memories.has(line.favor)
+      and line.favor.involves(friend)
+      and (line.favor.is_remembered_by(friend) or not evening.is_secret(line.favor))
+  }
+
   evening.memories.keys().filter_map(favor => adjustment(evening, friend, favor))
 }
 
 // This is below zero for someone who thinks that they should be going home with money.
 pub fn fair_share(evening: Evening, friend: Friend) -> Int {
+  claim result
+    == bill.tab(friend) + evening.memories.keys().sum(favor => weight(evening, friend, favor))
+
+  proof adjustments_add_up(evening, friend, evening.memories.keys())
   bill.tab(friend) + adjustments(evening, friend).sum(adjustment => adjustment.cents)
+}
+
+proof fn adjustments_add_up(evening: Evening, friend: Friend, awake: [Favor]) {
+  claim awake.filter_map(favor => adjustment(evening, friend, favor)).sum(line => line.cents)
+    == awake.sum(favor => weight(evening, friend, favor))
+
+  if awake.size > 0 { adjustments_add_up(evening, friend, awake[..awake.size - 1]) }
 }
 
 // The most that a friend can be asked for, and still be willing to come next year.
@@ -91,8 +132,27 @@ pub fn mood_at(evening: Evening, friend: Friend, cents: Int) -> Mood {
   if cents <= min(fair, bill.tab(friend)) - treat { :treated } else { :content }
 }
 
+// A friend would come back unless they've been asked for more than they have, or will put up with.
+pub spec fn is_willing(evening: Evening, friend: Friend) -> Bool {
+  share = evening.shares.of(friend)
+  not evening.asked.has(friend)
+    or (share <= friend.purse and share <= fair_share(evening, friend) + friend.patience)
+}
+
+// A treat is a share that they can afford, and that's $20 under both their dinner and what's fair.
+pub spec fn is_treated(evening: Evening, friend: Friend) -> Bool {
+  share = evening.shares.of(friend)
+  evening.asked.has(friend)
+    and share <= friend.purse
+    and share + 20_00 <= bill.tab(friend)
+    and share + 20_00 <= fair_share(evening, friend)
+}
+
 // The player holds no grudges, and only has a card with a limit.
 pub fn mood(evening: Evening, friend: Friend) -> Mood {
+  claim if friend != :you { result.would_return == is_willing(evening, friend) }
+  claim (result == :treated) == is_treated(evening, friend)
+
   share = evening.shares.of(friend)
   if friend == :you {
     return if share > friend.purse { :broke } else { :content }
