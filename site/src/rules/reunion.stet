@@ -14,11 +14,62 @@ pub fn Thread.joins(self, a: Friend, b: Friend) -> Bool {
   (@giver == a and @taker == b) or (@giver == b and @taker == a)
 }
 
+// Whether `taker` still owes `giver`, for a favor that's in play or for tonight's dinner.
+spec fn owes(evening: Evening, taker: Friend, giver: Friend) -> Bool {
+  (giver == :you and feelings.is_treated(evening, taker)) or any favor: Favor {
+    evening.is_in_play(favor) and favor.giver == giver and favor.taker == taker
+  }
+}
+
+// Whether `friend` owes, or is owed by, someone in the group.
+spec fn has_debt_with(evening: Evening, friend: Friend, group: [Friend]) -> Bool {
+  any member in group {
+    owes(evening, friend, member) or owes(evening, member, friend)
+  }
+}
+
+spec fn is_real(evening: Evening, thread: Thread) -> Bool {
+  match thread.cause {
+    :favor(favor) =>
+      evening.is_in_play(favor) and thread.giver == favor.giver and thread.taker == favor.taker
+    :treat => thread.giver == :you and feelings.is_treated(evening, thread.taker)
+  }
+}
+
 pub fn threads(evening: Evening) -> List<Thread> {
+  claim every thread in result { is_real(evening, thread) }
+  claim every favor: Favor {
+    if evening.is_in_play(favor) {
+      result.has(Thread { giver: favor.giver, taker: favor.taker, cause: :favor(favor) })
+    }
+  }
+
+  claim every friend: Friend {
+    if feelings.is_treated(evening, friend) {
+      result.has(Thread { giver: :you, taker: friend, cause: :treat })
+    }
+  }
+
   in_play = Favor.all.filter(favor => evening.is_in_play(favor))
   treated = others.filter(friend => feelings.mood(evening, friend) == :treated)
-  in_play.map(favor => Thread { giver: favor.giver, taker: favor.taker, cause: :favor(favor) })
-    + treated.map(friend => Thread { giver: :you, taker: friend, cause: :treat })
+  for_favors =
+    in_play.map(favor => Thread { giver: favor.giver, taker: favor.taker, cause: :favor(favor) })
+  for_dinner = treated.map(friend => Thread { giver: :you, taker: friend, cause: :treat })
+  prove every favor: Favor { in_play.has(favor) == evening.is_in_play(favor) }
+  prove every friend: Friend { treated.has(friend) == feelings.is_treated(evening, friend) }
+  prove every at, favor in in_play {
+    for_favors[at] == Thread { giver: favor.giver, taker: favor.taker, cause: :favor(favor) }
+  }
+
+  prove every favor in in_play {
+    for_favors.has(Thread { giver: favor.giver, taker: favor.taker, cause: :favor(favor) })
+  }
+
+  prove every friend in treated {
+    for_dinner.has(Thread { giver: :you, taker: friend, cause: :treat })
+  }
+
+  for_favors + for_dinner
 }
 
 fn is_tied(threads: [Thread], friend: Friend, group: [Friend]) -> Bool {
@@ -53,7 +104,47 @@ pub fn reach(threads: [Thread], willing: [Friend]) -> List<Friend> {
 }
 
 pub fn guests(evening: Evening) -> List<Friend> {
-  reach(threads(evening), others.filter(friend => feelings.mood(evening, friend).would_return))
+  claim result.first() == Friend.you
+
+  // Each guest is willing, is listed once, and has an open debt with an earlier guest.
+  claim every at in 1..result.size {
+    feelings.is_willing(evening, result[at])
+      and not result[..at].has(result[at])
+      and has_debt_with(evening, result[at], result[..at])
+  }
+
+  // No willing friend who has an open debt with a guest is left out.
+  claim every friend: Friend {
+    if feelings.is_willing(evening, friend) and has_debt_with(evening, friend, result) {
+      result.has(friend)
+    }
+  }
+
+  // Nobody comes back after being asked for more than they could afford.
+  claim every guest in result {
+    guest == :you or not evening.asked.has(guest) or evening.shares.of(guest) <= guest.purse
+  }
+
+  ties = threads(evening)
+  willing = others.filter(friend => feelings.mood(evening, friend).would_return)
+  reached = reach(ties, willing)
+  prove every friend: Friend {
+    friend == :you or willing.has(friend) == feelings.is_willing(evening, friend)
+  }
+
+  prove every taker: Friend {
+    every giver: Friend {
+      if owes(evening, taker, giver) {
+        any thread in ties { thread.giver == giver and thread.taker == taker }
+      }
+    }
+  }
+
+  prove every friend: Friend {
+    if has_debt_with(evening, friend, reached) { is_tied(ties, friend, reached) }
+  }
+
+  reached
 }
 
 // The friends whom no chain of threads joins to the player, whatever anyone's mood.
@@ -67,6 +158,12 @@ pub type Outcome = comes(Thread) | fed_up | broke | drifted | cut_off(from: Frie
 
 // What becomes of one of the player's eight friends.
 pub fn outcome(evening: Evening, friend: Friend) -> Outcome {
+  // The letter in the ending agrees with the table beside it, and gives a debt that's really open.
+  claim if friend != :you { (result is :comes(_)) == guests(evening).has(friend) }
+  claim if result is :comes(thread) {
+    is_real(evening, thread) and (thread.giver == friend or thread.taker == friend)
+  }
+
   match feelings.mood(evening, friend) {
     :fed_up => return :fed_up
     :broke => return :broke
