@@ -2,10 +2,22 @@
 import ./circles { Stake }
 import ./evening { Evening }
 import ./favors { Favor, kept_from }
+import ./friends { Friend }
+import ./rulebook
 
 pub type Answer = yes | no | unaware(of: Favor)
 
+spec fn knows(evening: Evening, friend: Friend, favor: Favor) -> Bool {
+  not (evening.is_secret(favor) and favor.involves(friend)) or favor.is_remembered_by(friend)
+}
+
 pub fn answer(evening: Evening, stake: Stake) -> Answer {
+  // Nobody votes on a favor that they haven't heard of, and anyone else goes by their own values.
+  spec knows_both =
+    knows(evening, stake.friend(), stake.gives_up) and knows(evening, stake.friend(), stake.let_off)
+  claim (result is :unaware(_)) == not knows_both
+  claim (result == :yes) == (knows_both and stake.let_off.to_taker >= stake.gives_up.to_giver)
+
   for favor in [stake.gives_up, stake.let_off] {
     if evening.is_secret(favor) and kept_from(favor) == stake.friend() { return :unaware(favor) }
   }
@@ -16,7 +28,27 @@ pub fn answer(evening: Evening, stake: Stake) -> Answer {
 pub type Prospect = agreed | needs_telling | refused
 
 pub fn prospect(evening: Evening, circle: [Favor]) -> Prospect {
+  // The page offers to cancel a circle of open favors just when the rules would cancel it.
+  spec are_open = every favor in circle { evening.fate(favor) == :open }
+  claim if circles.is_circle(circle) and are_open {
+    (result == :agreed) == rulebook.can_cancel(evening, circle)
+  }
+
   answers = circles.stakes(circle).map(stake => answer(evening, stake))
+
+  // Each favor has both of its people's votes: its giver's, and its taker's just before that.
+  prove if circles.is_circle(circle) and answers.all(answer => answer == :yes) {
+    every at in 0..circle.size { not evening.is_secret(circle[at]) }
+  } by {
+    prove every at in 0..circle.size { not evening.is_secret(circle[at]) } by {
+      spec previous = if at == 0 { circle.size - 1 } else { at - 1 }
+      prove answers[at] == :yes and answers[previous] == :yes
+      prove knows(evening, circle[at].giver, circle[at])
+      prove circle[previous].giver == circle[at].taker
+      prove knows(evening, circle[at].taker, circle[at])
+    }
+  }
+
   if answers.has(:no) { return :refused }
   if answers.all(answer => answer == :yes) { :agreed } else { :needs_telling }
 }

@@ -16,7 +16,7 @@ pub spec fn allows(evening: Evening, move: Move) -> Bool {
   }
 }
 
-spec fn can_cancel(evening: Evening, circle: [Favor]) -> Bool {
+pub spec fn can_cancel(evening: Evening, circle: [Favor]) -> Bool {
   are_in_play = every favor in circle { evening.is_in_play(favor) }
   everyone_accepts = every at in 0..circle.size {
     circle[(at + 1) % circle.size].to_taker >= circle[at].to_giver
