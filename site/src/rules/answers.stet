@@ -1,7 +1,7 @@
 // What each person in a circle would say if the player proposed canceling it.
 import ./circles { Stake }
 import ./evening { Evening }
-import ./favors { Favor, kept_from }
+import ./favors { Favor }
 import ./friends { Friend }
 import ./rulebook
 
@@ -19,7 +19,7 @@ pub fn answer(evening: Evening, stake: Stake) -> Answer {
   claim (result == :yes) == (knows_both and stake.let_off.to_taker >= stake.gives_up.to_giver)
 
   for favor in [stake.gives_up, stake.let_off] {
-    if evening.is_secret(favor) and kept_from(favor) == stake.friend() { return :unaware(favor) }
+    if evening.is_unaware(stake.friend(), favor) { return :unaware(favor) }
   }
 
   if stake.is_accepted() { :yes } else { :no }

@@ -110,6 +110,14 @@ pub fn Evening.is_secret(self, favor: Favor) -> Bool {
   kept_from(favor) is not none and @memories.get(favor)?.is_told == false
 }
 
+// Whether the favor has come up behind this friend's back, so that they can have no view of it.
+pub fn Evening.is_unaware(self, friend: Friend, favor: Favor) -> Bool {
+  claim result
+    == (@is_secret(favor) and favor.involves(friend) and not favor.is_remembered_by(friend))
+
+  @is_secret(favor) and kept_from(favor) == friend
+}
+
 // A favor is in play if it has come up, both of its people know of it, and it hasn't been spent.
 pub fn Evening.is_in_play(self, favor: Favor) -> Bool {
   claim result == (@memories.has(favor) and not @is_secret(favor) and not @is_spent(favor))

@@ -45,7 +45,7 @@ fn adjustment(evening: Evening, friend: Friend, favor: Favor) -> Adjustment? {
   // Nobody is moved by a favor that they haven't heard of.
   claim if evening.is_secret(favor) and kept_from(favor) == friend { result is none }
 
-  if evening.is_secret(favor) and kept_from(favor) == friend { return none }
+  if evening.is_unaware(friend, favor) { return none }
   (reason, cents): (Reason, Int) = match try evening.fate(favor) {
     :open if friend == favor.giver => (:nagging, -nag(favor))
     :mentioned(_) if friend == favor.giver => (:called_in, -Int(favor.to_giver))

@@ -51,3 +51,25 @@ test "the player is warned when a circle would cut someone loose" {
   choose(tab, "It’s part of a circle")
   expect tab.has_text(css(".choice"), "No thread would lead from you to Gus.")
 }
+
+test "Theo can't vote on the envelope, or give its value, until he's told" {
+  tab = open_tab("/")
+  for (name, dollars) in [
+    ("Priya", "30"), ("Felix", "70"), ("Noor", "40"), ("Noor", "40"), ("Noor", "30"),
+  ] {
+    ask(tab, name, dollars)
+  }
+
+  propose(tab, "Noor", "30")
+  choose(tab, "It’s part of a circle")
+  expect tab.texts(css(".vote :is(b, strong)")) == [
+    "Theo doesn’t know",
+    "Noor accepts", "$250", "$100",
+    "Felix accepts", "$120", "$80",
+    "Priya accepts", "$600", "$500",
+  ]
+  expect tab.count(css(".choice")) == 0
+  tab.click("Tell Theo")
+  expect tab.texts(css(".vote :is(b, strong)"))[..3] == ["Theo accepts", "$380", "$50"]
+  expect tab.texts(css(".choice b")) == ["Cancel the circle"]
+}

@@ -4,7 +4,7 @@ import ../art/looks { Face }
 import ../art/people { Portrait }
 import ../art/scenes { Scene }
 import ../game
-import ../rules/favors { Favor, Side, kept_from }
+import ../rules/favors { Favor, Side }
 import ../rules/money
 import ./choices { Choices }
 import ./stories
@@ -39,7 +39,7 @@ pub view Flashback(favor: Favor) {
 
 view Opinion(favor: Favor, side: Side) {
   friend = favor.person(side)
-  is_unaware = game.evening.is_secret(favor) and kept_from(favor) == friend
+  is_unaware = game.evening.is_unaware(friend, favor)
 
   // When the giver puts the higher value on it, there's something to argue about.
   face: Face = if is_unaware {

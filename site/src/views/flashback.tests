@@ -1,5 +1,5 @@
 import test_tabs { css, open_tab }
-import ../helpers { ask, propose }
+import ../helpers { ask, choose, payments, propose }
 import ../rules/favors { Favor, kept_from }
 import ../rules/friends { Friend }
 
@@ -18,6 +18,46 @@ test "someone who never found out has no value to give" {
   propose(tab, "Dee", "80")
   expect tab.texts(css(".opinion :is(b, strong)"))
     == ["June doesn’t know.", "?", "Dee says", "$450"]
+}
+
+test "Theo has no words and no value for the envelope until he's told" {
+  tab = open_tab("/")
+  ask(tab, "Noor", "40")
+  propose(tab, "Noor", "40")
+  opinions = css(".opinion :is(b, q, strong)")
+  expect tab.texts(opinions) == [
+    "Noor says", "I’d had a good month for tips.", "$100",
+    "Theo doesn’t know.", "What are you two whispering about?", "?",
+  ]
+  expect not tab.screen().contains("$380")
+  choose(tab, "Tell Theo")
+  expect tab.texts(opinions) == [
+    "Noor says", "I’d had a good month for tips.", "$100",
+    "Theo says", "I’d have been sleeping in my car.", "$380",
+  ]
+  expect tab.screen().contains("$380")
+}
+
+test "telling one secret moves no money, and leaves the other two unheard of" {
+  secrets = [
+    ("The ruined coat: Dee owes June", "June", "? $450", "$120 $450"),
+    ("The envelope: Theo owes Noor", "Theo", "$100 ?", "$100 $380"),
+    ("The goldfish: You owe June", "June", "? $45", "$20 $45"),
+  ]
+  tab = open_tab("/")
+  for name in ["Dee", "Noor", "Noor", "Theo", "Theo", "Theo"] { ask(tab, name, "40") }
+
+  (told, unaware, _, _) = secrets[each(0..3)]
+  tab.click(told)
+  choose(tab, "Tell {unaware}")
+  choose(tab, "Let it lie")
+  expect payments(tab) == "$525.66 $40.00 $0.00 $0.00 $40.00 $0.00 $0.00 $40.00 $0.00"
+  for (token, _, if_untold, if_told) in secrets {
+    tab.click(token)
+    expect tab.texts(css(".opinion strong")).join(" ")
+      == if token == told { if_told } else { if_untold }
+    tab.press("escape")
+  }
 }
 
 test "a friend with nothing left to remember says so" {
