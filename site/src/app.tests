@@ -1,4 +1,4 @@
-import test_tabs { css, open_tab }
+import test_tabs { BrowserTab, css, open_tab }
 import ./helpers { ask, ask_everyone, choose, payments, propose, share_field }
 
 with test_tabs
@@ -97,6 +97,60 @@ test "two tabs play one game, and can't both spend a favor" {
   ask(second, "Gus", "80")
   expect payments(first) == "$485.66 $0.00 $0.00 $80.00 $0.00 $0.00 $80.00 $0.00 $0.00"
   expect payments(second) == payments(first)
+}
+
+// Saves moves as another tab would, in the instant before this one hears of them.
+fn save_unheard(tab: BrowserTab, moves: [Str]) {
+  tab.store(:local, "nine-friends", "\{\"moves\":[{moves.join(",")}]}", is_heard: false)
+}
+
+test "a favor that another tab has just spent isn't spent again" {
+  tab = open_tab("/")
+  propose(tab, "Priya", "30")
+  save_unheard(tab, [`{"ask":["priya",3000]}`, `{"mention":["couch","taker"]}`])
+  choose(tab, "Mention it for $50")
+  expect payments(tab) == "$560.24 $0.00 $0.00 $85.42 $0.00 $0.00 $0.00 $0.00 $0.00"
+  expect tab.count(css(".toast")) == 0 and tab.count(css(".choice")) == 0
+}
+
+test "a circle that another tab has just broken isn't canceled" {
+  tab = open_tab("/")
+  ask(tab, "Gus", "80")
+  propose(tab, "Noor", "10")
+  choose(tab, "It’s part of a circle")
+  save_unheard(tab, [
+    `{"ask":["gus",8000]}`,
+    `{"ask":["noor",1000]}`,
+    `{"mention":["cat","giver"]}`,
+  ])
+  choose(tab, "Cancel the circle")
+  expect tab.count(css(".toast")) == 0 and tab.count(css(".choice")) == 0
+  expect tab.count(css(".token")) == 1
+}
+
+test "a share that another tab has just left no room for is refused" {
+  tab = open_tab("/")
+  save_unheard(tab, [`{"ask":["marcus",60000]}`])
+  propose(tab, "Dee", "80")
+  expect payments(tab) == "$45.66 $0.00 $600.00 $0.00 $0.00 $0.00 $0.00 $0.00 $0.00"
+  expect tab.count(css("dialog")) == 0
+}
+
+test "a share brings up its own flashback, though another tab has just woken one" {
+  tab = open_tab("/")
+  save_unheard(tab, [`{"ask":["marcus",10000]}`])
+  propose(tab, "Dee", "80")
+  expect payments(tab).starts_with("$465.66 $80.00 $100.00")
+  expect tab.texts(css("dialog :is(.eyebrow, h2)")) == ["Dee remembers", "The ruined coat"]
+}
+
+test "a share brings up its own flashback, though another tab has just started over" {
+  tab = open_tab("/")
+  ask(tab, "Marcus", "100")
+  save_unheard(tab, [])
+  propose(tab, "Dee", "80")
+  expect payments(tab).starts_with("$565.66 $80.00 $0.00")
+  expect tab.texts(css("dialog :is(.eyebrow, h2)")) == ["Dee remembers", "The ruined coat"]
 }
 
 test "a save that breaks the rules is played only as far as they allow" {

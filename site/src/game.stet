@@ -3,6 +3,7 @@ import json { Json }
 import storage
 import widgets/toasts
 import ./rules/answers
+import ./rules/evening { Evening }
 import ./rules/favors { Favor, Side }
 import ./rules/friends { Friend }
 import ./rules/money
@@ -46,35 +47,36 @@ pub fn show(overlay: Overlay) { @overlay = overlay }
 
 pub fn close() { @overlay = none }
 
-// Returns false if the rules refuse the move, as they may if another tab has played meanwhile.
-fn make(move: Move) -> Bool {
+// Returns the evening that the move was made on, or none if the rules refuse it. If another tab has
+// just played, that may not be the evening that this one was showing.
+fn make(move: Move) -> Evening? {
   @saved.change(it => {
     before = moves.replay(it.moves)
-    after = moves.after(before, move) else return false
+    after = try moves.after(before, move)
 
     // A move that changed nothing would be a step of Undo that did nothing.
     if after != before { it.moves.push(copy move) }
-    true
+    some(before)
   })
 }
 
 pub fn ask(friend: Friend, cents: Size) {
-  known_before = @evening.memories.size
-  if not make(:ask(friend, cents)) { return }
-  if @evening.memories.keys().get(known_before) is some(woken) { show(:flashback(woken)) }
+  before = make(:ask(friend, cents)) else return
+  woken = @evening.memories.keys().first_where(favor => not before.memories.has(favor))
+  if woken is some(favor) { show(:flashback(favor)) }
 }
 
 // The dialog stays open, since there's now more that can be done with the favor.
 pub fn tell(favor: Favor) { _ = make(:tell(favor)) }
 
 pub fn mention(favor: Favor, side: Side) {
-  if not make(:mention(favor, side)) { return }
+  if make(:mention(favor, side)) is none { return }
   close()
   toasts.show("It’s on the bill for {money.spoken(favor.price(side))}, and that favor is spent.")
 }
 
 pub fn cancel(circle: [Favor]) {
-  if not make(:cancel(copy circle)) { return }
+  if make(:cancel(copy circle)) is none { return }
   close()
   toasts.show(
     "Everyone laughs. {circle.size} old debts are gone, and no money moved.",

@@ -171,7 +171,7 @@ pub fn Evening.ask(edit self, friend: Friend, cents: Size) -> Favor? {
     not old @memories.has(favor) and @memories.get(favor) == Memory { raised_by: friend }
   }
 
-  // No other favor wakes. The new one goes last, which is where the page looks for it.
+  // No other favor wakes. The new one goes last, so that they stay in the order that they came up.
   claim if succeeds {
     match result {
       some(favor) => @memories.keys() == old @memories.keys() + [favor]
