@@ -65,11 +65,16 @@ pub fn adjustments(evening: Evening, friend: Friend) -> List<Adjustment> {
       and (line.favor.is_remembered_by(friend) or not evening.is_secret(line.favor))
   }
 
+  // No favor is worth more than $1,000, so adding these up can't overflow.
+  claim result.size <= evening.memories.size
+  claim every line in result { -1000_00 <= line.cents <= 1000_00 }
+
   evening.memories.keys().filter_map(favor => adjustment(evening, friend, favor))
 }
 
 // This is below zero for someone who thinks that they should be going home with money.
 pub fn fair_share(evening: Evening, friend: Friend) -> Int {
+  claim never panics
   claim result
     == bill.tab(friend) + evening.memories.keys().sum(favor => weight(evening, friend, favor))
 

@@ -72,6 +72,11 @@ pub fn after(evening: Evening, move: Move) -> Evening? {
 pub fn replay(moves: [Move]) -> Evening {
   claim identical(result, in_turn(moves))
 
+  // A save is played each time that the page loads, so one that broke this would lock the player
+  // out.
+  claim never panics
+  claim terminates
+
   // However the game went, a paid check never leaves the player with more than their card takes.
   claim if result.is_paid { result.can_pay() }
 

@@ -97,6 +97,8 @@ pub fn reach(threads: [Thread], willing: [Friend]) -> List<Friend> {
 
   var reached: List<Friend> = [:you]
   loop {
+    decreases willing.count(friend => not reached.has(friend))
+
     next =
       willing.first_where(friend => not reached.has(friend) and is_tied(threads, friend, reached))
     reached.push(next else return reached)
@@ -104,6 +106,8 @@ pub fn reach(threads: [Thread], willing: [Friend]) -> List<Friend> {
 }
 
 pub fn guests(evening: Evening) -> List<Friend> {
+  claim never panics
+  claim terminates
   claim result.first() == Friend.you
 
   // Each guest is willing, is listed once, and has an open debt with an earlier guest.
