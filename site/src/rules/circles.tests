@@ -24,3 +24,28 @@ test "leaving favors out leaves out just the circles that they're in" (left_out:
   kept = Favor.all.filter(favor => not left_out.has(favor))
   expect find(kept) == find(Favor.all).filter(circle => circle.all(favor => kept.has(favor)))
 }
+
+// Whether the favors, in any order, make one ring. This shares no code with `find`.
+fn make_one_ring(favors: [Favor]) -> Bool {
+  first = favors.first() else return false
+  if Set.of(favors.map(favor => favor.taker)).size < favors.size { return false }
+  var creditor = first.giver, steps = 1
+  while creditor != first.taker and steps <= favors.size {
+    next = favors.first_where(favor => favor.taker == creditor) else return false
+    creditor = next.giver
+    steps += 1
+  }
+
+  steps == favors.size
+}
+
+test "the circles that are found are just those that trying every set of favors gives" {
+  var rings = List<List<Favor>>()
+  for bits in 0..(1 << Favor.all.size) {
+    chosen = Favor.all.filter(favor => (bits >> Int(favor)) & 1 == 1)
+    if make_one_ring(chosen) { rings.push(chosen) }
+  }
+
+  found = find(Favor.all).map(circle => circle.sorted_by(favor => Int(favor)))
+  expect found.size == rings.size and rings.all(ring => found.has(ring))
+}

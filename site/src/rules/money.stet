@@ -39,3 +39,8 @@ test "each part is within a cent of its exact proportion" (amount: u16, extra: L
     expect (part * whole - Int(amount) * weights[at]).abs() < whole
   }
 }
+
+test "an amount reads back as the same number of cents" (cents: u32) {
+  expect exact(cents).replace("$", "").replace(".", "").to_int() == Int(cents)
+  expect exact(cents).find('.') == exact(cents).size - 3
+}

@@ -1,6 +1,8 @@
 import ./answers
 import ./bill
 import ./favors { kept_from }
+import ./feelings
+import ./forecast { Change }
 import ./friends { others }
 import ./reunion
 
@@ -98,5 +100,62 @@ test "in any game, circles leave nobody worse off, and what the page predicts is
   guests = reunion.guests(evening)
   for friend in others {
     expect guests.has(friend) == (reunion.outcome(evening, friend) is :comes(_))
+  }
+}
+
+// Who is adrift, worked out by spreading from the player nine times over, without any `Thread`.
+fn plainly_adrift(evening: Evening) -> List<Friend> {
+  treated = others.filter(friend => feelings.mood(evening, friend) == :treated)
+  var joined = Set.of(treated + [Friend.you])
+  for _ in 0..9 {
+    for favor in Favor.all {
+      if evening.is_in_play(favor) and (joined.has(favor.giver) or joined.has(favor.taker)) {
+        joined.add(favor.giver)
+        joined.add(favor.taker)
+      }
+    }
+  }
+
+  others.filter(friend => not joined.has(friend))
+}
+
+// Acts out a forecast on what the player can see, and expects to arrive where the move did.
+fn expect_comes_true(changes: [Change], before: Evening, now: Evening) {
+  var lines = copy before.shares.lines, adrift = plainly_adrift(before)
+  var willing = others.filter(friend => feelings.mood(before, friend).would_return)
+  for change in changes {
+    match change {
+      :pays(friend, extra) => lines[Int(friend)] += extra
+      :adrift(friends) => adrift.extend(friends)
+      :joined(friends) => adrift.retain(friend => not friends.has(friend))
+      :won_back(friend) => willing.push(friend)
+      :fed_up(friend) | :broke(friend) => {
+        expect (change is :broke(_)) == (now.shares.of(friend) > friend.purse)
+        willing.retain(other => other != friend)
+      }
+      :beyond_pleasing(friend) => {
+        expect feelings.mood_at(before, friend, 0).would_return
+        expect not feelings.mood_at(now, friend, 0).would_return
+
+        // Someone who hasn't been asked yet has no share to be upset by.
+        if now.asked.has(friend) { willing.retain(other => other != friend) }
+      }
+    }
+  }
+
+  expect lines == now.shares.lines
+  expect adrift.sorted_by(friend => Int(friend)) == plainly_adrift(now)
+  expect willing.sorted_by(friend => Int(friend))
+    == others.filter(friend => feelings.mood(now, friend).would_return)
+}
+
+test "in any game, every forecast comes true" (starts_out: Bool, steps: List<Step>) {
+  var evening = replay(if starts_out { everything_out() } else { [] })
+  for step in steps {
+    move = as_move(evening, step) else continue
+    now = after(evening, move) else copy evening
+    expect_comes_true(forecast.changes(evening, move), evening, now)
+    expect reunion.adrift(now) == plainly_adrift(now)
+    evening = now
   }
 }
