@@ -37,6 +37,15 @@ test "an amount that's blank, negative, not money or more than the bill can't be
   expect payments(tab).starts_with("$645.66 $0.00")
 }
 
+test "all that's left can be asked for, and the form never opens on more than that" {
+  tab = open_tab("/")
+  ask(tab, "Marcus", "600")
+  tab.click("Dee")
+  expect tab.value(share_field) == "45.66"
+  tab.click("Ask Dee to pay")
+  expect payments(tab) == "$0.00 $45.66 $600.00 $0.00 $0.00 $0.00 $0.00 $0.00 $0.00"
+}
+
 test "a half-typed amount doesn't follow the player to another friend" {
   tab = open_tab("/")
   tab.click("Dee")

@@ -34,6 +34,51 @@ test "someone who hasn't been asked yet keeps the benefit of a mention" {
   expect tab.value(share_field) == "5.42"
 }
 
+test "someone who hasn't been asked yet keeps the cost of a mention" {
+  tab = open_tab("/")
+  propose(tab, "Theo", "60")
+  choose(tab, "Mention it for $50")
+  tab.click("Priya")
+  expect tab.value(share_field) == "84.15"
+}
+
+test "each price has its own forecast" {
+  tab = open_tab("/")
+  ask(tab, "Priya", "30")
+  propose(tab, "Priya", "30")
+  expect tab.texts(css(".choice :is(b, small)"))[..4] == [
+    "Mention it for $60",
+    "That’s Felix’s figure. You pay $60 less. Priya pays $60 more. Priya would be fed up with that share.",
+    "Mention it for $35",
+    "That’s Priya’s figure. You pay $35 less. Priya pays $35 more.",
+  ]
+}
+
+test "a mention that's capped at the giver's dinner is announced at that price" {
+  tab = open_tab("/")
+  propose(tab, "Priya", "30")
+  choose(tab, "Mention it for $55.42")
+  expect tab.has_text(css(".toast"), "It’s on the bill for $55.42, and that favor is spent.")
+}
+
+test "a secret only nags at a giver who knows of it, and the choices say so" {
+  telling = "Then it can be mentioned or canceled, and until it is, it ties the two together."
+  tab = open_tab("/")
+  ask(tab, "Noor", "40")
+  propose(tab, "Noor", "40")
+  expect tab.texts(css(".choice small"))
+    == [telling, "A secret ties nobody to anybody. It nags at Noor, who wants $10 off the bill."]
+  choose(tab, "Keep it quiet")
+  for _ in 0..2 { ask(tab, "Theo", "40") }
+
+  // The goldfish ties June to the player, and nothing ties her to anyone else.
+  propose(tab, "Theo", "40")
+  expect tab.texts(css(".choice small")) == [
+    "{telling} It will nag at June. A thread would lead from you to June.",
+    "A secret ties nobody to anybody.",
+  ]
+}
+
 test "a favor that's left to lie shows in the giver's sum" {
   tab = open_tab("/")
   propose(tab, "Marcus", "141.76")

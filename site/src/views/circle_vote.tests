@@ -1,5 +1,5 @@
 import test_tabs { css, open_tab }
-import ../helpers { ask, choose, payments, propose }
+import ../helpers { ask, cancel, choose, payments, propose }
 
 with test_tabs
 
@@ -50,6 +50,32 @@ test "the player is warned when a circle would cut someone loose" {
   propose(tab, "Noor", "10")
   choose(tab, "It’s part of a circle")
   expect tab.has_text(css(".choice"), "No thread would lead from you to Gus.")
+}
+
+test "a favor that's been canceled offers no way to spend it again" {
+  tab = open_tab("/")
+  ask(tab, "Gus", "80")
+  ask(tab, "Noor", "10")
+  cancel(tab, "Noor → Gus → Noor")
+  tab.click("Favors (2)")
+  expect tab.texts(css(".entry em")) == ["Canceled", "Canceled"]
+  tab.click(css(".entry b", text: "The piano"))
+  expect tab.count(css(".choice")) == 0
+  expect tab.is_visible("This was canceled in a circle. It’s spent, and can’t be used again.")
+}
+
+test "the circles are listed with the most promising first" {
+  tab = open_tab("/")
+  for name in ["Felix", "Priya", "Priya", "Marcus", "Dee", "June", "Gus", "Noor"] {
+    ask(tab, name, "10")
+  }
+
+  tab.click("Circles (3)")
+  expect tab.texts(css(".entry :is(b, small)")) == [
+    "Noor → Gus → Noor", "Everyone would accept",
+    "Marcus → Dee → June → Marcus", "Someone has to be told first",
+    "Felix → Priya → Felix", "Someone refuses",
+  ]
 }
 
 test "Theo can't vote on the envelope, or give its value, until he's told" {

@@ -1,5 +1,5 @@
 import test_tabs { BrowserTab, css, open_tab, wait }
-import ../helpers { ask, ask_everyone, cancel, choose, payments }
+import ../helpers { ask, ask_everyone, cancel, choose, payments, propose }
 
 with test_tabs
 
@@ -67,6 +67,39 @@ test "the ending leaves a chair empty for each friend who stays away, and says w
     "Couldn’t afford last year’s dinner, and won’t risk another.",
   ]
   expect tab.count(css(".strand")) == 3
+}
+
+test "a friend who's content, but owes and is owed nothing, drifts away" {
+  tab = open_tab("/")
+  clear_the_air(tab)
+  cancel(tab, "Noor → Gus → Noor")
+  ask_everyone(tab, "100 166 47 15 85 85 55 75")
+  tab.click("Pay the check")
+  expect tab.texts(css(".vacant b")) == ["Noor"]
+  expect tab.texts(css(".absent :is(b, small)"))
+    == ["Noor stays away.", "No hard feelings, but no open debt to bring them back."]
+}
+
+test "the ending counts the favors that were mentioned" {
+  tab = open_tab("/")
+  propose(tab, "Priya", "30")
+  choose(tab, "Mention it for $50")
+  ask_everyone(tab, what_they_had)
+  tab.click("Pay the check")
+  expect tab.is_visible("Of the 9 favors that came up, you mentioned 1, canceled 0 and let 8 lie.")
+}
+
+test "the headline counts the guests" {
+  expect [1, 2, 3, 5, 6, 7, 8, 9].map(count => Text(epilogues.headline(count))) == [
+    "A table for one.",
+    "Dinner for two.",
+    "A smaller table will do.",
+    "A smaller table will do.",
+    "Most of the old crowd.",
+    "Most of the old crowd.",
+    "One empty chair.",
+    "The same table, please.",
+  ]
 }
 
 test "the ending outlasts a reload, and can be taken back or played again" {

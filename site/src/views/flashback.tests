@@ -81,6 +81,10 @@ test "all sixteen favors come up in the end, each with its own drawing" {
         else panic("no such favor")
       seen.add(favor)
 
+      // The friend who was asked is the one who raises it, and they knew about it.
+      expect tab.texts(css("dialog .eyebrow")) == ["{name} remembers"]
+      expect Friend.all.any(friend => friend.label == name and favor.is_remembered_by(friend))
+
       // The picture has everyone who remembers the favor, and nobody who had no part in it.
       for friend in Friend.all {
         is_drawn = tab.count(css(".scene [data-friend={friend.name}]")) > 0
