@@ -43,9 +43,7 @@ pub fn prospect(evening: Evening, circle: [Favor]) -> Prospect {
     prove every at in 0..circle.size { not evening.is_secret(circle[at]) } by {
       spec previous = if at == 0 { circle.size - 1 } else { at - 1 }
       prove answers[at] == :yes and answers[previous] == :yes
-      prove knows(evening, circle[at].giver, circle[at])
       prove circle[previous].giver == circle[at].taker
-      prove knows(evening, circle[at].taker, circle[at])
     }
   }
 
