@@ -65,7 +65,7 @@ proof fn repaid_by(before: Evening, after: Evening, lost: Favor, debt: Favor) {
 }
 
 // Whoever loses a favor loses no other, and is let off a debt that they value at least as much.
-pub spec fn cancels_fairly(before: Evening, after: Evening) -> Bool {
+spec fn cancels_fairly(before: Evening, after: Evening) -> Bool {
   every lost: Favor {
     if is_newly_canceled(before, after, lost) {
       is_only_loss = every other: Favor {
