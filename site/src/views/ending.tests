@@ -115,6 +115,16 @@ test "the ending outlasts a reload, and can be taken back or played again" {
   expect payments(tab).starts_with("$645.66 $0.00") and tab.is_visible("Favors (0)")
 }
 
+test "playing the evening again asks first" {
+  tab = open_tab("/")
+  ask_everyone(tab, what_they_had)
+  tab.click("Pay the check")
+  tab.click("Play the evening again")
+  tab.press("escape")
+  tab.reload()
+  expect tab.is_visible("A table for one.")
+}
+
 test "on a phone, the ending opens on the table" {
   set_time_limit(120s)
   tab = open_tab("/")
