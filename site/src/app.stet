@@ -12,6 +12,9 @@ import ./views/notebook { Notebook }
 import ./views/receipt { Receipt }
 import ./views/threads { Legend }
 
+// Undo can't bring a game back, so no button erases one without asking.
+claim before game.start_over() { dialog.confirm returned true }
+
 view Page() {
   <div class="restaurant light">
     <Masthead/>
