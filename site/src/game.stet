@@ -1,6 +1,7 @@
 // The game in progress, which is kept in the browser.
 import json { Json }
 import storage
+import widgets/dialog
 import widgets/toasts
 import ./rules/answers
 import ./rules/evening { Evening }
@@ -88,7 +89,21 @@ pub fn pay() { _ = make(:pay) }
 
 pub fn undo() { @saved.change(it => _ = it.moves.pop()) }
 
-pub fn start_over() {
+pub action confirm_start_over() {
+  skip if running
+
+  detail = "The check goes back to the waiter, and every favor goes back to sleep."
+  if await dialog.confirm(
+    "Start the evening over?",
+    detail: detail,
+    accept: "Yes, start over",
+    is_destructive: true,
+  ) {
+    start_over()
+  }
+}
+
+fn start_over() {
   @saved.set(Saved {})
   @selected = :you
   @leaf = :person

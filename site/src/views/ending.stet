@@ -25,7 +25,9 @@ pub view Ending() {
       </ul>
       <p class="note">{tally()}</p>
       <footer class="row">
-        <button class="primary" on.click={game.start_over()}>"Play the evening again"</button>
+        <button class="primary" on.click={game.confirm_start_over()}>
+          "Play the evening again"
+        </button>
         <button on.click={game.undo()}>"Go back to before you paid"</button>
       </footer>
     </section>

@@ -112,6 +112,7 @@ test "the ending outlasts a reload, and can be taken back or played again" {
   expect payments(tab).starts_with("$48.97 $82.48")
   tab.click("Pay the check")
   tab.click("Play the evening again")
+  tab.click("Yes, start over")
   expect payments(tab).starts_with("$645.66 $0.00") and tab.is_visible("Favors (0)")
 }
 

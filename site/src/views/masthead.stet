@@ -1,6 +1,5 @@
 // The title, and the buttons that apply to the whole game.
 import icons { Icon }
-import widgets/dialog
 import ../game
 
 pub view Masthead() {
@@ -12,7 +11,7 @@ pub view Masthead() {
         label="Start over"
         icon={icons.rotate_ccw}
         is_enabled={game.has_begun}
-        on.use={confirm_start_over()}
+        on.use={game.confirm_start_over()}
       />
       <Tool label="How it works" icon={icons.circle_question_mark} on.use={game.show(:help)}/>
     </div>
@@ -24,18 +23,4 @@ view Tool(label: Str, icon: icons.Drawing, is_enabled: Bool = true, on.use) {
     <Icon name={icon}/>
     <span class="wide-only">{label}</span>
   </button>
-}
-
-action confirm_start_over() {
-  skip if running
-
-  detail = "The check goes back to the waiter, and every favor goes back to sleep."
-  if await dialog.confirm(
-    "Start the evening over?",
-    detail: detail,
-    accept: "Yes, start over",
-    is_destructive: true,
-  ) {
-    game.start_over()
-  }
 }
