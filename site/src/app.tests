@@ -162,6 +162,16 @@ test "a share brings up its own flashback, though another tab has just started o
   expect tab.texts(css("dialog :is(.eyebrow, h2)")) == ["Dee remembers", "The ruined coat"]
 }
 
+test "a tab that still shows the ending doesn't undo a move of the next game" {
+  tab = open_tab("/")
+  ask_everyone(tab, "100 166 47 15 85 85 55 75")
+  tab.click("Pay the check")
+  save_unheard(tab, [`{"ask":["marcus",10000]}`, `{"ask":["dee",8000]}`])
+  tab.click("Go back to before you paid")
+  expect payments(tab).starts_with("$465.66 $80.00 $100.00")
+  expect tab.has_text(css(".toast"), "Another tab has played since, so nothing was taken back.")
+}
+
 test "a save that breaks the rules is played only as far as they allow" {
   tab = open_tab("/")
   mention = `{"mention":["couch","giver"]}`
