@@ -12,8 +12,8 @@ import ./views/notebook { Notebook }
 import ./views/receipt { Receipt }
 import ./views/threads { Legend }
 
-// Undo can't bring a game back, so no button erases one without asking.
-claim before game.start_over() { dialog.confirm returned true }
+// There's no Redo, so no button takes back more than one move at a time without asking.
+claim before game.rewind(seen, kept) { kept == seen.size - 1 or dialog.confirm returned true }
 
 view Page() {
   <div class="restaurant light">

@@ -172,6 +172,30 @@ test "a tab that still shows the ending doesn't undo a move of the next game" {
   expect tab.has_text(css(".toast"), "Another tab has played since, so nothing was taken back.")
 }
 
+test "a yes to starting over doesn't cover what another tab played while the question was up" {
+  first = open_tab("/")
+  second = open_tab("/")
+  ask(first, "June", "60")
+  first.click("Start over")
+  ask(second, "Dee", "80")
+  first.click("Yes, start over")
+  expect payments(first).starts_with("$505.66 $80.00") and payments(second) == payments(first)
+}
+
+test "a game goes on, with Undo, while it can't be saved, and is saved once it can be" {
+  tab = open_tab("/")
+  ask(tab, "Marcus", "150")
+  tab.set_storage_full(true)
+  ask(tab, "Dee", "80")
+  ask(tab, "Gus", "80")
+  expect tab.screen().contains("couldn't be saved")
+  tab.click("Undo")
+  tab.set_storage_full(false)
+  ask(tab, "Noor", "30")
+  tab.reload()
+  expect payments(tab) == "$385.66 $80.00 $150.00 $0.00 $0.00 $0.00 $0.00 $30.00 $0.00"
+}
+
 test "a save that breaks the rules is played only as far as they allow" {
   tab = open_tab("/")
   mention = `{"mention":["couch","giver"]}`

@@ -87,11 +87,31 @@ pub fn cancel(circle: [Favor]) {
 
 pub fn pay() { _ = make(:pay) }
 
-pub fn undo() { @saved.change(it => _ = it.moves.pop()) }
+// Cuts the game down to its first `kept` moves. A tab may miss another's saves while it's frozen,
+// so this returns false, and does nothing, if the game is no longer the one that the player saw.
+fn rewind(seen: [Move], kept: Size) -> Bool {
+  is_same_game = @saved.change(it => {
+    if it.moves != seen { return false }
+    it.moves.truncate(kept)
+    true
+  })
+
+  if not is_same_game {
+    toasts.show("Another tab has played since, so nothing was taken back.")
+  }
+
+  is_same_game
+}
+
+pub fn undo() {
+  seen = copy @saved.value.moves
+  if not seen.is_empty() { _ = rewind(seen, seen.size - 1) }
+}
 
 pub action confirm_start_over() {
   skip if running
 
+  seen = copy @saved.value.moves
   detail = "The check goes back to the waiter, and every favor goes back to sleep."
   if await dialog.confirm(
     "Start the evening over?",
@@ -99,12 +119,12 @@ pub action confirm_start_over() {
     accept: "Yes, start over",
     is_destructive: true,
   ) {
-    start_over()
+    start_over(seen)
   }
 }
 
-fn start_over() {
-  @saved.set(Saved {})
+fn start_over(seen: [Move]) {
+  if not rewind(seen, 0) { return }
   @selected = :you
   @leaf = :person
 }

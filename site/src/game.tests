@@ -14,7 +14,6 @@ test "moves are only ever taken from the game that the player was looking at" (
   meanwhile: (u8, List<(Friend, u8)>)?,
   starts_over: Bool,
 ) {
-  set_time_limit(120s)
   seen = [Move.ask(:dee, 80_00)] + asking(earlier)
   tab = open_blank_tab()
   tab.store(:local, "nine-friends", as_saved(seen))
