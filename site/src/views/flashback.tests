@@ -69,6 +69,22 @@ test "a friend with nothing left to remember says so" {
   expect tab.has_text(css(".forecast"), "They have nothing left to bring up.")
 }
 
+test "a friend's first share brings up a flashback, even if someone else has told it already" {
+  tab = open_tab("/")
+
+  // Marcus is pressed, and brings up the only favor that June knows of.
+  ask(tab, "Marcus", "150")
+  tab.click("June")
+  hint = tab.texts(css(".forecast"))
+  tab.click("Ask June to pay")
+  expect tab.texts(css("dialog :is(.eyebrow, h2)")) == ["June remembers too", "The retyped thesis"]
+  expect hint == ["All that June remembers has already come up, so asking wakes nothing new."]
+  choose(tab, "Let it lie")
+  expect tab.is_visible("Favors (1)")
+  tab.click("The retyped thesis: June owes Marcus")
+  expect tab.texts(css("dialog .eyebrow")) == ["Marcus remembers"]
+}
+
 test "all sixteen favors come up in the end, each with its own drawing" {
   tab = open_tab("/")
   var seen = Set<Favor>()
