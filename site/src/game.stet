@@ -63,8 +63,7 @@ fn make(move: Move) -> Evening? {
 
 pub fn ask(friend: Friend, cents: Size) {
   before = make(:ask(friend, cents)) else return
-  woken = @evening.memories.keys().first_where(favor => not before.memories.has(favor))
-  if woken is some(favor) { show(:flashback(favor)) }
+  if before.brings_up(friend, cents) is some(favor) { show(:flashback(favor)) }
 }
 
 // The dialog stays open, since there's now more that can be done with the favor.

@@ -143,6 +143,20 @@ fn Evening.comes_to_mind(self, friend: Friend, cents: Int) -> Favor? {
   fitting else try asleep.first()
 }
 
+// The favor whose flashback the player sees, on asking a friend for `cents`.
+pub fn Evening.brings_up(self, friend: Friend, cents: Int) -> Favor? {
+  // Every friend gets their say, whatever has come up before their turn.
+  spec has_news = any favor: Favor { favor.is_remembered_by(friend) and not @memories.has(favor) }
+  claim (result is not none) == (has_news or not @asked.has(friend))
+
+  // They know of it, and they only repeat a favor if they have no other.
+  claim if result is some(favor) {
+    favor.is_remembered_by(friend) and @memories.has(favor) == not has_news
+  }
+
+  @comes_to_mind(friend, cents)
+}
+
 // Proposes a friend's share, and returns the favor that it wakes.
 pub fn Evening.ask(edit self, friend: Friend, cents: Size) -> Favor? {
   claim succeeds == (friend != :you and cents <= old @shares.most_to_ask(friend))
@@ -170,6 +184,9 @@ pub fn Evening.ask(edit self, friend: Friend, cents: Size) -> Favor? {
   claim if succeeds and result is some(favor) {
     not old @memories.has(favor) and @memories.get(favor) == Memory { raised_by: friend }
   }
+
+  // It's the one that the player is shown.
+  claim if succeeds and result is not none { result == old @brings_up(friend, cents) }
 
   // No other favor wakes. The new one goes last, so that they stay in the order that they came up.
   claim if succeeds {
