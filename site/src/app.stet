@@ -30,6 +30,7 @@ view Page() {
     }
     match game.overlay {
       some(:flashback(favor)) => <Flashback favor={favor} key={favor}/>
+      some(:retelling(favor, friend)) => <Flashback favor={favor} retold_by={friend} key={favor}/>
       some(:circle(circle)) => <CircleVote circle={circle}/>
       some(:help) => <Help/>
       none => {}

@@ -39,7 +39,7 @@ pub fn select(friend: Friend) {
   Window.focus("notebook")
 }
 
-pub type Overlay = flashback(Favor) | circle(List<Favor>) | help
+pub type Overlay = flashback(Favor) | retelling(Favor, Friend) | circle(List<Favor>) | help
 
 // The dialog that's open.
 pub var overlay: Overlay? = none
@@ -63,7 +63,8 @@ fn make(move: Move) -> Evening? {
 
 pub fn ask(friend: Friend, cents: Size) {
   before = make(:ask(friend, cents)) else return
-  if before.brings_up(friend, cents) is some(favor) { show(:flashback(favor)) }
+  favor = before.brings_up(friend, cents) else return
+  show(if before.memories.has(favor) { :retelling(favor, friend) } else { :flashback(favor) })
 }
 
 // The dialog stays open, since there's now more that can be done with the favor.

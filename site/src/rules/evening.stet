@@ -154,7 +154,9 @@ pub fn Evening.brings_up(self, friend: Friend, cents: Int) -> Favor? {
     favor.is_remembered_by(friend) and @memories.has(favor) == not has_news
   }
 
-  @comes_to_mind(friend, cents)
+  if @comes_to_mind(friend, cents) is some(favor) { return favor }
+  if @asked.has(friend) { return none }
+  Favor.all.first_where(favor => favor.is_remembered_by(friend))
 }
 
 // Proposes a friend's share, and returns the favor that it wakes.

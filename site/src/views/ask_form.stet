@@ -93,7 +93,11 @@ fn first_offer(friend: Friend) -> Int {
 view Forecast(friend: Friend, cents: Int) {
   if not game.evening.asked.has(friend) {
     <p class="forecast">
-      "Ask for more than they had, and they’ll think of what they’re owed. Go easy, and they’ll think of what they owe."
+      if game.evening.asleep_in(friend).is_empty() {
+        "All that {friend.label} remembers has already come up, so asking wakes nothing new."
+      } else {
+        "Ask for more than they had, and they’ll think of what they’re owed. Go easy, and they’ll think of what they owe."
+      }
     </p>
     return
   }

@@ -5,12 +5,13 @@ import ../art/people { Portrait }
 import ../art/scenes { Scene }
 import ../game
 import ../rules/favors { Favor, Side }
+import ../rules/friends { Friend }
 import ../rules/money
 import ./choices { Choices }
 import ./stories
 import ./words
 
-pub view Flashback(favor: Favor) {
+pub view Flashback(favor: Favor, retold_by: Friend? = none) {
   memory = game.evening.memories.get(favor) else return
 
   <dialog.AlertDialog
@@ -20,7 +21,12 @@ pub view Flashback(favor: Favor) {
   >
     <div class="spread">
       <div class="then">
-        <p class="eyebrow">"{memory.raised_by.label} remembers"</p>
+        <p class="eyebrow">
+          match retold_by {
+            some(friend) => "{friend.label} remembers too"
+            none => "{memory.raised_by.label} remembers"
+          }
+        </p>
         <h2 tabindex="-1" autofocus>{stories.heading(favor)}</h2>
         <figure>
           <Scene favor={favor} label={stories.caption(favor)}/>

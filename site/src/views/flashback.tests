@@ -95,10 +95,11 @@ test "all sixteen favors come up in the end, each with its own drawing" {
       expect tab.count(css(".scene path")) > 20
       favor = Favor.from_name(tab.attribute(css(".scene"), "data-scene") else "")
         else panic("no such favor")
+      verb = if seen.has(favor) { "remembers too" } else { "remembers" }
       seen.add(favor)
 
       // The friend who was asked is the one who raises it, and they knew about it.
-      expect tab.texts(css("dialog .eyebrow")) == ["{name} remembers"]
+      expect tab.texts(css("dialog .eyebrow")) == ["{name} {verb}"]
       expect Friend.all.any(friend => friend.label == name and favor.is_remembered_by(friend))
 
       // The picture has everyone who remembers the favor, and nobody who had no part in it.
