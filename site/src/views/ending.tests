@@ -150,3 +150,15 @@ test "once everyone is asked, the check says whether their limits would cover it
     "Their limits add up to $630.19, and you need $580.66. That’s enough, if you share it out well.",
   ]
 }
+
+test "the check doesn't say that sharing it out will do, while no share would please Priya" {
+  tab = open_tab("/")
+  ask_everyone(tab, what_they_had)
+  cancel(tab, "Marcus → Dee → June → Marcus")
+  cancel(tab, "Noor → Gus → Noor")
+
+  // The two circles add 40 + 14 + 3 × 10 and 18 + 8 + 2 × 10 to the $491.04 above.
+  expect tab.texts(css(".receipt .note")) == [
+    "Their limits add up to $621.04, and you need $580.66. But even $0 would leave Priya fed up.",
+  ]
+}
