@@ -99,6 +99,26 @@ pub fn combined_limit(evening: Evening) -> Int {
   others.sum(friend => max(0, limit(evening, friend)))
 }
 
+// Whether, as the favors stand, the bill can be shared out so that all eight friends are willing.
+pub fn can_please_everyone(evening: Evening) -> Bool {
+  // If so, there's a share that each would accept, and together those leave the player $65 at most.
+  claim if result {
+    every friend in others {
+      mood_at(evening, friend, max(0, limit(evening, friend))).would_return
+    }
+  }
+
+  claim if result {
+    bill.total - others.sum(friend => max(0, limit(evening, friend))) <= 65_00
+  }
+
+  // A player who has found such a split is never told that there isn't one.
+  spec all_are_willing = every friend in others { is_willing(evening, friend) }
+  claim if evening.can_pay() and all_are_willing { result }
+
+  combined_limit(evening) >= bill.total - Friend.you.purse
+}
+
 // The most that a friend can be asked for, and still feel that they've been treated.
 pub fn treat_share(evening: Evening, friend: Friend) -> Int {
   min(friend.purse, min(fair_share(evening, friend), bill.tab(friend)) - treat)

@@ -69,10 +69,10 @@ view Headroom() {
     <b>{money.exact(offered)}</b>
     ", and you need "
     <b>{money.exact(needed)}</b> ". "
-    if offered < needed {
-      "A circle or a mention may raise them."
-    } else {
+    if feelings.can_please_everyone(game.evening) {
       "That’s enough, if you share it out well."
+    } else {
+      "A circle or a mention may raise them."
     }
   </p>
 }
