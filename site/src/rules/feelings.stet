@@ -99,6 +99,11 @@ pub fn combined_limit(evening: Evening) -> Int {
   others.sum(friend => max(0, limit(evening, friend)))
 }
 
+// The friends who would be fed up even paying nothing.
+pub fn beyond_pleasing(evening: Evening) -> List<Friend> {
+  others.filter(friend => limit(evening, friend) < 0)
+}
+
 // Whether, as the favors stand, the bill can be shared out so that all eight friends are willing.
 pub fn can_please_everyone(evening: Evening) -> Bool {
   // If so, there's a share that each would accept, and together those leave the player $65 at most.
@@ -116,7 +121,22 @@ pub fn can_please_everyone(evening: Evening) -> Bool {
   spec all_are_willing = every friend in others { is_willing(evening, friend) }
   claim if evening.can_pay() and all_are_willing { result }
 
+  if not beyond_pleasing(evening).is_empty() { return false }
+  prove others == [:dee, :marcus, :priya, :theo, :june, :gus, :noor, :felix]
+  prove others.sum(friend => evening.shares.of(friend)) == bill.total - evening.shares.of(:you)
+  proof limits_cover_shares(evening, others)
   combined_limit(evening) >= bill.total - Friend.you.purse
+}
+
+proof fn limits_cover_shares(evening: Evening, group: [Friend]) {
+  require every friend in group { limit(evening, friend) returns _ }
+  spec are_within = every friend in group { evening.shares.of(friend) <= limit(evening, friend) }
+  claim if are_within {
+    group.sum(friend => evening.shares.of(friend))
+      <= group.sum(friend => max(0, limit(evening, friend)))
+  }
+
+  if group.size > 0 { limits_cover_shares(evening, group[..group.size - 1]) }
 }
 
 // The most that a friend can be asked for, and still feel that they've been treated.

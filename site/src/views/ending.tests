@@ -157,8 +157,27 @@ test "the check doesn't say that sharing it out will do, while no share would pl
   cancel(tab, "Marcus → Dee → June → Marcus")
   cancel(tab, "Noor → Gus → Noor")
 
-  // The two circles add 40 + 14 + 3 × 10 and 18 + 8 + 2 × 10 to the $491.04 above.
+  // The circles add $84 and $46 to the $491.04 above, less $3.77 that Gus can't afford.
   expect tab.texts(css(".receipt .note")) == [
-    "Their limits add up to $621.04, and you need $580.66. But even $0 would leave Priya fed up.",
+    "Their limits add up to $617.27, and you need $580.66. But even $0 would leave Priya fed up.",
+  ]
+}
+
+test "limits that cover the check to the cent are enough" {
+  tab = open_tab("/")
+  for (name, dollars) in [
+    ("Marcus", "141"), ("Dee", "83"), ("Noor", "38"), ("Gus", "84"), ("June", "68"),
+    ("Priya", "35"), ("Theo", "56"), ("Felix", "95"), ("Marcus", "0"), ("Priya", "0"),
+    ("Priya", "0"),
+  ] {
+    ask(tab, name, dollars)
+  }
+
+  tab.click("The month on the couch: Priya owes Theo")
+  choose(tab, "Mention it for $55.42")
+  tab.click("The calculus final: Marcus owes you")
+  choose(tab, "Mention it for $48.97")
+  expect tab.texts(css(".receipt .note")) == [
+    "Their limits add up to $580.66, and you need $580.66. That’s enough, if you share it out well.",
   ]
 }

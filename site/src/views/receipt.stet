@@ -71,8 +71,10 @@ view Headroom() {
     <b>{money.exact(needed)}</b> ". "
     if feelings.can_please_everyone(game.evening) {
       "That’s enough, if you share it out well."
-    } else {
+    } else if offered < needed {
       "A circle or a mention may raise them."
+    } else {
+      "But even $0 would leave {words.names(feelings.beyond_pleasing(game.evening))} fed up."
     }
   </p>
 }
