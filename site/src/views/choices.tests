@@ -61,6 +61,24 @@ test "a mention that's capped at the giver's dinner is announced at that price" 
   expect tab.has_text(css(".toast"), "It’s on the bill for $55.42, and that favor is spent.")
 }
 
+test "a mention that falls short says how much of it is on the bill" {
+  tab = open_tab("/")
+  for (name, dollars) in [("Priya", "30"), ("Theo", "15"), ("Marcus", "590.66")] {
+    ask(tab, name, dollars)
+  }
+
+  // Theo has $15 to take over, and the player has $10.
+  tab.click("The month on the couch: Priya owes Theo")
+  warning = tab.texts(css(".choice small"))[0]
+  choose(tab, "Mention it for $50")
+  expect payments(tab) == "$0.00 $0.00 $590.66 $55.00 $0.00 $0.00 $0.00 $0.00 $0.00"
+  expect tab.has_text(css(".toast"), "It’s on the bill for $25, and that favor is spent.")
+  expect warning.starts_with("That’s Theo’s figure. There’s only $25 left to take over.")
+  tab.click("Priya")
+  tab.click("the month on the couch")
+  expect tab.is_visible("You mentioned this for $50. It’s spent, and can’t be used again.")
+}
+
 test "a secret only nags at a giver who knows of it, and the choices say so" {
   telling = "Then it can be mentioned or canceled, and until it is, it ties the two together."
   tab = open_tab("/")
