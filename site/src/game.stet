@@ -71,9 +71,10 @@ pub fn ask(friend: Friend, cents: Size) {
 pub fn tell(favor: Favor) { _ = make(:tell(favor)) }
 
 pub fn mention(favor: Favor, side: Side) {
-  if make(:mention(favor, side)) is none { return }
+  before = make(:mention(favor, side)) else return
+  billed = before.billable(favor, side)
   close()
-  toasts.show("It’s on the bill for {money.spoken(favor.price(side))}, and that favor is spent.")
+  toasts.show("It’s on the bill for {money.spoken(billed)}, and that favor is spent.")
 }
 
 pub fn cancel(circle: [Favor]) {

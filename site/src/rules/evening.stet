@@ -224,6 +224,9 @@ pub fn Evening.tell(edit self, favor: Favor) {
   @memories[favor].is_told = true
 }
 
+// What the player is told that a mention puts on the bill.
+pub fn Evening.billable(self, favor: Favor, side: Side) -> Int { favor.price(side) }
+
 // Puts a favor on the bill at the value that one of its two people gives it. The taker pays that
 // much of the giver's dinner. If the giver is down for less, the rest comes off the player's line.
 pub fn Evening.mention(edit self, favor: Favor, side: Side) {
@@ -257,6 +260,17 @@ pub fn Evening.mention(edit self, favor: Favor, side: Side) {
     @shares.of(favor.giver) == 0
       and @shares.of(favor.taker)
         == old @shares.of(favor.taker) + old @shares.of(favor.giver) + from_player
+  }
+
+  // The taker takes over just what the player is told. If that's the player, it counts what they
+  // were already paying, since the rest of the giver's dinner was on their line.
+  claim if succeeds {
+    (old @billable(favor, side))
+      == if favor.taker == :you {
+        min(favor.price(side), @shares.of(:you))
+      } else {
+        @shares.of(favor.taker) - old @shares.of(favor.taker)
+      }
   }
 
   // It never touches the share of a friend who had no part in the favor.

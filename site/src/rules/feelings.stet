@@ -130,6 +130,7 @@ pub fn can_please_everyone(evening: Evening) -> Bool {
 
 proof fn limits_cover_shares(evening: Evening, group: [Friend]) {
   require every friend in group { limit(evening, friend) returns _ }
+
   spec are_within = every friend in group { evening.shares.of(friend) <= limit(evening, friend) }
   claim if are_within {
     group.sum(friend => evening.shares.of(friend))
