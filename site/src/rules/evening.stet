@@ -224,8 +224,11 @@ pub fn Evening.tell(edit self, favor: Favor) {
   @memories[favor].is_told = true
 }
 
-// What the player is told that a mention puts on the bill.
-pub fn Evening.billable(self, favor: Favor, side: Side) -> Int { favor.price(side) }
+// How much of its price a mention would put on the bill, which is what the player is told.
+pub fn Evening.billable(self, favor: Favor, side: Side) -> Int {
+  from_player = if favor.giver == :you { 0 } else { @shares.of(:you) }
+  min(favor.price(side), @shares.of(favor.giver) + from_player)
+}
 
 // Puts a favor on the bill at the value that one of its two people gives it. The taker pays that
 // much of the giver's dinner. If the giver is down for less, the rest comes off the player's line.

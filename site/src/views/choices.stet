@@ -22,9 +22,7 @@ pub view Choices(favor: Favor) {
       </Choice>
     }
     match game.evening.fate(favor) {
-      some(:mentioned(price)) => <Spent>
-        "You put this on the bill for {money.spoken(price)}."
-      </Spent>
+      some(:mentioned(price)) => <Spent>"You mentioned this for {money.spoken(price)}."</Spent>
       some(:canceled) => <Spent>"This was canceled in a circle."</Spent>
       else => if game.evening.is_secret(favor) and kept_from(favor) is some(unaware) {
         <Secret favor={favor} unaware={unaware}/>
@@ -65,6 +63,7 @@ view InPlay(favor: Favor) {
 
   for side in sides {
     price = favor.price(side)
+    billable = game.evening.billable(favor, side)
     <Choice
       label="Mention it for {money.spoken(price)}"
       icon={icons.receipt}
@@ -75,6 +74,7 @@ view InPlay(favor: Favor) {
       } else {
         "That’s {words.possessive(favor.person(side))} figure. "
       }
+      if billable < price { "There’s only {money.spoken(billable)} left to take over. " }
       <Consequences move={:mention(favor, side)}/>
     </Choice>
   }

@@ -23,7 +23,7 @@ test "a favor that's been mentioned offers no way to spend it again" {
   choose(tab, "Mention it for $50")
   tab.click("the month on the couch")
   expect tab.count(css(".choice")) == 0
-  expect tab.is_visible("You put this on the bill for $50. It’s spent, and can’t be used again.")
+  expect tab.is_visible("You mentioned this for $50. It’s spent, and can’t be used again.")
 }
 
 test "someone who hasn't been asked yet keeps the benefit of a mention" {
