@@ -168,6 +168,11 @@ pub fn outcome(evening: Evening, friend: Friend) -> Outcome {
     is_real(evening, thread) and (thread.giver == friend or thread.taker == friend)
   }
 
+  // The bill is blamed just when it's why they stay away.
+  claim if friend != :you {
+    (result is :fed_up | :broke) == not feelings.is_willing(evening, friend)
+  }
+
   match feelings.mood(evening, friend) {
     :fed_up => return :fed_up
     :broke => return :broke
