@@ -181,3 +181,25 @@ test "limits that cover the check to the cent are enough" {
     "Their limits add up to $580.66, and you need $580.66. That’s enough, if you share it out well.",
   ]
 }
+
+test "nobody owes a dinner to a player who pays only for their own" {
+  tab = open_tab("/")
+  ask_everyone(tab, "0 0 0 0 0 0 0 0")
+  ask(tab, "Theo", "596.69")
+  expect payments(tab).starts_with("$48.97 ") and tab.count(css(".strand.treat")) == 0
+  tab.click("Dee")
+  expect tab.texts(css(".friend-card .mood")) == ["Content"]
+  tab.click("Pay the check")
+  expect tab.is_visible("A table for one.")
+}
+
+test "one cent more than the player's own dinner treats six friends" {
+  tab = open_tab("/")
+  ask_everyone(tab, "0 0 0 0 0 0 0 0")
+  ask(tab, "Theo", "596.68")
+  expect payments(tab).starts_with("$48.98 ") and tab.count(css(".strand.treat")) == 6
+  tab.click("Pay the check")
+  expect tab.texts(css(".vacant b")) == ["Priya", "Theo"]
+  expect tab.texts(css(".letter li:not(.absent) small"))
+    == List.filled(6, Text("Still owes you dinner."))
+}
