@@ -170,6 +170,7 @@ pub table Mood | label: Str        | would_return: Bool {
 pub fn mood_at(evening: Evening, friend: Friend, cents: Int) -> Mood {
   claim result.would_return == (cents <= limit(evening, friend))
   claim (result == :treated) == (cents <= treat_share(evening, friend))
+  claim (result == :treated) == would_be_treat(evening, friend, cents)
 
   fair = fair_share(evening, friend)
   if cents > friend.purse { return :broke }
@@ -185,13 +186,18 @@ pub spec fn is_willing(evening: Evening, friend: Friend) -> Bool {
     or (share <= friend.purse and share <= fair_share(evening, friend) + friend.patience)
 }
 
-// A treat is a share that they can afford, and that's $20 under both their dinner and what's fair.
-pub spec fn is_treated(evening: Evening, friend: Friend) -> Bool {
-  share = evening.shares.of(friend)
-  evening.asked.has(friend)
-    and share <= friend.purse
+// A treat is a share that they can afford, that's $20 under both their dinner and what's fair, and
+// that leaves the player down for more than the $48.97 that they had.
+spec fn would_be_treat(evening: Evening, friend: Friend, share: Int) -> Bool {
+  players_line = evening.shares.of(:you) + evening.shares.of(friend) - share
+  share <= friend.purse
     and share + 20_00 <= bill.tab(friend)
     and share + 20_00 <= fair_share(evening, friend)
+    and players_line > 48_97
+}
+
+pub spec fn is_treated(evening: Evening, friend: Friend) -> Bool {
+  evening.asked.has(friend) and would_be_treat(evening, friend, evening.shares.of(friend))
 }
 
 // The player holds no grudges, and only has a card with a limit.

@@ -37,6 +37,9 @@ spec fn is_real(evening: Evening, thread: Thread) -> Bool {
 }
 
 pub fn threads(evening: Evening) -> List<Thread> {
+  // Nobody owes the player dinner unless the player is down for more than their own.
+  claim every thread in result { thread.cause != :treat or evening.shares.of(:you) > 48_97 }
+
   claim every thread in result { is_real(evening, thread) }
   claim every favor: Favor {
     if evening.is_in_play(favor) {
