@@ -7,7 +7,7 @@ import ./friends { Friend, others }
 // Being let off a debt in a circle makes someone this much more generous.
 pub const relief = 10_00
 
-// Someone who's asked for this much less than they should pay has been treated by the player.
+// A treat is at least this much less than someone should pay.
 pub const treat = 20_00
 
 pub type Reason = nagging | called_in | paid_back | let_off
@@ -140,9 +140,13 @@ proof fn limits_cover_shares(evening: Evening, group: [Friend]) {
   if group.size > 0 { limits_cover_shares(evening, group[..group.size - 1]) }
 }
 
-// The most that a friend can be asked for, and still feel that they've been treated.
+// The most that a friend can be asked for, and still owe the player dinner. It's below zero if no
+// share would be a treat.
 pub fn treat_share(evening: Evening, friend: Friend) -> Int {
-  min(friend.purse, min(fair_share(evening, friend), bill.tab(friend)) - treat)
+  low_enough = min(friend.purse, min(fair_share(evening, friend), bill.tab(friend)) - treat)
+
+  // The player has to be left with at least a cent more than their own dinner.
+  min(low_enough, evening.shares.most_to_ask(friend) - bill.tab(:you) - 1)
 }
 
 // What a friend had, with the prices of any favors that are already on the bill.
@@ -166,7 +170,8 @@ pub table Mood | label: Str        | would_return: Bool {
   broke        | "Can’t afford it" | false
 }
 
-// How a friend would feel about paying `cents`, as things stand.
+// How a friend would feel about paying `cents`, as the favors stand, once the player's line has
+// taken up the difference.
 pub fn mood_at(evening: Evening, friend: Friend, cents: Int) -> Mood {
   claim result.would_return == (cents <= limit(evening, friend))
   claim (result == :treated) == (cents <= treat_share(evening, friend))
@@ -176,7 +181,7 @@ pub fn mood_at(evening: Evening, friend: Friend, cents: Int) -> Mood {
   if cents > friend.purse { return :broke }
   if cents > fair + friend.patience { return :fed_up }
   if cents > fair { return :grumbling }
-  if cents <= min(fair, bill.tab(friend)) - treat { :treated } else { :content }
+  if cents <= treat_share(evening, friend) { :treated } else { :content }
 }
 
 // A friend would come back unless they've been asked for more than they have, or will put up with.

@@ -38,14 +38,14 @@ test "a well-played evening brings all nine back" {
   tab.click("Pay the check")
   expect tab.texts(css(".letter :is(.eyebrow, h2)"))
     == ["One year later · 9 of 9 at the table", "The same table, please."]
-  expect tab.count(css(".vacant")) == 0 and tab.count(css(".strand")) == 10
+  expect tab.count(css(".vacant")) == 0 and tab.count(css(".strand")) == 9
   expect tab.is_visible("Of the 16 favors that came up, you mentioned 0, canceled 7 and let 9 lie.")
 }
 
 test "the ending leaves a chair empty for each friend who stays away, and says why" {
   tab = open_tab("/")
   clear_the_air(tab)
-  ask_everyone(tab, "101 166 47 15 85 85 55 76")
+  ask_everyone(tab, "101 132 47 15 85 85 55 76")
   tab.click("Pay the check")
   expect tab.texts(css(".vacant b")) == ["Dee", "Priya", "Gus", "Noor", "Felix"]
   expect tab.texts(css(".letter li :is(b, small)")) == [

@@ -1,6 +1,7 @@
 // The rules, as the player needs them.
 import widgets/dialog
 import ../game
+import ../rules/bill
 import ../rules/feelings
 import ../rules/friends { Friend }
 import ../rules/money
@@ -36,7 +37,7 @@ pub view Help() {
     </ul>
     <h3>"Making a new debt"</h3>
     <p>
-      "Ask someone for {money.spoken(feelings.treat)} less than both what they had and what they think is fair, and they owe you dinner. That’s a thread too."
+      "Ask someone for {money.spoken(feelings.treat)} less than both what they had and what they think is fair, and they owe you dinner, for as long as your own line is more than the {money.spoken(bill.tab(:you))} that you had. One cent more is enough, however many you treat. That’s a thread too."
     </p>
     <button class="primary" on.click={game.close()}>"Back to the table"</button>
   </dialog.Dialog>
