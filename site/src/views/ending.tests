@@ -3,6 +3,10 @@ import ../helpers { ask, ask_everyone, cancel, choose, payments, propose }
 
 with test_tabs
 
+const fed_up = "Still fed up about last year’s bill."
+const broke = "Couldn’t afford last year’s dinner, and won’t risk another."
+const no_chain = "No thread led from you to them."
+
 const what_they_had = "82.48 141.76 34.15 55.42 67.01 83.77 38.02 94.08"
 
 // Wakes all sixteen favors, cancels the two heavy circles and owns up about the goldfish.
@@ -191,6 +195,8 @@ test "nobody owes a dinner to a player who pays only for their own" {
   expect tab.texts(css(".friend-card .mood")) == ["Content"]
   tab.click("Pay the check")
   expect tab.is_visible("A table for one.")
+  expect tab.texts(css(".absent small"))
+    == [no_chain, no_chain, fed_up, broke, no_chain, no_chain, no_chain, no_chain]
 }
 
 test "one cent more than the player's own dinner treats six friends" {
@@ -202,4 +208,30 @@ test "one cent more than the player's own dinner treats six friends" {
   expect tab.texts(css(".vacant b")) == ["Priya", "Theo"]
   expect tab.texts(css(".letter li:not(.absent) small"))
     == List.filled(6, Text("Still owes you dinner."))
+}
+
+test "friends whom no chain joins to the player don't blame each other" {
+  tab = open_tab("/")
+  ask_everyone(tab, "82.48 141.76 34.15 55.42 67.01 60 30 120")
+  tab.click("Pay the check")
+  expect tab.texts(css(".absent small"))
+    == [fed_up, no_chain, no_chain, broke, no_chain, no_chain, no_chain, broke]
+}
+
+test "a friend would have come with whoever is just before them on a shortest chain" {
+  tab = open_tab("/")
+  ask_everyone(tab, "82.48 141.76 34.15 55.42 67.01 60 30 120")
+  for dollars in ["90", "90", "120"] { ask(tab, "Felix", dollars) }
+
+  tab.click("Pay the check")
+  expect tab.texts(css(".absent small")) == [
+    fed_up,
+    "Would have come with Dee, who isn’t coming.",
+    fed_up,
+    broke,
+    "Would have come with Marcus, who isn’t coming.",
+    "Would have come with Felix, who isn’t coming.",
+    "Would have come with Felix, who isn’t coming.",
+    broke,
+  ]
 }
