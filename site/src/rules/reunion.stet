@@ -160,6 +160,28 @@ pub fn adrift(evening: Evening) -> List<Friend> {
   others.filter(friend => not joined.has(friend))
 }
 
+spec fn are_joined(threads: [Thread], a: Friend, b: Friend) -> Bool {
+  any thread in threads {
+    (thread.giver == a and thread.taker == b) or (thread.giver == b and thread.taker == a)
+  }
+}
+
+// Whether a chain of at most `length` threads leads from the player to a friend, through anyone.
+spec fn has_chain(threads: [Thread], friend: Friend, length: Int) -> Bool {
+  if length <= 0 { return length == 0 and friend == :you }
+  any before: Friend {
+    (before == friend or are_joined(threads, friend, before))
+      and has_chain(threads, before, length - 1)
+  }
+}
+
+// Whether `before` comes just before `friend` on a shortest chain from the player.
+spec fn is_just_before(threads: [Thread], before: Friend, friend: Friend) -> Bool {
+  are_joined(threads, friend, before) and any length: Int {
+    has_chain(threads, before, length) and not has_chain(threads, friend, length)
+  }
+}
+
 // `cut_off` is for someone whose threads lead only to people who aren't coming.
 pub type Outcome = comes(Thread) | fed_up | broke | drifted | cut_off(from: Friend)
 
@@ -174,6 +196,13 @@ pub fn outcome(evening: Evening, friend: Friend) -> Outcome {
   // The bill is blamed just when it's why they stay away.
   claim if friend != :you {
     (result is :fed_up | :broke) == not feelings.is_willing(evening, friend)
+  }
+
+  // Whoever is named comes just before them on a shortest chain, and is the first such by seat.
+  claim if friend != :you and result is :cut_off(from) {
+    is_just_before(threads(evening), from, friend) and every other: Friend {
+      Int(other) >= Int(from) or not is_just_before(threads(evening), other, friend)
+    }
   }
 
   match feelings.mood(evening, friend) {
@@ -194,4 +223,20 @@ pub fn outcome(evening: Evening, friend: Friend) -> Outcome {
   :cut_off(
     partners.min_by(partner => feelings.mood(evening, partner).would_return) else return :drifted
   )
+}
+
+// Whether following "would have come with" arrives, within `steps`, at someone who wasn't willing.
+spec fn leads_to_the_bill(evening: Evening, friend: Friend, steps: Int) -> Bool {
+  if outcome(evening, friend) is :cut_off(from) {
+    steps > 0 and leads_to_the_bill(evening, from, steps - 1)
+  } else {
+    friend != :you and not feelings.is_willing(evening, friend)
+  }
+}
+
+// The blame never goes round in a circle, or stops at someone who had nothing against the bill.
+pub proof fn blame_ends_at_the_bill(evening: Evening, friend: Friend) {
+  claim if friend != :you and outcome(evening, friend) is :cut_off(_) {
+    any steps: Int { leads_to_the_bill(evening, friend, steps) }
+  }
 }
