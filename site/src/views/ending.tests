@@ -62,7 +62,7 @@ test "the ending leaves a chair empty for each friend who stays away, and says w
     "Dee stays away.",
     "Still fed up about last year’s bill.",
     "Priya stays away.",
-    "Would have come with Dee, who isn’t coming.",
+    "Would have come with Felix, who isn’t coming.",
     "Gus stays away.",
     "Would have come with Felix, who isn’t coming.",
     "Noor stays away.",

@@ -44,6 +44,7 @@ pub fn reason(friend: Friend, outcome: Outcome) -> Text {
     :fed_up => "Still fed up about last year’s bill."
     :broke => "Couldn’t afford last year’s dinner, and won’t risk another."
     :drifted => "No hard feelings, but no open debt to bring them back."
+    :unreached => "No thread led from you to them."
     :cut_off(from) => "Would have come with {words.name(from)}, who isn’t coming."
   }
 }

@@ -14,7 +14,7 @@ pub view Help() {
     </p>
     <h3>"Who comes next year"</h3>
     <p>
-      "A friend comes if their share was within their limit, and a chain of threads leads from you to them, through friends who also come. A favor that never came up ties nobody."
+      "A friend comes if their share was within their limit, and a chain of threads leads from you to them, through friends who also come. A favor that never came up ties nobody. If every chain to a willing friend is broken, the ending names whoever comes just before them on the shortest."
     </p>
     <h3>"What you can do with a favor"</h3>
     <ul>
