@@ -204,6 +204,17 @@ test "a save that breaks the rules is played only as far as they allow" {
   expect payments(tab) == "$565.66 $0.00 $0.00 $80.00 $0.00 $0.00 $0.00 $0.00 $0.00"
 }
 
+// The game once allowed this mention, though there was nothing left to take over.
+const old_save = `{"moves":[{"ask":["priya",3000]},{"ask":["marcus",61566]},{"mention":["couch","giver"]}]}`
+
+test "an old save opens without its mention that fell short" {
+  tab = open_tab("/")
+  tab.store(:local, "nine-friends", old_save)
+  tab.reload()
+  expect payments(tab) == "$0.00 $0.00 $615.66 $30.00 $0.00 $0.00 $0.00 $0.00 $0.00"
+  expect tab.is_visible("The month on the couch: Priya owes Theo")
+}
+
 test "a save that can't be read starts a new game" {
   tab = open_tab("/")
   tab.store(:local, "nine-friends", "not a game")

@@ -143,3 +143,36 @@ test "mentioning a favor at the taker's price moves that price" {
   choose(tab, "Mention it for $25")
   expect payments(tab) == "$550.66 $0.00 $0.00 $0.00 $0.00 $0.00 $0.00 $0.00 $95.00"
 }
+
+const couch = "The month on the couch: Priya owes Theo"
+const first_price = css(".choice:nth-child(1)")
+const second_price = css(".choice:nth-child(2)")
+
+test "a price that the giver and the player can't cover is shown, but can't be chosen" {
+  tab = open_tab("/")
+  ask(tab, "Priya", "30")
+  ask(tab, "Marcus", "565.67")
+  tab.click(couch)
+  expect tab.is_disabled(first_price) and tab.is_disabled(second_price)
+  expect tab.texts(css(".choice :is(b, small)"))[..4] == [
+    "Mention it for $50",
+    "That’s Theo’s figure. There’s only $49.99 left to take over.",
+    "Mention it for $55.42",
+    "That’s Theo’s whole dinner. There’s only $49.99 left to take over.",
+  ]
+  choose(tab, "Let it lie")
+  expect tab.is_visible(couch) and tab.count(css(".strand.open")) == 2
+}
+
+test "each price is judged by itself, to the cent" {
+  tab = open_tab("/")
+  ask(tab, "Priya", "30")
+  ask(tab, "Marcus", "565.66")
+  tab.click(couch)
+  expect tab.is_disabled(second_price)
+  expect tab.has_text(second_price, "There’s only $50 left to take over.")
+  expect not tab.has_text(first_price, "left to take over")
+  choose(tab, "Mention it for $50")
+  expect payments(tab) == "$0.00 $0.00 $565.66 $80.00 $0.00 $0.00 $0.00 $0.00 $0.00"
+  expect not tab.is_visible(couch)
+}
