@@ -205,7 +205,8 @@ test "a save that breaks the rules is played only as far as they allow" {
 }
 
 // The game once allowed this mention, though there was nothing left to take over.
-const old_save = `{"moves":[{"ask":["priya",3000]},{"ask":["marcus",61566]},{"mention":["couch","giver"]}]}`
+const old_save =
+  `{"moves":[{"ask":["priya",3000]},{"ask":["marcus",61566]},{"mention":["couch","giver"]}]}`
 
 test "an old save opens without its mention that fell short" {
   tab = open_tab("/")

@@ -34,6 +34,7 @@ pub type Evening {
   // These cover any method that's added later, too.
   claim every method { forgets_nothing(old self, self) }
   claim every method { cancels_fairly(old self, self) }
+  claim every method { mentions_in_full(old self, self) }
 
 // What has come up stays up, a secret stays out, and a spent favor stays as it was spent.
 spec fn forgets_nothing(before: Evening, after: Evening) -> Bool {
@@ -73,6 +74,20 @@ spec fn cancels_fairly(before: Evening, after: Evening) -> Bool {
       }
 
       is_only_loss and is_repaid(before, after, lost)
+    }
+  }
+}
+
+// A favor is mentioned at its whole price, or not at all. If the player is the taker, part of that
+// may have been on their line already, since they hold whatever nobody else is paying.
+spec fn mentions_in_full(before: Evening, after: Evening) -> Bool {
+  every favor: Favor {
+    if after.fate(favor) is some(:mentioned(price)) and not before.is_spent(favor) {
+      if favor.taker == :you {
+        after.shares.of(:you) >= price
+      } else {
+        after.shares.of(favor.taker) == before.shares.of(favor.taker) + price
+      }
     }
   }
 }

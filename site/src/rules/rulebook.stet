@@ -10,10 +10,16 @@ pub spec fn allows(evening: Evening, move: Move) -> Bool {
   not evening.is_paid and match move {
     :ask(friend, cents) => friend != :you and cents <= evening.shares.most_to_ask(friend)
     :tell(favor) => evening.is_secret(favor)
-    :mention(favor, _) => evening.is_in_play(favor)
+    :mention(favor, side) => evening.is_in_play(favor) and covers(evening, favor, favor.price(side))
     :cancel(circle) => can_cancel(evening, circle)
     :pay => evening.can_pay()
   }
+}
+
+// Whether the giver's share and the player's line, which may be the same one, come to `price`.
+spec fn covers(evening: Evening, favor: Favor, price: Int) -> Bool {
+  givers_share = if favor.giver == :you { 0 } else { evening.shares.of(favor.giver) }
+  givers_share + evening.shares.of(:you) >= price
 }
 
 pub spec fn can_cancel(evening: Evening, circle: [Favor]) -> Bool {
@@ -31,10 +37,7 @@ pub spec fn share_after(before: Evening, move: Move, friend: Friend) -> Int {
   match move {
     :ask(asked, cents) if friend == asked => cents
     :mention(favor, side) if friend == favor.giver => max(0, share - favor.price(side))
-    :mention(favor, side) if friend == favor.taker => {
-      on_players_line = if favor.giver == :you { 0 } else { before.shares.of(:you) }
-      share + min(favor.price(side), before.shares.of(favor.giver) + on_players_line)
-    }
+    :mention(favor, side) if friend == favor.taker => share + favor.price(side)
     else => share
   }
 }
