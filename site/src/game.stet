@@ -71,10 +71,9 @@ pub fn ask(friend: Friend, cents: Size) {
 pub fn tell(favor: Favor) { _ = make(:tell(favor)) }
 
 pub fn mention(favor: Favor, side: Side) {
-  before = make(:mention(favor, side)) else return
-  billed = before.billable(favor, side)
+  if make(:mention(favor, side)) is none { return }
   close()
-  toasts.show("It’s on the bill for {money.spoken(billed)}, and that favor is spent.")
+  toasts.show("It’s on the bill for {money.spoken(favor.price(side))}, and that favor is spent.")
 }
 
 pub fn cancel(circle: [Favor]) {

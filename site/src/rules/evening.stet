@@ -97,6 +97,7 @@ pub type Refusal =
   | more_than_is_left
   | not_a_secret
   | not_in_play
+  | too_little_to_take_over
   | not_a_circle
   | not_accepted
   | not_ready_to_pay
@@ -239,16 +240,16 @@ pub fn Evening.tell(edit self, favor: Favor) {
   @memories[favor].is_told = true
 }
 
-// How much of its price a mention would put on the bill, which is what the player is told.
-pub fn Evening.billable(self, favor: Favor, side: Side) -> Int {
+// The highest price that the giver's share and the player's line could cover between them.
+pub fn Evening.left_to_take_over(self, favor: Favor) -> Int {
   from_player = if favor.giver == :you { 0 } else { @shares.of(:you) }
-  min(favor.price(side), @shares.of(favor.giver) + from_player)
+  @shares.of(favor.giver) + from_player
 }
 
 // Puts a favor on the bill at the value that one of its two people gives it. The taker pays that
 // much of the giver's dinner. If the giver is down for less, the rest comes off the player's line.
 pub fn Evening.mention(edit self, favor: Favor, side: Side) {
-  claim succeeds == old @is_in_play(favor)
+  claim succeeds == (old @is_in_play(favor) and favor.price(side) <= old @left_to_take_over(favor))
   claim if fails {
     identical(self, old self)
   } else {
@@ -271,24 +272,13 @@ pub fn Evening.mention(edit self, favor: Favor, side: Side) {
       and @shares.of(favor.taker) == old @shares.of(favor.taker) + favor.price(side)
   }
 
-  // Otherwise the giver pays nothing, and the taker takes what else there is on the player's line.
+  // Otherwise the giver pays nothing, and the taker takes the rest from the player's line.
   spec rest = favor.price(side) - old @shares.of(favor.giver)
   claim if succeeds and rest > 0 {
-    spec from_player = if favor.involves(:you) { 0 } else { min(rest, old @shares.of(:you)) }
+    spec from_player = if favor.taker == :you { 0 } else { rest }
     @shares.of(favor.giver) == 0
       and @shares.of(favor.taker)
         == old @shares.of(favor.taker) + old @shares.of(favor.giver) + from_player
-  }
-
-  // The taker takes over just what the player is told. If that's the player, it counts what they
-  // were already paying, since the rest of the giver's dinner was on their line.
-  claim if succeeds {
-    (old @billable(favor, side))
-      == if favor.taker == :you {
-        min(favor.price(side), @shares.of(:you))
-      } else {
-        @shares.of(favor.taker) - old @shares.of(favor.taker)
-      }
   }
 
   // It never touches the share of a friend who had no part in the favor.
@@ -298,6 +288,7 @@ pub fn Evening.mention(edit self, favor: Favor, side: Side) {
 
   if not @is_in_play(favor) { fail Refusal.not_in_play }
   price = favor.price(side)
+  if price > @left_to_take_over(favor) { fail Refusal.too_little_to_take_over }
   from_giver = min(price, @shares.of(favor.giver))
   @shares.shift(favor.giver, favor.taker, from_giver)
   @shares.shift(:you, favor.taker, price - from_giver)

@@ -40,13 +40,37 @@ test "the part of the giver's dinner that the player was holding moves too" {
   expect evening.shares.of(:you) == 556_09
 }
 
-test "when the player's line runs out, a mention moves what there is and spares everyone else" {
+test "a mention may use up the giver's share and the player's line, but nobody else's" {
   var evening = Evening()
   _ = evening.ask(:priya, 34_15)
   _ = evening.ask(:theo, 15_00)
-  _ = evening.ask(:gus, 586_51)
+  _ = evening.ask(:gus, 561_52)
+  expect evening.mention(:couch, :giver) fails :too_little_to_take_over
+  _ = evening.ask(:gus, 561_51)
   evening.mention(:couch, :giver)
-  expect evening.shares.lines == [0, 0, 0, 59_15, 0, 0, 586_51, 0, 0]
+  expect evening.shares.lines == [0, 0, 0, 84_15, 0, 0, 561_51, 0, 0]
+}
+
+test "the line of a player who gave the favor counts once" {
+  var evening = Evening()
+  _ = evening.ask(:felix, 50_00)
+  _ = evening.ask(:felix, 50_00)
+  _ = evening.ask(:gus, 570_66)
+  expect evening.mention(:airport, :giver) fails :too_little_to_take_over
+  evening.mention(:airport, :taker)
+  expect evening.shares.lines == [0, 0, 0, 0, 0, 0, 570_66, 0, 75_00]
+}
+
+test "a player who owes the favor takes over the giver's share, and has the rest already" {
+  var evening = Evening()
+  for _ in 0..3 { _ = evening.ask(:theo, 0) }
+
+  evening.tell(:goldfish)
+  _ = evening.ask(:june, 15_00)
+  _ = evening.ask(:gus, 625_66)
+  expect evening.mention(:goldfish, :taker) fails :too_little_to_take_over
+  evening.mention(:goldfish, :giver)
+  expect evening.shares.lines == [20_00, 0, 0, 0, 0, 0, 625_66, 0, 0]
 }
 
 test "a favor can't be mentioned until it has come up and both of its people know" {

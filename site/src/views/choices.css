@@ -18,4 +18,8 @@
 .choice b { display: block }
 .choice small { display: block; color: var(--faded-ink); font-size: 0.82rem; line-height: 1.35 }
 
+/* A choice that's refused isn't faded, since it has a reason to be read. */
+.choice:disabled { border: 1px dashed var(--rule); background: none; color: var(--faded-ink); opacity: 1 }
+.choice:disabled :global(svg) { color: inherit }
+
 .spent { margin: 0; padding: 0.75rem; border-radius: 0.6rem; background: var(--paper-shade) }

@@ -33,8 +33,14 @@ pub view Choices(favor: Favor) {
   </div>
 }
 
-pub view Choice(label: Str, icon: icons.Drawing, on.choose, children: view()) {
-  <button class="choice plain" on.click={on.choose()}>
+pub view Choice(
+  label: Str,
+  icon: icons.Drawing,
+  is_enabled: Bool = true,
+  on.choose,
+  children: view(),
+) {
+  <button class="choice plain" disabled={not is_enabled} on.click={on.choose()}>
     <Icon name={icon}/>
     <span><b>{label}</b> <small>children()</small></span>
   </button>
@@ -60,13 +66,14 @@ view Secret(favor: Favor, unaware: Friend) {
 view InPlay(favor: Favor) {
   // If both values are more than the giver's dinner, the two prices are the same.
   sides: List<Side> = if favor.price(:giver) == favor.price(:taker) { [:giver] } else { Side.all }
+  left = game.evening.left_to_take_over(favor)
 
   for side in sides {
     price = favor.price(side)
-    billable = game.evening.billable(favor, side)
     <Choice
       label="Mention it for {money.spoken(price)}"
       icon={icons.receipt}
+      is_enabled={price <= left}
       on.choose={game.mention(favor, side)}
     >
       if price < favor.worth(side) {
@@ -74,7 +81,7 @@ view InPlay(favor: Favor) {
       } else {
         "That’s {words.possessive(favor.person(side))} figure. "
       }
-      if billable < price { "There’s only {money.spoken(billable)} left to take over. " }
+      if price > left { "There’s only {money.spoken(left)} left to take over. " }
       <Consequences move={:mention(favor, side)}/>
     </Choice>
   }

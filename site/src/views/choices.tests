@@ -3,6 +3,10 @@ import ../helpers { ask, choose, payments, propose, share_field }
 
 with test_tabs
 
+const couch = "The month on the couch: Priya owes Theo"
+const first_price = css(".choice:nth-child(1)")
+const second_price = css(".choice:nth-child(2)")
+
 test "mentioning the couch does what its button said that it would" {
   tab = open_tab("/")
   ask(tab, "Theo", "55.42")
@@ -61,22 +65,16 @@ test "a mention that's capped at the giver's dinner is announced at that price" 
   expect tab.has_text(css(".toast"), "It’s on the bill for $55.42, and that favor is spent.")
 }
 
-test "a mention that falls short says how much of it is on the bill" {
+test "what's left to take over counts the giver's share and the player's line" {
   tab = open_tab("/")
   for (name, dollars) in [("Priya", "30"), ("Theo", "15"), ("Marcus", "590.66")] {
     ask(tab, name, dollars)
   }
 
   // Theo has $15 to take over, and the player has $10.
-  tab.click("The month on the couch: Priya owes Theo")
-  warning = tab.texts(css(".choice small"))[0]
-  choose(tab, "Mention it for $50")
-  expect payments(tab) == "$0.00 $0.00 $590.66 $55.00 $0.00 $0.00 $0.00 $0.00 $0.00"
-  expect tab.has_text(css(".toast"), "It’s on the bill for $25, and that favor is spent.")
-  expect warning.starts_with("That’s Theo’s figure. There’s only $25 left to take over.")
-  tab.click("Priya")
-  tab.click("the month on the couch")
-  expect tab.is_visible("You mentioned this for $50. It’s spent, and can’t be used again.")
+  tab.click(couch)
+  expect tab.texts(css(".choice small"))[0]
+    == "That’s Theo’s figure. There’s only $25 left to take over."
 }
 
 test "a secret only nags at a giver who knows of it, and the choices say so" {
@@ -143,10 +141,6 @@ test "mentioning a favor at the taker's price moves that price" {
   choose(tab, "Mention it for $25")
   expect payments(tab) == "$550.66 $0.00 $0.00 $0.00 $0.00 $0.00 $0.00 $0.00 $95.00"
 }
-
-const couch = "The month on the couch: Priya owes Theo"
-const first_price = css(".choice:nth-child(1)")
-const second_price = css(".choice:nth-child(2)")
 
 test "a price that the giver and the player can't cover is shown, but can't be chosen" {
   tab = open_tab("/")
