@@ -216,6 +216,15 @@ test "an old save opens without its mention that fell short" {
   expect tab.is_visible("The month on the couch: Priya owes Theo")
 }
 
+test "Undo passes over an old save's refused mention, and takes back the move before it" {
+  tab = open_tab("/")
+  tab.store(:local, "nine-friends", old_save)
+  tab.click("Undo")
+  expect payments(tab) == "$615.66 $0.00 $0.00 $30.00 $0.00 $0.00 $0.00 $0.00 $0.00"
+  tab.click("Undo")
+  expect tab.is_disabled("Undo")
+}
+
 test "a save that can't be read starts a new game" {
   tab = open_tab("/")
   tab.store(:local, "nine-friends", "not a game")

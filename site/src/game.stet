@@ -19,7 +19,10 @@ live saved = storage.slot("nine-friends", Saved {}, on.outside_change: close())
 
 pub live evening = moves.replay(@saved.value.moves)
 
-pub live has_begun = not @saved.value.moves.is_empty()
+// An old save may have moves that are now refused, and those aren't steps for Undo.
+live played = moves.without_refused(@saved.value.moves)
+
+pub live has_begun = not @played.is_empty()
 pub live circles = answers.ranked_circles(@evening)
 pub live adrift = reunion.adrift(@evening)
 
@@ -91,8 +94,8 @@ pub fn pay() { _ = make(:pay) }
 // so this returns false, and does nothing, if the game is no longer the one that the player saw.
 fn rewind(seen: [Move], kept: Size) -> Bool {
   is_same_game = @saved.change(it => {
-    if it.moves != seen { return false }
-    it.moves.truncate(kept)
+    if moves.without_refused(it.moves) != seen { return false }
+    it.moves = seen[..kept]
     true
   })
 
@@ -104,14 +107,14 @@ fn rewind(seen: [Move], kept: Size) -> Bool {
 }
 
 pub fn undo() {
-  seen = copy @saved.value.moves
+  seen = copy @played
   if not seen.is_empty() { _ = rewind(seen, seen.size - 1) }
 }
 
 pub action confirm_start_over() {
   skip if running
 
-  seen = copy @saved.value.moves
+  seen = copy @played
   detail = "The check goes back to the waiter, and every favor goes back to sleep."
   if await dialog.confirm(
     "Start the evening over?",

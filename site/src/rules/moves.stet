@@ -91,6 +91,22 @@ pub fn replay(moves: [Move]) -> Evening {
   evening
 }
 
+// The same game, without the moves that `replay` passes over.
+pub fn without_refused(moves: [Move]) -> List<Move> {
+  claim identical(in_turn(result), in_turn(moves))
+  claim every at in 0..result.size { rulebook.allows(in_turn(result[..at]), result[at]) }
+
+  var evening = Evening(), made = List<Move>()
+  for at, move in moves {
+    invariant identical(evening, in_turn(moves[..at])) and identical(evening, in_turn(made))
+
+    play(edit evening, move) catch _ { continue }
+    made.push(move)
+  }
+
+  made
+}
+
 // Each move is made on the evening that the ones before it left.
 spec fn in_turn(moves: [Move]) -> Evening {
   last = moves.last() else return Evening()
