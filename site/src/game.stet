@@ -101,6 +101,9 @@ fn rewind(seen: [Move], kept: Size) -> Bool {
 
   if not is_same_game {
     toasts.show("Another tab has played since, so nothing was taken back.")
+  } else if kept == 0 {
+    // The button that was pressed is now disabled, or gone with the ending.
+    Window.focus("table")
   }
 
   is_same_game

@@ -5,7 +5,7 @@ h2 { margin: 0.1rem 0 0.75rem; outline: none; font-size: 1.8rem }
 .spread { display: grid; grid-template-columns: 1fr 1.1fr; align-items: start; gap: 1rem 2rem }
 .ballot { display: grid; gap: 0.6rem }
 
-.vote { display: flex; align-items: center; gap: 0.5rem; padding-top: 0.5rem; border-top: 1px solid var(--rule) }
+.vote { display: flex; align-items: center; gap: 0.5rem; padding-top: 0.5rem; border-top: 1px solid var(--rule); outline: none }
 .vote p { display: grid; flex: 1; margin: 0; font-size: 0.875rem; line-height: 1.35 }
 .vote b { font-size: 1rem }
 .vote p > span { display: flex; justify-content: space-between }

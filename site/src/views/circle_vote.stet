@@ -43,7 +43,8 @@ pub view CircleVote(circle: [Favor]) {
 view Vote(stake: Stake) {
   friend = stake.friend()
 
-  <div class="vote">
+  // This takes the focus when its Tell button goes, so a second Enter presses nothing.
+  <div class="vote" tabindex="-1">
     match answers.answer(game.evening, stake) {
       :unaware(secret) => {
         <p>

@@ -6,6 +6,7 @@
   width: min(100%, max(30rem, 100dvh - 6.5rem));
   aspect-ratio: 1;
   margin-inline: auto;
+  outline: none;
 }
 
 .seat {

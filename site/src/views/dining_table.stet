@@ -22,7 +22,8 @@ pub table face_for(mood: Mood) -> Face {
 pub view DiningTable() {
   open = game.evening.open_favors()
 
-  <section class="dining-table" aria-label="The table">
+  // This takes the focus when a spent favor's token goes.
+  <section class="dining-table" id="table" tabindex="-1" aria-label="The table">
     <Cloth diners={Friend.all}/>
     if game.evening.memories.is_empty() { <CheckOnTray/> }
     <Threads

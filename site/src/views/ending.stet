@@ -28,10 +28,16 @@ pub view Ending() {
         <button class="primary" on.click={game.confirm_start_over()}>
           "Play the evening again"
         </button>
-        <button on.click={game.undo()}>"Go back to before you paid"</button>
+        <button on.click={go_back()}>"Go back to before you paid"</button>
       </footer>
     </section>
   </main>
+}
+
+// The button goes with the ending, so the focus needs somewhere else to be.
+fn go_back() {
+  game.undo()
+  Window.focus("table")
 }
 
 view Epilogue(friend: Friend) {
