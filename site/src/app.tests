@@ -1,7 +1,9 @@
-import test_tabs { BrowserTab, css, open_tab }
+import test_tabs { BrowserTab, css, open_tab, wait }
 import ./helpers { ask, ask_everyone, choose, payments, propose, share_field }
 
 with test_tabs
+
+const unreadable = "Your saved game couldn’t be read, so this is a new evening."
 
 test "nine friends sit down, and the whole check starts with the player" {
   tab = open_tab("/")
@@ -214,6 +216,7 @@ test "an old save opens without its mention that fell short" {
   tab.reload()
   expect payments(tab) == "$0.00 $0.00 $615.66 $30.00 $0.00 $0.00 $0.00 $0.00 $0.00"
   expect tab.is_visible("The month on the couch: Priya owes Theo")
+  expect not tab.is_visible(unreadable)
 }
 
 test "Undo passes over an old save's refused mention, and takes back the move before it" {
@@ -231,6 +234,25 @@ test "a save that can't be read starts a new game" {
   tab.reload()
   ask(tab, "June", "60")
   expect payments(tab).starts_with("$585.66")
+}
+
+test "a save that's cut off says so, until the first move" {
+  tab = open_tab("/")
+  expect not tab.is_visible(unreadable)
+  tab.store(:local, "nine-friends", old_save.first_bytes(old_save.size / 2))
+  tab.reload()
+  expect tab.is_visible(unreadable) and payments(tab).starts_with("$645.66")
+
+  // Waiting, looking about and reloading aren't moves.
+  wait(10m)
+  tab.click("Dee")
+  tab.reload()
+  expect tab.is_visible(unreadable)
+  ask(tab, "June", "60")
+  expect not tab.is_visible(unreadable)
+  tab.click("Undo")
+  tab.reload()
+  expect not tab.is_visible(unreadable)
 }
 
 test "the help opens and closes" {
