@@ -28,6 +28,8 @@ body { background: var(--room) }
   background: radial-gradient(ellipse 60% 70% at 48% 50%, #5a3027, #33201f 60%, var(--room));
 }
 
+.lost-save { width: fit-content; max-width: calc(100% - 1rem); margin: 0 auto 0.75rem }
+
 .dinner {
   display: grid;
   grid-template: "receipt table notebook" auto "receipt legend notebook" 1fr / 18rem minmax(0, 1fr) 22rem;

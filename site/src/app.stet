@@ -18,6 +18,11 @@ claim before game.rewind(seen, kept) { kept == seen.size - 1 or dialog.confirm r
 view Page() {
   <div class="restaurant light">
     <Masthead/>
+    if game.is_save_unreadable {
+      <p class="alert warning lost-save" role="alert">
+        "Your saved game couldn’t be read, so this is a new evening."
+      </p>
+    }
     if game.evening.is_paid {
       <Ending/>
     } else {

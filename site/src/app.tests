@@ -255,6 +255,22 @@ test "a save that's cut off says so, until the first move" {
   expect not tab.is_visible(unreadable)
 }
 
+test "the notice comes for any save that can't be read, and goes though the move can't be saved" {
+  tab = open_tab("/")
+  tab.store(
+    :local,
+    "nine-friends",
+    each("", "null", `{"moves":7}`, `{"moves":[{"ask":["zed",1]}]}`),
+  )
+  tab.reload()
+  expect tab.is_visible(unreadable)
+  tab.set_storage_full(true)
+  ask(tab, "June", "60")
+  expect not tab.is_visible(unreadable) and payments(tab).starts_with("$585.66")
+  tab.click("Undo")
+  expect not tab.is_visible(unreadable)
+}
+
 test "the help opens and closes" {
   tab = open_tab("/")
   tab.click("How it works")

@@ -17,6 +17,9 @@ Saved is Json
 // If another tab plays, an open dialog may be offering something that's gone.
 live saved = storage.slot("nine-friends", Saved {}, on.outside_change: close())
 
+// This lasts until the first move, which either replaces that save or fails to.
+pub live is_save_unreadable = @saved.is_unreadable and not @saved.has_failed
+
 pub live evening = moves.replay(@saved.value.moves)
 
 // An old save may have moves that are now refused, and those aren't steps for Undo.
