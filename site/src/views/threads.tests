@@ -1,4 +1,4 @@
-import test_tabs { css, open_tab }
+import test_tabs { BrowserTab, css, open_tab }
 import ../helpers { ask, choose, propose }
 
 with test_tabs
@@ -49,4 +49,38 @@ test "the list of favors says what became of each" {
     "The ruined coat", "Dee owes June", "Secret",
     "The borrowed van", "Marcus owes Dee", "Open",
   ]
+}
+
+// A test can't read the pixels of an SVG, so it works out the dots from the style sheet.
+const style_sheet: Str = embed "threads.css"
+
+// The last number that the rule for a treat's thread gives to this property.
+fn treat_style(property: Str) -> F64? {
+  rule = try style_sheet.lines().first_where(line => line.starts_with(".strand.treat "))
+  value = (try rule.cut_text("{property}:").1).replace("}", ";")
+  (try value.cut(';').0.trim().split(' ').list().last()).to_float()
+}
+
+// How far apart the middles of a treat's dots are, at least, in widths of a dot.
+fn dot_spacing(tab: BrowserTab, strand: Str) -> F64? {
+  path = (try tab.attribute(strand, "d")).replace("M", "").replace(",", " ")
+  [x, y, _, _, end_x, end_y] =
+    path.replace("Q", "").split(' ').list().filter_map(n => n.to_float()) else return none
+
+  // With a `pathLength`, the dots are measured in parts of the thread.
+  unit = match tab.attribute(strand, "pathLength") {
+    some(parts) => (end_x - x).hypot(end_y - y) / (try parts.to_float())
+    none => 1.0
+  }
+
+  unit * (try treat_style("stroke-dasharray")) / (try treat_style("stroke-width"))
+}
+
+test "the dots of Dee's and Felix's short threads don't run together" {
+  tab = open_tab("/")
+  ask(tab, "Dee", "10")
+  ask(tab, "Felix", "10")
+  for strand in [css(".open + .strand.treat"), css(".treat + .strand.treat")] {
+    expect dot_spacing(tab, strand) is some(spacing) and spacing > 1.5
+  }
 }
