@@ -84,3 +84,9 @@ test "the dots of Dee's and Felix's short threads don't run together" {
     expect dot_spacing(tab, strand) is some(spacing) and spacing > 1.5
   }
 }
+
+test "every friend's treat is dotted, however far away they sit" {
+  tab = open_tab("/")
+  ask(tab, each("Marcus", "Priya", "Theo", "June", "Gus", "Noor", "Dee", "Felix"), "0")
+  expect dot_spacing(tab, css(".strand.treat")) is some(spacing) and 1.5 < spacing < 2.5
+}
