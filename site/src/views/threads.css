@@ -3,7 +3,7 @@
 .strand { fill: none; stroke-width: 4; stroke-linecap: round }
 .strand.heavy { stroke-width: 8 }
 .strand.secret { stroke-dasharray: 2 3; opacity: 0.7 }
-.strand.treat { stroke: #d9a021; stroke-width: 7; stroke-dasharray: 0 3 }
+.strand.treat { stroke: #d9a021; stroke-width: 8; stroke-dasharray: 0 16 }
 .arrowhead.treat { fill: #d9a021 }
 
 .token {

@@ -29,11 +29,14 @@ pub view Threads(threads: [Thread], secrets: [Favor]) {
 }
 
 view Strand(curve: seating.Curve, owed_to: Friend, kind: Literal, is_heavy: Bool = false) {
+  // A treat's dots are the same distance apart, however long its thread is.
+  path_length: Int? = if kind == "treat" { none } else { 100 }
+
   <path
     class="strand {kind}"
     class.heavy={is_heavy}
     d={curve.path()}
-    pathLength="100"
+    pathLength={path_length}
     stroke={shirt(owed_to)}
   />
   <path class="arrowhead {kind}" d={curve.arrowhead()} fill={shirt(owed_to)}/>
