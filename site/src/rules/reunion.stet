@@ -238,7 +238,10 @@ fn link_to(threads: [Thread], friend: Friend) -> Friend? {
             or has_chain(threads, friend, steps)
         }
       } by {
+        // A chain that reaches someone who's far is long enough to reach the friend as well.
         chain_fits(threads, other, steps, length)
+
+        // The friend's own chain is one thread longer than the link's.
         chain_fits(threads, friend, length + 1, steps)
       }
 
@@ -360,6 +363,8 @@ proof fn blame_follows_the_chain(evening: Evening, friend: Friend, length: Int) 
       }
     } by {
       chain_fits(threads(evening), friend, length, steps)
+
+      // A chain too short to reach the friend has fewer than `length` threads.
       chain_fits(threads(evening), from, steps, length - 1)
     }
 
