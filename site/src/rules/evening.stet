@@ -78,16 +78,11 @@ spec fn cancels_fairly(before: Evening, after: Evening) -> Bool {
   }
 }
 
-// A favor is mentioned at its whole price, or not at all. If the player is the taker, part of that
-// may have been on their line already, since they hold whatever nobody else is paying.
+// A favor is mentioned at its whole price, or not at all, even if the player is the taker.
 spec fn mentions_in_full(before: Evening, after: Evening) -> Bool {
   every favor: Favor {
     if after.fate(favor) is some(:mentioned(price)) and not before.is_spent(favor) {
-      if favor.taker == :you {
-        after.shares.of(:you) >= price
-      } else {
-        after.shares.of(favor.taker) == before.shares.of(favor.taker) + price
-      }
+      after.shares.of(favor.taker) == before.shares.of(favor.taker) + price
     }
   }
 }
@@ -240,9 +235,10 @@ pub fn Evening.tell(edit self, favor: Favor) {
   @memories[favor].is_told = true
 }
 
-// The highest price that the giver's share and the player's line could cover between them.
+// The highest price that the giver's share and the player's line could cover between them. A player
+// who gave the favor has only the one line, and one who owes it can't take over their own.
 pub fn Evening.left_to_take_over(self, favor: Favor) -> Int {
-  from_player = if favor.giver == :you { 0 } else { @shares.of(:you) }
+  from_player = if favor.involves(:you) { 0 } else { @shares.of(:you) }
   @shares.of(favor.giver) + from_player
 }
 
@@ -275,10 +271,9 @@ pub fn Evening.mention(edit self, favor: Favor, side: Side) {
   // Otherwise the giver pays nothing, and the taker takes the rest from the player's line.
   spec rest = favor.price(side) - old @shares.of(favor.giver)
   claim if succeeds and rest > 0 {
-    spec from_player = if favor.taker == :you { 0 } else { rest }
     @shares.of(favor.giver) == 0
-      and @shares.of(favor.taker)
-        == old @shares.of(favor.taker) + old @shares.of(favor.giver) + from_player
+      and @shares.of(favor.taker) == old @shares.of(favor.taker) + favor.price(side)
+      and @shares.of(:you) == old @shares.of(:you) - rest
   }
 
   // It never touches the share of a friend who had no part in the favor.

@@ -61,13 +61,15 @@ test "the line of a player who gave the favor counts once" {
   expect evening.shares.lines == [0, 0, 0, 0, 0, 0, 570_66, 0, 75_00]
 }
 
-test "a player who owes the favor takes over the giver's share, and has the rest already" {
+test "a player who owes the favor can only take over the giver's own share" {
   var evening = Evening()
   for _ in 0..3 { _ = evening.ask(:theo, 0) }
 
   evening.tell(:goldfish)
   _ = evening.ask(:june, 15_00)
   _ = evening.ask(:gus, 625_66)
+  expect evening.mention(:goldfish, :giver) fails :too_little_to_take_over
+  _ = evening.ask(:june, 20_00)
   expect evening.mention(:goldfish, :taker) fails :too_little_to_take_over
   evening.mention(:goldfish, :giver)
   expect evening.shares.lines == [20_00, 0, 0, 0, 0, 0, 625_66, 0, 0]

@@ -17,7 +17,9 @@ pub spec fn allows(evening: Evening, move: Move) -> Bool {
 }
 
 // Whether the giver's share and the player's line, which may be the same one, come to `price`.
+// If the player owes the favor, the giver's own share has to.
 spec fn covers(evening: Evening, favor: Favor, price: Int) -> Bool {
+  if favor.taker == :you { return evening.shares.of(favor.giver) >= price }
   givers_share = if favor.giver == :you { 0 } else { evening.shares.of(favor.giver) }
   givers_share + evening.shares.of(:you) >= price
 }

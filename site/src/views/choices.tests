@@ -170,3 +170,25 @@ test "each price is judged by itself, to the cent" {
   expect payments(tab) == "$0.00 $0.00 $565.66 $80.00 $0.00 $0.00 $0.00 $0.00 $0.00"
   expect not tab.is_visible(couch)
 }
+
+test "the goldfish can only be mentioned at a price that June's own share covers" {
+  tab = open_tab("/")
+  for _ in 0..3 { ask(tab, "Theo", "0") }
+
+  goldfish = "The goldfish: You owe June"
+  tab.click(goldfish)
+  choose(tab, "Tell June")
+  choose(tab, "Let it lie")
+  ask(tab, "June", "19.99")
+  tab.click(goldfish)
+  for price in [first_price, second_price] {
+    expect tab.is_disabled(price) and tab.has_text(price, "There’s only $19.99 left to take over.")
+  }
+
+  choose(tab, "Let it lie")
+  ask(tab, "June", "20")
+  tab.click(goldfish)
+  expect tab.is_disabled(second_price) and tab.has_text(second_price, "Mention it for $45")
+  choose(tab, "Mention it for $20")
+  expect payments(tab) == "$645.66 $0.00 $0.00 $0.00 $0.00 $0.00 $0.00 $0.00 $0.00"
+}

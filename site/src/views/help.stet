@@ -24,7 +24,7 @@ pub view Help() {
       </li>
       <li>
         <b>"Mention it."</b>
-        " The taker pays toward the giver’s dinner, and the thread is cut. It goes on the bill at its whole price or not at all, so the giver’s share and your line together have to come to that much. Each judges the deal by their own value, so this goes badly with a favor that’s worth more to its giver than dinner."
+        " The taker pays toward the giver’s dinner, and the thread is cut. It goes on the bill at its whole price or not at all, so the giver’s share and your line together have to come to that much. If you’re the taker, the giver’s share alone has to. Each judges the deal by their own value, so this goes badly with a favor that’s worth more to its giver than dinner."
       </li>
       <li>
         <b>"Cancel a circle."</b>
