@@ -29,6 +29,7 @@ pub view DiningTable() {
     <Threads
       threads={reunion.threads(game.evening)}
       secrets={open.filter(favor => game.evening.is_secret(favor))}
+      chosen={game.selected}
     />
     for friend in Friend.all { <Seat friend={friend}/> }
     for favor in open { <Token favor={favor}/> }

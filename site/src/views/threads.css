@@ -27,6 +27,9 @@
 .token.secret { border-style: dashed; background: var(--paper-shade) }
 .token :global(svg) { width: 3.3cqw; height: 3.3cqw }
 
+.strand.dim, .arrowhead.dim { opacity: 0.14 }
+.token.dim:not(:hover, :focus-visible) { box-shadow: none; opacity: 0.35 }
+
 .legend {
   grid-area: legend;
   display: flex;

@@ -9,37 +9,61 @@ import ./seating
 import ./stories
 import ./words
 
-pub view Threads(threads: [Thread], secrets: [Favor]) {
+// Choosing a friend dims every thread that isn't theirs, and choosing the player dims none.
+fn is_dimmed(chosen: Friend, giver: Friend, taker: Friend) -> Bool {
+  chosen != :you and chosen != giver and chosen != taker
+}
+
+pub view Threads(threads: [Thread], secrets: [Favor], chosen: Friend = :you) {
   <svg class="threads" viewBox="0 0 1000 1000" aria-hidden="true">
     for thread in threads key (thread.taker, thread.cause) {
+      is_dim = is_dimmed(chosen, thread.giver, thread.taker)
       match thread.cause {
         :favor(favor) => <Strand
           curve={seating.favor_curve(favor)}
           owed_to={favor.giver}
           kind="open"
+          is_dim={is_dim}
           is_heavy={favor.to_giver > 150_00}
         />
-        :treat => <Strand curve={seating.treat_curve(thread.taker)} owed_to={:you} kind="treat"/>
+        :treat => <Strand
+          curve={seating.treat_curve(thread.taker)}
+          owed_to={:you}
+          kind="treat"
+          is_dim={is_dim}
+        />
       }
     }
     for favor in secrets {
-      <Strand curve={seating.favor_curve(favor)} owed_to={favor.giver} kind="secret"/>
+      <Strand
+        curve={seating.favor_curve(favor)}
+        owed_to={favor.giver}
+        kind="secret"
+        is_dim={is_dimmed(chosen, favor.giver, favor.taker)}
+      />
     }
   </svg>
 }
 
-view Strand(curve: seating.Curve, owed_to: Friend, kind: Literal, is_heavy: Bool = false) {
+view Strand(
+  curve: seating.Curve,
+  owed_to: Friend,
+  kind: Literal,
+  is_dim: Bool,
+  is_heavy: Bool = false,
+) {
   // A treat's dots are the same distance apart, however long its thread is.
   path_length: Int? = if kind == "treat" { none } else { 100 }
 
   <path
     class="strand {kind}"
     class.heavy={is_heavy}
+    class.dim={is_dim}
     d={curve.path()}
     pathLength={path_length}
     stroke={shirt(owed_to)}
   />
-  <path class="arrowhead {kind}" d={curve.arrowhead()} fill={shirt(owed_to)}/>
+  <path class="arrowhead {kind}" class.dim={is_dim} d={curve.arrowhead()} fill={shirt(owed_to)}/>
 }
 
 pub view Legend() {
@@ -69,6 +93,7 @@ pub view Token(favor: Favor) {
   <button
     class="token plain"
     class.secret={game.evening.is_secret(favor)}
+    class.dim={is_dimmed(game.selected, favor.giver, favor.taker)}
     aria-label={label}
     data-tip={label}
     style.left="{at.x / 10.0}%"

@@ -1,5 +1,5 @@
 import test_tabs { BrowserTab, css, open_tab }
-import ../helpers { ask, choose, propose }
+import ../helpers { ask, ask_everyone, choose, propose }
 
 with test_tabs
 
@@ -49,6 +49,29 @@ test "the list of favors says what became of each" {
     "The ruined coat", "Dee owes June", "Secret",
     "The borrowed van", "Marcus owes Dee", "Open",
   ]
+}
+
+test "choosing a friend picks out their threads, and choosing yourself shows them all alike" {
+  tab = open_tab("/")
+  for _ in 0..4 { ask_everyone(tab, "10 10 10 10 10 10 10 10") }
+
+  tab.click("Gus")
+  expect tab.count(css(".token:not(.dim)")) == 3 and tab.count(css(".token.dim")) == 13
+  for favor in ["The cat", "The piano", "The broken guitar"] {
+    expect tab.count(css(".token:not(.dim)[aria-label^='{favor}']")) == 1
+  }
+
+  expect tab.count(css(".strand.open:not(.dim)")) == 3 and tab.count(css(".strand:not(.dim)")) == 4
+  expect tab.count(css(".arrowhead:not(.dim)")) == 4
+  expect tab.attribute(css(".strand.treat:not(.dim)"), "d") == seating.treat_curve(:gus).path()
+
+  tab.click("The borrowed van: Marcus owes Dee")
+  expect tab.texts(css("dialog h2")) == ["The borrowed van"]
+  tab.press("escape")
+  tab.click("June")
+  expect tab.count(css(".strand.secret:not(.dim)")) == 2
+  tab.click("You")
+  expect tab.count(css(".dim")) == 0
 }
 
 // A test can't read the pixels of an SVG, so it works out the dots from the style sheet.
