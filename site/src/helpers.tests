@@ -1,4 +1,14 @@
-import test_tabs { BrowserTab, css }
+import json
+import test_tabs { BrowserTab, css, open_blank_tab }
+import ./rules/moves { Move }
+
+// Opens the page on a save that holds these moves.
+pub fn open_game(played: List<Move>) -> BrowserTab {
+  tab = open_blank_tab()
+  tab.store(:local, "nine-friends", "\{\"moves\":{json.encode(played)}}")
+  tab.visit("/")
+  tab
+}
 
 pub const share_field = css(".ask input")
 

@@ -24,8 +24,17 @@ figcaption { margin-top: 0.35rem; color: var(--faded-ink); font: italic 1rem var
 .opinion q { font: italic 1rem/1.2 var(--font-heading) }
 .opinion strong { font: 700 1.6rem var(--font-heading) }
 
+/* On a phone the drawing shrinks to leave room. If that isn't enough, the story scrolls, and the
+   choices stay at the bottom. */
 @media (width < 50rem) {
-  .flashback { padding: 1rem }
-  .spread { grid-template-columns: minmax(0, 1fr) }
+  .flashback { max-height: none; padding: 0 }
+  .spread { display: flex; flex-direction: column; gap: 0.5rem; max-height: calc(100dvh - 1rem); padding: 0.75rem 1rem 0; overflow-y: auto }
+  .then, .now { display: contents }
   h2 { font-size: 1.6rem }
+  h3 { font-size: 1.1rem }
+  .story { font-size: 1rem; line-height: 1.35 }
+  figure { display: flex; flex-direction: column; align-items: center; min-height: 9.5rem }
+  figure :global(.scene) { width: auto; height: calc((100vw - 4.5rem) / 1.6); min-height: 0; aspect-ratio: 1.6 }
+  .now :global(.choices) { position: sticky; bottom: 0; gap: 0.35rem; margin: 0 -1rem; padding: 0.5rem; border-top: 1px solid var(--rule); background: var(--paper-shade) }
+  .now :global(.choice) { padding-block: 0.4rem }
 }

@@ -1,7 +1,8 @@
-import test_tabs { css, open_tab }
-import ../helpers { ask, choose, payments, propose }
+import test_tabs { BrowserTab, css, open_tab }
+import ../helpers { ask, choose, open_game, payments, propose }
 import ../rules/favors { Favor, kept_from }
 import ../rules/friends { Friend }
+import ../rules/games
 
 with test_tabs
 
@@ -113,4 +114,28 @@ test "all sixteen favors come up in the end, each with its own drawing" {
   }
 
   expect seen.size == 16
+}
+
+fn expect_choices_in_view(tab: BrowserTab, height: Int) {
+  dialog = tab.bounding_box(css("dialog"))
+  choices = tab.bounding_box(css(".choices"))
+  expect 0.0 <= dialog.y <= tab.bounding_box(css("dialog h2")).y < choices.y
+  expect choices.y + choices.height <= dialog.y + dialog.height <= F64(height)
+}
+
+test "on a phone, all of a flashback's choices are in view" {
+  set_time_limit(120s)
+  (width, height) = each((390, 800), (360, 640))
+  tab = open_game(games.four_rounds())
+  tab.resize(width, height)
+  for favor in Favor.all {
+    tab.click(css(".token[aria-label^='{stories.heading(favor)}']"))
+    expect_choices_in_view(tab, height)
+    if kept_from(favor) is some(unaware) {
+      choose(tab, "Tell {unaware.label}")
+      expect_choices_in_view(tab, height)
+    }
+
+    tab.press("escape")
+  }
 }
