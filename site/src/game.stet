@@ -21,6 +21,8 @@ live saved = storage.slot("nine-friends", Saved {}, on.outside_change: close())
 pub live is_save_unreadable = @saved.is_unreadable and not @saved.has_failed
 
 pub live evening = moves.replay(@saved.value.moves)
+pub live bill = @evening.bill
+pub live year = @bill.year
 
 // An old save may have moves that are now refused, and those aren't steps for Undo.
 live played = moves.without_refused(@saved.value.moves)
@@ -77,9 +79,10 @@ pub fn ask(friend: Friend, cents: Size) {
 pub fn tell(favor: Favor) { _ = make(:tell(favor)) }
 
 pub fn mention(favor: Favor, side: Side) {
-  if make(:mention(favor, side)) is none { return }
+  before = make(:mention(favor, side)) else return
   close()
-  toasts.show("It’s on the bill for {money.spoken(favor.price(side))}, and that favor is spent.")
+  price = favor.price(side, before.bill)
+  toasts.show("It’s on the bill for {money.spoken(price)}, and that favor is spent.")
 }
 
 pub fn cancel(circle: [Favor]) {

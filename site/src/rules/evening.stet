@@ -1,9 +1,9 @@
 // The state of the evening, and the things that the player can do to it. Other files can read an
 // `Evening`, but can only change it by the methods here.
-import ./bill
+import ./bill { Bill }
 import ./circles
 import ./favors { Favor, Side, kept_from }
-import ./friends { Friend, others }
+import ./friends { Friend, card_limit, others }
 import ./shares { Shares }
 
 // A favor is spent once it has been mentioned or canceled.
@@ -13,12 +13,16 @@ pub type Fate = open | mentioned(price: Size) | canceled
 pub data Memory { raised_by: Friend, is_told: Bool = false, fate: Fate = :open }
 
 pub type Evening {
+  pub readonly bill: Bill,
   pub readonly shares: Shares,
   // These are in the order that they came up.
   pub readonly memories: Map<Favor, Memory> = Map(),
   pub readonly asked: Set<Friend> = Set(),
   pub readonly is_paid: Bool = false,
 }
+  // The payments add up to this year's check.
+  claim @shares.total == @bill.total
+
   // People raise only events that they know about.
   claim every favor, memory in @memories { favor.is_remembered_by(memory.raised_by) }
 
@@ -100,9 +104,11 @@ pub type Refusal =
 
 pub fn Evening.new() -> Evening {
   claim result.memories.is_empty() and result.asked.is_empty() and not result.is_paid
-  claim result.shares.of(:you) == bill.total
+  claim result.shares.of(:you) == result.bill.total
+  claim result.bill.year == :first and every friend: Friend { result.bill.party.has(friend) }
 
-  Evening { shares: Shares() }
+  bill = Bill(:first, Friend.all)
+  Evening { shares: Shares(bill.total), bill }
 }
 
 pub fn Evening.fate(self, favor: Favor) -> Fate? { @memories.get(favor)?.fate }
@@ -148,7 +154,7 @@ pub fn Evening.asleep_in(self, friend: Friend) -> List<Favor> {
 // what they owe. Failing that, they bring up whatever they remember.
 fn Evening.comes_to_mind(self, friend: Friend, cents: Int) -> Favor? {
   asleep = @asleep_in(friend)
-  is_pressed = cents > bill.tab(friend)
+  is_pressed = cents > @bill.tab(friend)
   fitting =
     asleep.first_where(favor => friend == if is_pressed { favor.giver } else { favor.taker })
   fitting else try asleep.first()
@@ -175,7 +181,7 @@ pub fn Evening.ask(edit self, friend: Friend, cents: Size) -> Favor? {
   claim succeeds == (friend != :you and cents <= old @shares.most_to_ask(friend))
   claim if fails { identical(self, old self) } else { @shares.of(friend) == cents }
   claim every favor, memory in old @memories { @memories.get(favor) == memory }
-  claim @is_paid == old @is_paid
+  claim identical(self, Evening { ..old self, shares: @shares, memories: @memories, asked: @asked })
 
   // Only the player's line takes up the difference, and nobody else counts as asked.
   claim every other: Friend {
@@ -245,11 +251,12 @@ pub fn Evening.left_to_take_over(self, favor: Favor) -> Int {
 // Puts a favor on the bill at the value that one of its two people gives it. The taker pays that
 // much of the giver's dinner. If the giver is down for less, the rest comes off the player's line.
 pub fn Evening.mention(edit self, favor: Favor, side: Side) {
-  claim succeeds == (old @is_in_play(favor) and favor.price(side) <= old @left_to_take_over(favor))
+  claim succeeds
+    == (old @is_in_play(favor) and favor.price(side, @bill) <= old @left_to_take_over(favor))
   claim if fails {
     identical(self, old self)
   } else {
-    @fate(favor) == :mentioned(favor.price(side))
+    @fate(favor) == :mentioned(favor.price(side, @bill))
   }
 
   claim every other: Favor {
@@ -260,19 +267,19 @@ pub fn Evening.mention(edit self, favor: Favor, side: Side) {
 
   // The giver never pays more for it, and the taker is never charged more than the price.
   claim @shares.of(favor.giver) <= old @shares.of(favor.giver)
-  claim @shares.of(favor.taker) <= old @shares.of(favor.taker) + favor.price(side)
+  claim @shares.of(favor.taker) <= old @shares.of(favor.taker) + favor.price(side, @bill)
 
   // If the giver was down for that much, the whole price moves from the one to the other.
-  claim if succeeds and old @shares.of(favor.giver) >= favor.price(side) {
-    @shares.of(favor.giver) == old @shares.of(favor.giver) - favor.price(side)
-      and @shares.of(favor.taker) == old @shares.of(favor.taker) + favor.price(side)
+  claim if succeeds and old @shares.of(favor.giver) >= favor.price(side, @bill) {
+    @shares.of(favor.giver) == old @shares.of(favor.giver) - favor.price(side, @bill)
+      and @shares.of(favor.taker) == old @shares.of(favor.taker) + favor.price(side, @bill)
   }
 
   // Otherwise the giver pays nothing, and the taker takes the rest from the player's line.
-  spec rest = favor.price(side) - old @shares.of(favor.giver)
+  spec rest = favor.price(side, old @bill) - old @shares.of(favor.giver)
   claim if succeeds and rest > 0 {
     @shares.of(favor.giver) == 0
-      and @shares.of(favor.taker) == old @shares.of(favor.taker) + favor.price(side)
+      and @shares.of(favor.taker) == old @shares.of(favor.taker) + favor.price(side, @bill)
       and @shares.of(:you) == old @shares.of(:you) - rest
   }
 
@@ -282,7 +289,7 @@ pub fn Evening.mention(edit self, favor: Favor, side: Side) {
   }
 
   if not @is_in_play(favor) { fail Refusal.not_in_play }
-  price = favor.price(side)
+  price = favor.price(side, @bill)
   if price > @left_to_take_over(favor) { fail Refusal.too_little_to_take_over }
   from_giver = min(price, @shares.of(favor.giver))
   @shares.shift(favor.giver, favor.taker, from_giver)
@@ -360,7 +367,7 @@ pub fn Evening.not_yet_asked(self) -> List<Friend> {
 }
 
 // How much of the player's line their card wouldn't cover.
-pub fn Evening.shortfall(self) -> Int { max(0, @shares.of(:you) - Friend.you.purse) }
+pub fn Evening.shortfall(self) -> Int { max(0, @shares.of(:you) - card_limit) }
 
 pub fn Evening.can_pay(self) -> Bool {
   spec everyone_is_asked = every friend: Friend { friend == :you or @asked.has(friend) }

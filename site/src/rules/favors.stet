@@ -1,6 +1,6 @@
 // The old favors: who did what for whom, what each of the two thinks it was worth, and who knows.
 import json { Json }
-import ./bill
+import ./bill { Bill }
 import ./friends { Friend }
 
 // The taker owes the giver. `to_giver` and `to_taker` are what it's worth to each, in cents.
@@ -55,7 +55,7 @@ pub fn Favor.worth(self, side: Side) -> Size {
 }
 
 // What the favor can take off tonight's bill, which is never more than the giver's whole dinner.
-pub fn Favor.price(self, side: Side) -> Size {
+pub fn Favor.price(self, side: Side, bill: Bill) -> Size {
   spec own_value = if side == :giver { @to_giver } else { @to_taker }
   claim result <= own_value and result <= bill.tab(@giver)
   claim result == own_value or result == bill.tab(@giver)

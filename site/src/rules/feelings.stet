@@ -1,8 +1,7 @@
 // How each friend takes their share. Everyone does this sum with their own values.
-import ./bill
 import ./evening { Evening }
 import ./favors { Favor, kept_from }
-import ./friends { Friend, others }
+import ./friends { Friend, card_limit, others }
 
 // Being let off a debt in a circle makes someone this much more generous.
 pub const relief = 10_00
@@ -76,10 +75,11 @@ pub fn adjustments(evening: Evening, friend: Friend) -> List<Adjustment> {
 pub fn fair_share(evening: Evening, friend: Friend) -> Int {
   claim never panics
   claim result
-    == bill.tab(friend) + evening.memories.keys().sum(favor => weight(evening, friend, favor))
+    == evening.bill.tab(friend)
+      + evening.memories.keys().sum(favor => weight(evening, friend, favor))
 
   proof adjustments_add_up(evening, friend, evening.memories.keys())
-  bill.tab(friend) + adjustments(evening, friend).sum(adjustment => adjustment.cents)
+  evening.bill.tab(friend) + adjustments(evening, friend).sum(adjustment => adjustment.cents)
 }
 
 proof fn adjustments_add_up(evening: Evening, friend: Friend, awake: [Favor]) {
@@ -91,7 +91,7 @@ proof fn adjustments_add_up(evening: Evening, friend: Friend, awake: [Favor]) {
 
 // The most that a friend can be asked for, and still be willing to come next year.
 pub fn limit(evening: Evening, friend: Friend) -> Int {
-  min(friend.purse, fair_share(evening, friend) + friend.patience)
+  min(friend.purse(evening.bill.year), fair_share(evening, friend) + friend.patience)
 }
 
 // What the eight friends would pay between them, if each were asked for their limit.
@@ -114,7 +114,7 @@ pub fn can_please_everyone(evening: Evening) -> Bool {
   }
 
   claim if result {
-    bill.total - others.sum(friend => max(0, limit(evening, friend))) <= 65_00
+    evening.bill.total - others.sum(friend => max(0, limit(evening, friend))) <= 65_00
   }
 
   // A player who has found such a split is never told that there isn't one.
@@ -123,9 +123,10 @@ pub fn can_please_everyone(evening: Evening) -> Bool {
 
   if not beyond_pleasing(evening).is_empty() { return false }
   prove others == [:dee, :marcus, :priya, :theo, :june, :gus, :noor, :felix]
-  prove others.sum(friend => evening.shares.of(friend)) == bill.total - evening.shares.of(:you)
+  prove others.sum(friend => evening.shares.of(friend))
+    == evening.bill.total - evening.shares.of(:you)
   proof limits_cover_shares(evening, others)
-  combined_limit(evening) >= bill.total - Friend.you.purse
+  combined_limit(evening) >= evening.bill.total - card_limit
 }
 
 proof fn limits_cover_shares(evening: Evening, group: [Friend]) {
@@ -143,15 +144,18 @@ proof fn limits_cover_shares(evening: Evening, group: [Friend]) {
 // The most that a friend can be asked for, and still owe the player dinner. It's below zero if no
 // share would be a treat.
 pub fn treat_share(evening: Evening, friend: Friend) -> Int {
-  low_enough = min(friend.purse, min(fair_share(evening, friend), bill.tab(friend)) - treat)
+  low_enough = min(
+    friend.purse(evening.bill.year),
+    min(fair_share(evening, friend), evening.bill.tab(friend)) - treat,
+  )
 
   // The player has to be left with at least a cent more than their own dinner.
-  min(low_enough, evening.shares.most_to_ask(friend) - bill.tab(:you) - 1)
+  min(low_enough, evening.shares.most_to_ask(friend) - evening.bill.tab(:you) - 1)
 }
 
 // What a friend had, with the prices of any favors that are already on the bill.
 pub fn opening_share(evening: Evening, friend: Friend) -> Int {
-  var cents = bill.tab(friend)
+  var cents = evening.bill.tab(friend)
   for favor, memory in evening.memories {
     :mentioned(price) = memory.fate else continue
     if favor.taker == friend { cents += price }
@@ -178,7 +182,7 @@ pub fn mood_at(evening: Evening, friend: Friend, cents: Int) -> Mood {
   claim (result == :treated) == would_be_treat(evening, friend, cents)
 
   fair = fair_share(evening, friend)
-  if cents > friend.purse { return :broke }
+  if cents > friend.purse(evening.bill.year) { return :broke }
   if cents > fair + friend.patience { return :fed_up }
   if cents > fair { return :grumbling }
   if cents <= treat_share(evening, friend) { :treated } else { :content }
@@ -188,17 +192,18 @@ pub fn mood_at(evening: Evening, friend: Friend, cents: Int) -> Mood {
 pub spec fn is_willing(evening: Evening, friend: Friend) -> Bool {
   share = evening.shares.of(friend)
   not evening.asked.has(friend)
-    or (share <= friend.purse and share <= fair_share(evening, friend) + friend.patience)
+    or (share <= friend.purse(evening.bill.year)
+      and share <= fair_share(evening, friend) + friend.patience)
 }
 
 // A treat is a share that they can afford, that's $20 under both their dinner and what's fair, and
-// that leaves the player down for more than the $48.97 that they had.
+// that leaves the player down for more than they had themselves.
 spec fn would_be_treat(evening: Evening, friend: Friend, share: Int) -> Bool {
   players_line = evening.shares.of(:you) + evening.shares.of(friend) - share
-  share <= friend.purse
-    and share + 20_00 <= bill.tab(friend)
+  share <= friend.purse(evening.bill.year)
+    and share + 20_00 <= evening.bill.tab(friend)
     and share + 20_00 <= fair_share(evening, friend)
-    and players_line > 48_97
+    and players_line > evening.bill.tab(:you)
 }
 
 pub spec fn is_treated(evening: Evening, friend: Friend) -> Bool {
@@ -212,7 +217,7 @@ pub fn mood(evening: Evening, friend: Friend) -> Mood {
 
   share = evening.shares.of(friend)
   if friend == :you {
-    return if share > friend.purse { :broke } else { :content }
+    return if share > friend.purse(evening.bill.year) { :broke } else { :content }
   }
 
   if evening.asked.has(friend) { mood_at(evening, friend, share) } else { :waiting }

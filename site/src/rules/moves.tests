@@ -1,5 +1,4 @@
 import ./answers
-import ./bill
 import ./favors { kept_from }
 import ./feelings
 import ./forecast { Change }
@@ -43,7 +42,7 @@ test "canceling every circle leaves Noor content, and with no reason to come" {
 }
 
 test "having everyone pay for what they had leaves the player dining alone" {
-  evening = replay(others.map(friend => Move.ask(friend, bill.tab(friend))) + [Move.pay])
+  evening = replay(others.map(friend => Move.ask(friend, Evening().bill.tab(friend))) + [Move.pay])
   expect evening.is_paid and reunion.guests(evening) == [:you]
 }
 
@@ -130,7 +129,7 @@ fn expect_comes_true(changes: [Change], before: Evening, now: Evening) {
       :joined(friends) => adrift.retain(friend => not friends.has(friend))
       :won_back(friend) => willing.push(friend)
       :fed_up(friend) | :broke(friend) => {
-        expect (change is :broke(_)) == (now.shares.of(friend) > friend.purse)
+        expect (change is :broke(_)) == (now.shares.of(friend) > friend.purse(now.bill.year))
         willing.retain(other => other != friend)
       }
       :beyond_pleasing(friend) => {

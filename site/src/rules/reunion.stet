@@ -38,7 +38,9 @@ spec fn is_real(evening: Evening, thread: Thread) -> Bool {
 
 pub fn threads(evening: Evening) -> List<Thread> {
   // Nobody owes the player dinner unless the player is down for more than their own.
-  claim every thread in result { thread.cause != :treat or evening.shares.of(:you) > 48_97 }
+  claim every thread in result {
+    thread.cause != :treat or evening.shares.of(:you) > evening.bill.tab(:you)
+  }
 
   claim every thread in result { is_real(evening, thread) }
   claim every favor: Favor {
@@ -129,7 +131,9 @@ pub fn guests(evening: Evening) -> List<Friend> {
 
   // Nobody comes back after being asked for more than they could afford.
   claim every guest in result {
-    guest == :you or not evening.asked.has(guest) or evening.shares.of(guest) <= guest.purse
+    guest == :you
+      or not evening.asked.has(guest)
+      or evening.shares.of(guest) <= guest.purse(evening.bill.year)
   }
 
   ties = threads(evening)

@@ -10,7 +10,8 @@ pub spec fn allows(evening: Evening, move: Move) -> Bool {
   not evening.is_paid and match move {
     :ask(friend, cents) => friend != :you and cents <= evening.shares.most_to_ask(friend)
     :tell(favor) => evening.is_secret(favor)
-    :mention(favor, side) => evening.is_in_play(favor) and covers(evening, favor, favor.price(side))
+    :mention(favor, side) =>
+      evening.is_in_play(favor) and covers(evening, favor, favor.price(side, evening.bill))
     :cancel(circle) => can_cancel(evening, circle)
     :pay => evening.can_pay()
   }
@@ -38,16 +39,16 @@ pub spec fn share_after(before: Evening, move: Move, friend: Friend) -> Int {
   share = before.shares.of(friend)
   match move {
     :ask(asked, cents) if friend == asked => cents
-    :mention(favor, side) if friend == favor.giver => max(0, share - favor.price(side))
-    :mention(favor, side) if friend == favor.taker => share + favor.price(side)
+    :mention(favor, side) if friend == favor.giver => max(0, share - favor.price(side, before.bill))
+    :mention(favor, side) if friend == favor.taker => share + favor.price(side, before.bill)
     else => share
   }
 }
 
 // What becomes of a favor that had already come up.
-pub spec fn fate_after(was: Fate, move: Move, favor: Favor) -> Fate {
+pub spec fn fate_after(before: Evening, was: Fate, move: Move, favor: Favor) -> Fate {
   match move {
-    :mention(mentioned, side) if favor == mentioned => :mentioned(favor.price(side))
+    :mention(mentioned, side) if favor == mentioned => :mentioned(favor.price(side, before.bill))
     :cancel(circle) if circle.has(favor) => :canceled
     else => was
   }
@@ -72,7 +73,7 @@ pub spec fn follows(before: Evening, move: Move, after: Evening) -> Bool {
     after.memories.get(favor) is some(now)
       and now.raised_by == was.raised_by
       and now.is_told == (was.is_told or move == :tell(favor))
-      and now.fate == fate_after(was.fate, move, favor)
+      and now.fate == fate_after(before, was.fate, move, favor)
   }
 
   new_favors_follow = every favor, now in after.memories {
@@ -88,5 +89,6 @@ pub spec fn follows(before: Evening, move: Move, after: Evening) -> Bool {
     and old_favors_follow
     and new_favors_follow
     and after.memories.size == before.memories.size + woken
+    and identical(after.bill, before.bill)
     and after.is_paid == (move == :pay)
 }

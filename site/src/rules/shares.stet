@@ -1,22 +1,23 @@
 // Who pays how much of the bill.
-import ./bill
 import ./friends { Friend, friend_count }
 
 // Money only ever moves from one line to another, and other files can't write the lines.
-pub type Shares { pub readonly lines: List<Int> }
+pub type Shares { pub readonly total: Size, pub readonly lines: List<Int> }
   claim @lines.size == friend_count
-  claim @lines.sum() == bill.total
+  claim @lines.sum() == @total
+  claim every method { @total == old @total }
   claim every line in @lines { line >= 0 }
 
 // The waiter hands the check to the player, so it all begins on that line.
-pub fn Shares.new() -> Shares {
+pub fn Shares.new(total: Size) -> Shares {
+  claim result.total == total
   claim every friend: Friend {
-    result.of(friend) == if friend == :you { bill.total } else { 0 }
+    result.of(friend) == if friend == :you { total } else { 0 }
   }
 
   var lines = List.filled(friend_count, 0)
-  lines[Int(Friend.you)] = bill.total
-  Shares { lines }
+  lines[Int(Friend.you)] = total
+  Shares { total, lines }
 }
 
 pub fn Shares.of(self, friend: Friend) -> Int { @lines[Int(friend)] }
@@ -37,7 +38,7 @@ pub fn Shares.most_to_ask(self, friend: Friend) -> Int {
   // It's all of the bill that the other seven aren't paying.
   claim if friend != :you {
     result
-      == bill.total
+      == @total
         - Friend.all.sum(other => if other == friend or other == :you { 0 } else { @of(other) })
   }
 
@@ -62,12 +63,12 @@ pub fn Shares.set(edit self, friend: Friend, cents: Size) {
 
 // Nine adding up to the bill is what the person at the table would check.
 pub proof fn everyone_together_pays_the_bill(shares: Shares) {
-  claim Friend.all.sum(friend => shares.of(friend)) == bill.total
+  claim Friend.all.sum(friend => shares.of(friend)) == shares.total
   claim every friend: Friend { shares.of(friend) >= 0 }
 }
 
 test "the player's line takes up the difference" {
-  var shares = Shares()
+  var shares = Shares(645_66)
   shares.set(:marcus, 141_76)
   expect (shares.of(:marcus), shares.of(:you)) == (141_76, 503_90)
   shares.set(:marcus, 100_00)

@@ -1,6 +1,5 @@
 // Proposing one friend's share.
 import ../game
-import ../rules/bill
 import ../rules/feelings
 import ../rules/friends { Friend, friend_count }
 import ../rules/money
@@ -13,8 +12,8 @@ data Suggestion { key label: Text, cents: Int }
 fn suggestions(friend: Friend) -> List<Suggestion> {
   if not game.evening.asked.has(friend) {
     return [
-      Suggestion { label: "What they had", cents: bill.tab(friend) },
-      Suggestion { label: "An even ninth", cents: bill.total / friend_count },
+      Suggestion { label: "What they had", cents: game.bill.tab(friend) },
+      Suggestion { label: "An even ninth", cents: game.bill.total / friend_count },
     ]
   }
 
@@ -114,7 +113,7 @@ view Forecast(friend: Friend, cents: Int) {
           if feelings.limit(game.evening, friend)
             < 0 => "Even $0 would leave {friend.label} fed up. Look to the favors above."
         :fed_up => "{friend.label} would be fed up, and stay home next year."
-        :broke => "{friend.label} can only afford {money.spoken(friend.purse)}, and would stay home next year."
+        :broke => "{friend.label} can only afford {money.spoken(friend.purse(game.year))}, and would stay home next year."
       }
     </b>
     if game.evening.asleep_in(friend).is_empty() {

@@ -65,11 +65,16 @@ view Secret(favor: Favor, unaware: Friend) {
 
 view InPlay(favor: Favor) {
   // If both values are more than the giver's dinner, the two prices are the same.
-  sides: List<Side> = if favor.price(:giver) == favor.price(:taker) { [:giver] } else { Side.all }
+  sides: List<Side> = if favor.price(:giver, game.bill) == favor.price(:taker, game.bill) {
+    [:giver]
+  } else {
+    Side.all
+  }
+
   left = game.evening.left_to_take_over(favor)
 
   for side in sides {
-    price = favor.price(side)
+    price = favor.price(side, game.bill)
     <Choice
       label="Mention it for {money.spoken(price)}"
       icon={icons.receipt}

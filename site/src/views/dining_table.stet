@@ -25,7 +25,7 @@ pub view DiningTable() {
   // This takes the focus when a spent favor's token goes.
   <section class="dining-table" id="table" tabindex="-1" aria-label="The table">
     <Cloth diners={Friend.all}/>
-    if game.evening.memories.is_empty() { <CheckOnTray/> }
+    if game.evening.memories.is_empty() { <CheckOnTray total={game.bill.total}/> }
     <Threads
       threads={reunion.threads(game.evening)}
       secrets={open.filter(favor => game.evening.is_secret(favor))}

@@ -2,7 +2,7 @@
 import icons { Icon }
 import ../art/people { Portrait }
 import ../game
-import ../rules/bill
+import ../rules/bill { order }
 import ../rules/feelings
 import ../rules/friends { Friend }
 import ../rules/money
@@ -48,7 +48,9 @@ table wording(reason: feelings.Reason) -> Str {
 // The sum that the friend is doing in their head.
 view Reckoning(friend: Friend) {
   <dl class="reckoning">
-    <div><dt>"Had {bill.order(friend).dishes}"</dt><dd>{money.exact(bill.tab(friend))}</dd></div>
+    <div>
+      <dt>"Had {order(friend, game.year).dishes}"</dt><dd>{money.exact(game.bill.tab(friend))}</dd>
+    </div>
     for adjustment in feelings.adjustments(game.evening, friend) {
       <div>
         <dt>

@@ -1,13 +1,12 @@
 // The table itself, and the other things in the restaurant that are only there to be looked at.
 import ../art/looks { shirt }
 import ../art/props { Lettering }
-import ../rules/bill
 import ../rules/friends { Friend }
 import ../rules/money
 import ./seating { center }
 
 // This has the middle of the table until the first thread needs it.
-pub view CheckOnTray() {
+pub view CheckOnTray(total: Int) {
   <svg class="cloth" viewBox="0 0 1000 1000" aria-hidden="true">
     <g class="ink" transform="translate({center.x} {center.y}) rotate(-7)">
       <rect
@@ -32,7 +31,7 @@ pub view CheckOnTray() {
       />
       <path d="M-66 14h132" stroke-dasharray="5 7"/>
       <Lettering x={0} y={-126} words="Grazie!" size={22} color="#b5372f"/>
-      <Lettering x={0} y={64} words={money.exact(bill.total)} size={38}/>
+      <Lettering x={0} y={64} words={money.exact(total)} size={38}/>
       <circle cx="108" cy="112" r="19" fill="#fff"/>
       <circle
         cx="108"

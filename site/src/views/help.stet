@@ -1,16 +1,15 @@
 // The rules, as the player needs them.
 import widgets/dialog
 import ../game
-import ../rules/bill
 import ../rules/feelings
-import ../rules/friends { Friend }
+import ../rules/friends { Friend, card_limit }
 import ../rules/money
 
 pub view Help() {
   <dialog.Dialog class="help light" aria-label="How it works" on.close={game.close()}>
     <h2 tabindex="-1" autofocus>"How it works"</h2>
     <p>
-      "Ask all eight friends for a share, and get your own line down to {money.spoken(Friend.you.purse)}. Each time that you ask someone, they bring up a favor, for as long as they remember any. After that, asking again only changes their share."
+      "Ask all eight friends for a share, and get your own line down to {money.spoken(card_limit)}. Each time that you ask someone, they bring up a favor, for as long as they remember any. After that, asking again only changes their share."
     </p>
     <h3>"Who comes next year"</h3>
     <p>
@@ -37,7 +36,7 @@ pub view Help() {
     </ul>
     <h3>"Making a new debt"</h3>
     <p>
-      "Ask someone for {money.spoken(feelings.treat)} less than both what they had and what they think is fair, and they owe you dinner, for as long as your own line is more than the {money.spoken(bill.tab(:you))} that you had. One cent more is enough, however many you treat. A dinner that’s owed is a thread too."
+      "Ask someone for {money.spoken(feelings.treat)} less than both what they had and what they think is fair, and they owe you dinner, for as long as your own line is more than the {money.spoken(game.bill.tab(:you))} that you had. One cent more is enough, however many you treat. A dinner that’s owed is a thread too."
     </p>
     <button class="primary" on.click={game.close()}>"Back to the table"</button>
   </dialog.Dialog>

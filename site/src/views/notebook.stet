@@ -1,8 +1,7 @@
 // The panel beside the table.
 import widgets/tabs
 import ../game { Leaf }
-import ../rules/bill
-import ../rules/friends { Friend }
+import ../rules/friends { Friend, card_limit }
 import ../rules/money
 import ../rules/answers
 import ./circle_list { CircleList }
@@ -55,9 +54,9 @@ view Briefing() {
     </p>
     <p>
       "It’s "
-      <b>{money.exact(bill.total)}</b>
+      <b>{money.exact(game.bill.total)}</b>
       ", and your card is good for "
-      <b>{money.spoken(Friend.you.purse)}</b>
+      <b>{money.spoken(card_limit)}</b>
       ". Ask each friend for a share. Every time you do, someone remembers an old favor."
     </p>
     <p>

@@ -3,9 +3,8 @@ import fields
 import icons { Icon }
 import extra/data_table
 import ../game
-import ../rules/bill
 import ../rules/feelings
-import ../rules/friends { Friend }
+import ../rules/friends { Friend, card_limit }
 import ../rules/money
 import ./words
 
@@ -26,9 +25,9 @@ pub view Receipt() {
     </header>
     <Lines/>
     <dl>
-      <div><dt>"Food and drink"</dt><dd>{money.exact(bill.subtotal)}</dd></div>
-      <div><dt>"Tax and tip"</dt><dd>{money.exact(bill.tax + bill.tip)}</dd></div>
-      <div class="total"><dt>"Total"</dt><dd>{money.exact(bill.total)}</dd></div>
+      <div><dt>"Food and drink"</dt><dd>{money.exact(game.bill.subtotal)}</dd></div>
+      <div><dt>"Tax and tip"</dt><dd>{money.exact(game.bill.total - game.bill.subtotal)}</dd></div>
+      <div class="total"><dt>"Total"</dt><dd>{money.exact(game.bill.total)}</dd></div>
     </dl>
     <Payment/>
   </section>
@@ -37,7 +36,7 @@ pub view Receipt() {
 view Payment() {
   unasked = game.evening.not_yet_asked()
   shortfall = game.evening.shortfall()
-  card = money.spoken(Friend.you.purse)
+  card = money.spoken(card_limit)
 
   <footer>
     <ul aria-label="Before you can pay">
@@ -61,7 +60,7 @@ view Payment() {
 
 // Tells the player whether asking is enough, or whether they have to do something about the favors.
 view Headroom() {
-  needed = bill.total - Friend.you.purse
+  needed = game.bill.total - card_limit
   offered = feelings.combined_limit(game.evening)
 
   <p class="note">
@@ -89,7 +88,7 @@ view Step(is_done: Bool, children: view()) {
 view Lines() {
   live lines = Friend.all.map(friend => Line {
     friend,
-    had: bill.tab(friend),
+    had: game.bill.tab(friend),
     pays: game.evening.shares.of(friend),
   })
 

@@ -1,0 +1,8 @@
+// A game is three dinners, a year apart.
+pub type Year = first | second | third
+
+pub table next(year: Year) -> Year? {
+  :first  => :second
+  :second => :third
+  :third  => none
+}
