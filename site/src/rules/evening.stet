@@ -4,12 +4,15 @@ import ./bill { Bill }
 import ./circles
 import ./favors { Favor, Side, kept_from }
 import ./friends { Friend, card_limit, others }
+import ./past { Past }
+import ./reunion
 import ./shares { Shares }
+import ./years
 
 // A favor is spent once it has been mentioned or canceled.
 pub type Fate = open | mentioned(price: Size) | canceled
 
-// A favor that has come up tonight. `is_told` means that the player has let its secret out.
+// A favor that has come up, tonight or at an earlier dinner. `is_told` means that the player has let its secret out.
 pub data Memory { raised_by: Friend, is_told: Bool = false, fate: Fate = :open }
 
 pub type Evening {
@@ -19,9 +22,14 @@ pub type Evening {
   pub readonly memories: Map<Favor, Memory> = Map(),
   pub readonly asked: Set<Friend> = Set(),
   pub readonly is_paid: Bool = false,
+  pub readonly past: Past,
 }
-  // The payments add up to this year's check.
+  // The payments add up to this year's check, and nobody who's away pays any of it.
   claim @shares.total == @bill.total
+  claim every friend: Friend { @bill.party.has(friend) or @shares.of(friend) == 0 }
+
+  // Nobody whom a bill drove off is at the table.
+  claim every friend, _ in @past.driven_off { not @bill.party.has(friend) }
 
   // People raise only events that they know about.
   claim every favor, memory in @memories { favor.is_remembered_by(memory.raised_by) }
@@ -31,14 +39,18 @@ pub type Evening {
     memory.fate == :open or memory.is_told or kept_from(favor) is none
   }
 
-  // Only a friend who has been asked raises anything, and the player is never asked.
-  claim every _, memory in @memories { @asked.has(memory.raised_by) }
+  // Only a friend who has been asked raises anything tonight. The player is never asked, and nor is
+  // anyone who's away.
+  claim every favor, memory in @memories { @past.memories.has(favor) or @asked.has(memory.raised_by) }
+  claim every friend in @asked { @bill.party.has(friend) }
   claim not @asked.has(:you)
 
   // These cover any method that's added later, too.
   claim every method { forgets_nothing(old self, self) }
   claim every method { cancels_fairly(old self, self) }
   claim every method { mentions_in_full(old self, self) }
+  claim every method { waits_for_both(old self, self) }
+  claim every method { every friend, parting in old @past.driven_off { @past.driven_off.get(friend) == parting } }
 
 // What has come up stays up, a secret stays out, and a spent favor stays as it was spent.
 spec fn forgets_nothing(before: Evening, after: Evening) -> Bool {
@@ -47,6 +59,14 @@ spec fn forgets_nothing(before: Evening, after: Evening) -> Bool {
       and now.raised_by == was.raised_by
       and (now.is_told or not was.is_told)
       and (now.fate == was.fate or was.fate == :open)
+  }
+}
+
+// A favor is never told or spent while one of its two people is away.
+spec fn waits_for_both(before: Evening, after: Evening) -> Bool {
+  every favor, now in after.memories {
+    was = before.memories.get(favor) else Memory { raised_by: now.raised_by }
+    now == was or (before.bill.party.has(favor.giver) and before.bill.party.has(favor.taker))
   }
 }
 
@@ -93,6 +113,7 @@ spec fn mentions_in_full(before: Evening, after: Evening) -> Bool {
 
 pub type Refusal =
   | not_a_friend
+  | someone_is_away
   | more_than_is_left
   | not_a_secret
   | not_in_play
@@ -101,6 +122,7 @@ pub type Refusal =
   | not_accepted
   | not_ready_to_pay
   | already_paid
+  | no_next_dinner
 
 pub fn Evening.new() -> Evening {
   claim result.memories.is_empty() and result.asked.is_empty() and not result.is_paid
@@ -108,7 +130,25 @@ pub fn Evening.new() -> Evening {
   claim result.bill.year == :first and every friend: Friend { result.bill.party.has(friend) }
 
   bill = Bill(:first, Friend.all)
-  Evening { shares: Shares(bill.total), bill }
+  Evening { shares: Shares(bill.total), bill, past: Past() }
+}
+
+pub fn Evening.is_present(self, friend: Friend) -> Bool { @bill.party.has(friend) }
+
+// The friends who are at the table with the player.
+pub fn Evening.company(self) -> List<Friend> {
+  claim every friend: Friend { result.has(friend) == (friend != :you and @bill.party.has(friend)) }
+
+  others.filter(friend => @is_present(friend))
+}
+
+pub fn Evening.has_both_people(self, favor: Favor) -> Bool {
+  @is_present(favor.giver) and @is_present(favor.taker)
+}
+
+// The people in these favors who are away, in the order that they'd sit.
+pub fn Evening.missing_from(self, favors: [Favor]) -> List<Friend> {
+  others.filter(friend => not @is_present(friend) and favors.any(favor => favor.involves(friend)))
 }
 
 pub fn Evening.fate(self, favor: Favor) -> Fate? { @memories.get(favor)?.fate }
@@ -140,6 +180,13 @@ pub fn Evening.is_in_play(self, favor: Favor) -> Bool {
   claim result == (@memories.has(favor) and not @is_secret(favor) and not @is_spent(favor))
 
   @fate(favor) == :open and not @is_secret(favor)
+}
+
+// A favor that's in play is a thread, whoever is away, but it takes both of its people to spend it.
+pub fn Evening.can_spend(self, favor: Favor) -> Bool {
+  claim result == (@is_in_play(favor) and @bill.party.has(favor.giver) and @bill.party.has(favor.taker))
+
+  @is_in_play(favor) and @has_both_people(favor)
 }
 
 // The favors that have come up and are unspent, including any that are still secret.
@@ -178,7 +225,7 @@ pub fn Evening.brings_up(self, friend: Friend, cents: Int) -> Favor? {
 
 // Proposes a friend's share, and returns the favor that it wakes.
 pub fn Evening.ask(edit self, friend: Friend, cents: Size) -> Favor? {
-  claim succeeds == (friend != :you and cents <= old @shares.most_to_ask(friend))
+  claim succeeds == (friend != :you and old @is_present(friend) and cents <= old @shares.most_to_ask(friend))
   claim if fails { identical(self, old self) } else { @shares.of(friend) == cents }
   claim every favor, memory in old @memories { @memories.get(favor) == memory }
   claim identical(self, Evening { ..old self, shares: @shares, memories: @memories, asked: @asked })
@@ -216,6 +263,7 @@ pub fn Evening.ask(edit self, friend: Friend, cents: Size) -> Favor? {
   }
 
   if friend == :you { fail Refusal.not_a_friend }
+  if not @is_present(friend) { fail Refusal.someone_is_away }
   if cents > @shares.most_to_ask(friend) { fail Refusal.more_than_is_left }
   woken = @comes_to_mind(friend, cents)
   @shares.set(friend, cents)
@@ -227,7 +275,7 @@ pub fn Evening.ask(edit self, friend: Friend, cents: Size) -> Favor? {
 
 // Lets a favor's secret out to the person that it was kept from.
 pub fn Evening.tell(edit self, favor: Favor) {
-  claim succeeds == old @is_secret(favor)
+  claim succeeds == (old @is_secret(favor) and old @has_both_people(favor))
   claim if fails { identical(self, old self) } else { @is_in_play(favor) }
   claim every other: Favor { @fate(other) == old @fate(other) }
 
@@ -238,6 +286,7 @@ pub fn Evening.tell(edit self, favor: Favor) {
   }
 
   if not @is_secret(favor) { fail Refusal.not_a_secret }
+  if not @has_both_people(favor) { fail Refusal.someone_is_away }
   @memories[favor].is_told = true
 }
 
@@ -252,7 +301,7 @@ pub fn Evening.left_to_take_over(self, favor: Favor) -> Int {
 // much of the giver's dinner. If the giver is down for less, the rest comes off the player's line.
 pub fn Evening.mention(edit self, favor: Favor, side: Side) {
   claim succeeds
-    == (old @is_in_play(favor) and favor.price(side, @bill) <= old @left_to_take_over(favor))
+    == (old @can_spend(favor) and favor.price(side, @bill) <= old @left_to_take_over(favor))
   claim if fails {
     identical(self, old self)
   } else {
@@ -289,6 +338,7 @@ pub fn Evening.mention(edit self, favor: Favor, side: Side) {
   }
 
   if not @is_in_play(favor) { fail Refusal.not_in_play }
+  if not @has_both_people(favor) { fail Refusal.someone_is_away }
   price = favor.price(side, @bill)
   if price > @left_to_take_over(favor) { fail Refusal.too_little_to_take_over }
   from_giver = min(price, @shares.of(favor.giver))
@@ -306,8 +356,8 @@ pub fn Evening.cancel(edit self, circle: [Favor]) {
     circle[(at + 1) % circle.size].to_taker >= circle[at].to_giver
   }
 
-  spec are_in_play = every favor in circle { old @is_in_play(favor) }
-  claim succeeds == (circles.is_circle(circle) and are_in_play and everyone_accepts)
+  spec can_be_spent = every favor in circle { old @can_spend(favor) }
+  claim succeeds == (circles.is_circle(circle) and can_be_spent and everyone_accepts)
   claim if fails { identical(self, old self) }
   claim identical(self, Evening { ..old self, memories: @memories })
   claim every favor: Favor {
@@ -336,6 +386,7 @@ pub fn Evening.cancel(edit self, circle: [Favor]) {
 
   if not circles.is_circle(circle) { fail Refusal.not_a_circle }
   if not circle.all(favor => @is_in_play(favor)) { fail Refusal.not_in_play }
+  if not circle.all(favor => @has_both_people(favor)) { fail Refusal.someone_is_away }
   if not circles.is_accepted(circle) { fail Refusal.not_accepted }
   for at, favor in circle {
     invariant every other: Favor {
@@ -360,17 +411,17 @@ pub fn Evening.cancel(edit self, circle: [Favor]) {
 
 pub fn Evening.not_yet_asked(self) -> List<Friend> {
   claim every friend: Friend {
-    result.has(friend) == (friend != :you and not @asked.has(friend))
+    result.has(friend) == (friend != :you and @is_present(friend) and not @asked.has(friend))
   }
 
-  others.filter(friend => not @asked.has(friend))
+  @company().filter(friend => not @asked.has(friend))
 }
 
 // How much of the player's line their card wouldn't cover.
 pub fn Evening.shortfall(self) -> Int { max(0, @shares.of(:you) - card_limit) }
 
 pub fn Evening.can_pay(self) -> Bool {
-  spec everyone_is_asked = every friend: Friend { friend == :you or @asked.has(friend) }
+  spec everyone_is_asked = every friend: Friend { friend == :you or not @is_present(friend) or @asked.has(friend) }
   claim result == (everyone_is_asked and @shares.of(:you) <= 65_00)
 
   @not_yet_asked().is_empty() and @shortfall() == 0
@@ -382,4 +433,32 @@ pub fn Evening.pay(edit self) {
 
   if not @can_pay() { fail Refusal.not_ready_to_pay }
   @is_paid = true
+}
+
+// There's another dinner after the first two, unless the player would dine alone.
+pub fn Evening.can_go_on(self) -> Bool {
+  @is_paid and @bill.year != :third and reunion.guests(self).size > 1
+}
+
+// Sits this evening's guests down to next year's dinner, with the favors as they stand.
+pub fn Evening.go_on(edit self) {
+  claim succeeds == old @can_go_on()
+  claim if fails { identical(self, old self) }
+  claim identical(@memories, old @memories)
+  claim if succeeds {
+    identical(@past, past.left_by(old self))
+      and Int(@bill.year) == Int(old @bill.year) + 1
+      and @shares.of(:you) == @bill.total
+      and @asked.is_empty()
+      and not @is_paid
+  }
+
+  claim if succeeds {
+    every friend: Friend { @is_present(friend) == reunion.guests(old self).has(friend) }
+  }
+
+  if not @can_go_on() { fail Refusal.no_next_dinner }
+  year = years.next(@bill.year) else panic("the third dinner is the last")
+  bill = Bill(year, reunion.guests(self))
+  self = Evening { shares: Shares(bill.total), bill, memories: @memories, past: past.left_by(self) }
 }

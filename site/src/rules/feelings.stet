@@ -17,9 +17,11 @@ pub data Adjustment { key favor: Favor, reason: Reason, cents: Int }
 // A favor that's left to lie nags at its giver for a tenth of what they think it's worth.
 pub fn nag(favor: Favor) -> Int { favor.to_giver / 10 }
 
-// What a favor that has come up adds to a friend's fair share. Only their own value of it counts.
+// What a favor that has come up adds to a friend's fair share. Only their own value of it counts,
+// and one that was spent in an earlier year adds nothing.
 spec fn weight(evening: Evening, friend: Friend, favor: Favor) -> Int {
   if evening.is_secret(favor) and not favor.is_remembered_by(friend) { return 0 }
+  if evening.past.has_spent(favor) { return 0 }
   fate = evening.fate(favor) else return 0
   if friend == favor.giver {
     match fate {
@@ -44,7 +46,7 @@ fn adjustment(evening: Evening, friend: Friend, favor: Favor) -> Adjustment? {
   // Nobody is moved by a favor that they haven't heard of.
   claim if evening.is_secret(favor) and kept_from(favor) == friend { result is none }
 
-  if evening.is_unaware(friend, favor) { return none }
+  if evening.is_unaware(friend, favor) or evening.past.has_spent(favor) { return none }
   (reason, cents): (Reason, Int) = match try evening.fate(favor) {
     :open if friend == favor.giver => (:nagging, -nag(favor))
     :mentioned(_) if friend == favor.giver => (:called_in, -Int(favor.to_giver))
@@ -94,38 +96,38 @@ pub fn limit(evening: Evening, friend: Friend) -> Int {
   min(friend.purse(evening.bill.year), fair_share(evening, friend) + friend.patience)
 }
 
-// What the eight friends would pay between them, if each were asked for their limit.
+// What the friends at the table would pay between them, if each were asked for their limit.
 pub fn combined_limit(evening: Evening) -> Int {
-  others.sum(friend => max(0, limit(evening, friend)))
+  evening.company().sum(friend => max(0, limit(evening, friend)))
 }
 
 // The friends who would be fed up even paying nothing.
 pub fn beyond_pleasing(evening: Evening) -> List<Friend> {
-  others.filter(friend => limit(evening, friend) < 0)
+  evening.company().filter(friend => limit(evening, friend) < 0)
 }
 
-// Whether, as the favors stand, the bill can be shared out so that all eight friends are willing.
+// Whether, as the favors stand, the bill can be shared out so that everyone there is willing.
 pub fn can_please_everyone(evening: Evening) -> Bool {
   // If so, there's a share that each would accept, and together those leave the player $65 at most.
   claim if result {
-    every friend in others {
+    every friend in evening.company() {
       mood_at(evening, friend, max(0, limit(evening, friend))).would_return
     }
   }
 
   claim if result {
-    evening.bill.total - others.sum(friend => max(0, limit(evening, friend))) <= 65_00
+    evening.bill.total - evening.company().sum(friend => max(0, limit(evening, friend))) <= 65_00
   }
 
   // A player who has found such a split is never told that there isn't one.
-  spec all_are_willing = every friend in others { is_willing(evening, friend) }
+  spec all_are_willing = every friend in evening.company() { is_willing(evening, friend) }
   claim if evening.can_pay() and all_are_willing { result }
 
   if not beyond_pleasing(evening).is_empty() { return false }
   prove others == [:dee, :marcus, :priya, :theo, :june, :gus, :noor, :felix]
   prove others.sum(friend => evening.shares.of(friend))
     == evening.bill.total - evening.shares.of(:you)
-  proof limits_cover_shares(evening, others)
+  proof limits_cover_shares(evening, evening.company())
   combined_limit(evening) >= evening.bill.total - card_limit
 }
 
@@ -153,11 +155,12 @@ pub fn treat_share(evening: Evening, friend: Friend) -> Int {
   min(low_enough, evening.shares.most_to_ask(friend) - evening.bill.tab(:you) - 1)
 }
 
-// What a friend had, with the prices of any favors that are already on the bill.
+// What a friend had, with the prices of any favors that are already on tonight's bill.
 pub fn opening_share(evening: Evening, friend: Friend) -> Int {
   var cents = evening.bill.tab(friend)
   for favor, memory in evening.memories {
     :mentioned(price) = memory.fate else continue
+    if evening.past.has_spent(favor) { continue }
     if favor.taker == friend { cents += price }
     if favor.giver == friend { cents -= price }
   }
@@ -167,6 +170,7 @@ pub fn opening_share(evening: Evening, friend: Friend) -> Int {
 
 pub table Mood | label: Str        | would_return: Bool {
   waiting      | "Not asked yet"   | true
+  away         | "Not here"        | true
   treated      | "Owes you dinner" | true
   content      | "Content"         | true
   grumbling    | "Grumbling"       | true
@@ -188,8 +192,10 @@ pub fn mood_at(evening: Evening, friend: Friend, cents: Int) -> Mood {
   if cents <= treat_share(evening, friend) { :treated } else { :content }
 }
 
-// A friend would come back unless they've been asked for more than they have, or will put up with.
+// A friend would come back unless they've been asked for more than they have, or will put up with,
+// at this dinner or an earlier one.
 pub spec fn is_willing(evening: Evening, friend: Friend) -> Bool {
+  if evening.past.driven_off.has(friend) { return false }
   share = evening.shares.of(friend)
   not evening.asked.has(friend)
     or (share <= friend.purse(evening.bill.year)
@@ -220,5 +226,10 @@ pub fn mood(evening: Evening, friend: Friend) -> Mood {
     return if share > friend.purse(evening.bill.year) { :broke } else { :content }
   }
 
+  if evening.past.driven_off.get(friend) is some(parting) {
+    return if parting.is_broke { :broke } else { :fed_up }
+  }
+
+  if not evening.is_present(friend) { return :away }
   if evening.asked.has(friend) { mood_at(evening, friend, share) } else { :waiting }
 }

@@ -1,7 +1,7 @@
 // What a move would change, so that the player can be told before making it.
 import ./evening { Evening }
 import ./feelings
-import ./friends { Friend, others }
+import ./friends { Friend }
 import ./moves { Move }
 import ./reunion
 
@@ -23,7 +23,7 @@ pub fn changes(before: Evening, move: Move) -> List<Change> {
     if extra != 0 { found.push(:pays(friend, extra)) }
   }
 
-  found.append(others.filter_map(friend => change_of_heart(before, after, friend)))
+  found.append(before.company().filter_map(friend => change_of_heart(before, after, friend)))
   (was_adrift, is_adrift) = (reunion.adrift(before), reunion.adrift(after))
   lost = is_adrift.filter(friend => not was_adrift.has(friend))
   gained = was_adrift.filter(friend => not is_adrift.has(friend))

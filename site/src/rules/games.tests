@@ -9,3 +9,21 @@ pub fn round(dollars: [Size]) -> List<Move> {
 
 // This wakes all sixteen of the first dinner's favors.
 pub fn four_rounds() -> List<Move> { [0, 1, 2, 3].flat_map(_ => round([10; 8])) }
+
+pub const two_circles: List<Move> = [
+  :cancel([:van, :coat, :thesis]),
+  :cancel([:couch, :rent, :hospital, :bail]),
+]
+
+// Each of these is a first dinner, up to paying, that's named for who comes the year after.
+pub fn all_nine() -> List<Move> {
+  secrets: List<Move> = [:tell(:coat), :tell(:rent), :tell(:goldfish)]
+  four_rounds() + secrets + two_circles + round([100, 155, 40, 15, 80, 72, 44, 75]) + [Move.pay]
+}
+
+// Priya is fed up, and Theo can't afford it.
+pub fn without_priya_and_theo() -> List<Move> { round([0; 8]) + [Move.ask(:theo, 596_68), :pay] }
+
+pub fn only_gus_and_noor() -> List<Move> {
+  round([45, 130, 0, 0, 60, 60, 0, 75]) + [Move.ask(:theo, 210_66), :pay]
+}

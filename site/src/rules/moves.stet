@@ -6,7 +6,14 @@ import ./favors { Favor, Side }
 import ./friends { Friend }
 import ./rulebook
 
-pub type Move = ask(Friend, Size) | tell(Favor) | mention(Favor, Side) | cancel(List<Favor>) | pay
+pub type Move =
+  | ask(Friend, Size)
+  | tell(Favor)
+  | mention(Favor, Side)
+  | cancel(List<Favor>)
+  | pay
+  | go_on
+
 pub Move is Json
 
 fn Move.spends(self, favor: Favor) -> Bool {
@@ -21,7 +28,7 @@ pub fn play(edit evening: Evening, move: Move) {
   claim succeeds == rulebook.allows(old evening, move)
   claim if succeeds { rulebook.follows(old evening, move, evening) }
   claim if fails { identical(evening, old evening) }
-  claim if old evening.is_paid { fails }
+  claim if old evening.is_paid and move != :go_on { fails }
 
   // No favor is spent twice: a spent one stays as it was spent, and a move that needs it is
   // refused.
@@ -48,13 +55,14 @@ pub fn play(edit evening: Evening, move: Move) {
     }
   }
 
-  if evening.is_paid { fail Refusal.already_paid }
+  if evening.is_paid and move != :go_on { fail Refusal.already_paid }
   match move {
     :ask(friend, cents) => _ = evening.ask(friend, cents)
     :tell(favor) => evening.tell(favor)
     :mention(favor, side) => evening.mention(favor, side)
     :cancel(circle) => evening.cancel(circle)
     :pay => evening.pay()
+    :go_on => evening.go_on()
   }
 }
 

@@ -3,6 +3,7 @@ import ./favors { kept_from }
 import ./feelings
 import ./forecast { Change }
 import ./friends { others }
+import ./games { round, two_circles }
 import ./reunion
 
 // Asks each friend for nothing until they've run out of memories, and tells every secret.
@@ -12,14 +13,7 @@ fn everything_out() -> List<Move> {
 }
 
 // Asks the eight friends, in the order that they sit, for whole dollars, and then pays.
-fn settle(dollars: [Size]) -> List<Move> {
-  List.filled_by(others.size, at => Move.ask(others[at], dollars[at] * 100)) + [Move.pay]
-}
-
-const two_circles: List<Move> = [
-  :cancel([:van, :coat, :thesis]),
-  :cancel([:couch, :rent, :hospital, :bail]),
-]
+fn settle(dollars: [Size]) -> List<Move> { round(dollars) + [Move.pay] }
 
 test "canceling the two heavy circles can bring all nine back" {
   evening = replay(everything_out() + two_circles + settle([100, 166, 47, 15, 85, 85, 55, 75]))
@@ -52,7 +46,7 @@ test "the check can't be paid until everyone is asked and the card covers the re
   expect replay(settle([100, 166, 47, 15, 85, 85, 55, 28])).is_paid
 }
 
-test "once the check is paid, no move is allowed" {
+test "once the check is paid, nothing more can be done that evening" {
   moves = everything_out() + settle([100, 166, 47, 15, 85, 85, 55, 75])
   (unpaid, paid) = (replay(moves[..moves.size - 1]), replay(moves))
   for move in [Move.ask(:dee, 99_00), :mention(:van, :giver), :cancel([:cat, :piano]), :pay] {

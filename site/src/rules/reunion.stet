@@ -158,10 +158,12 @@ pub fn guests(evening: Evening) -> List<Friend> {
   reached
 }
 
-// The friends whom no chain of threads joins to the player, whatever anyone's mood.
+// The friends whom no chain of threads joins to the player, whatever anyone's mood tonight. Those
+// whom an earlier bill drove off can't be won back, so they don't count, even as a link.
 pub fn adrift(evening: Evening) -> List<Friend> {
-  joined = reach(threads(evening), others)
-  others.filter(friend => not joined.has(friend))
+  within_hope = others.filter(friend => not evening.past.driven_off.has(friend))
+  joined = reach(threads(evening), within_hope)
+  within_hope.filter(friend => not joined.has(friend))
 }
 
 spec fn are_joined(threads: [Thread], a: Friend, b: Friend) -> Bool {
@@ -282,7 +284,7 @@ pub fn outcome(evening: Evening, friend: Friend) -> Outcome {
     is_real(evening, thread) and (thread.giver == friend or thread.taker == friend)
   }
 
-  // The bill is blamed just when it's why they stay away.
+  // A bill is blamed just when it's why they stay away.
   claim if friend != :you {
     (result is :fed_up | :broke) == not feelings.is_willing(evening, friend)
   }

@@ -5,16 +5,23 @@ import ./evening { Evening, Fate }
 import ./favors { Favor }
 import ./friends { Friend }
 import ./moves { Move }
+import ./past
+import ./reunion
 
 pub spec fn allows(evening: Evening, move: Move) -> Bool {
-  not evening.is_paid and match move {
-    :ask(friend, cents) => friend != :you and cents <= evening.shares.most_to_ask(friend)
-    :tell(favor) => evening.is_secret(favor)
+  evening.is_paid == (move == :go_on) and match move {
+    :ask(friend, cents) => friend != :you and evening.bill.party.has(friend) and cents <= evening.shares.most_to_ask(friend)
+    :tell(favor) => evening.is_secret(favor) and are_both_here(evening, favor)
     :mention(favor, side) =>
-      evening.is_in_play(favor) and covers(evening, favor, favor.price(side, evening.bill))
+      evening.is_in_play(favor) and are_both_here(evening, favor) and covers(evening, favor, favor.price(side, evening.bill))
     :cancel(circle) => can_cancel(evening, circle)
     :pay => evening.can_pay()
+    :go_on => evening.bill.year != :third and reunion.guests(evening).size > 1
   }
+}
+
+spec fn are_both_here(evening: Evening, favor: Favor) -> Bool {
+  evening.bill.party.has(favor.giver) and evening.bill.party.has(favor.taker)
 }
 
 // Whether the giver's share and the player's line, which may be the same one, come to `price`.
@@ -26,7 +33,7 @@ spec fn covers(evening: Evening, favor: Favor, price: Int) -> Bool {
 }
 
 pub spec fn can_cancel(evening: Evening, circle: [Favor]) -> Bool {
-  are_in_play = every favor in circle { evening.is_in_play(favor) }
+  are_in_play = every favor in circle { evening.is_in_play(favor) and are_both_here(evening, favor) }
   everyone_accepts = every at in 0..circle.size {
     circle[(at + 1) % circle.size].to_taker >= circle[at].to_giver
   }
@@ -61,8 +68,24 @@ pub spec fn wakes_a_favor(before: Evening, move: Move) -> Bool {
   }
 }
 
+// A year later just the guests sit down, the favors are as they stood, and the player has the check.
+spec fn is_a_year_later(before: Evening, after: Evening) -> Bool {
+  guests_sit_down = every friend: Friend {
+    after.bill.party.has(friend) == reunion.guests(before).has(friend)
+  }
+
+  Int(after.bill.year) == Int(before.bill.year) + 1
+    and guests_sit_down
+    and identical(after.memories, before.memories)
+    and identical(after.past, past.left_by(before))
+    and after.shares.of(:you) == after.bill.total
+    and after.asked.is_empty()
+    and not after.is_paid
+}
+
 // Whether `after` is what an allowed move makes of `before`.
 pub spec fn follows(before: Evening, move: Move, after: Evening) -> Bool {
+  if move == :go_on { return is_a_year_later(before, after) }
   friends_follow = every friend: Friend {
     (friend == :you or after.shares.of(friend) == share_after(before, move, friend))
       and after.asked.has(friend)
@@ -90,5 +113,6 @@ pub spec fn follows(before: Evening, move: Move, after: Evening) -> Bool {
     and new_favors_follow
     and after.memories.size == before.memories.size + woken
     and identical(after.bill, before.bill)
+    and identical(after.past, before.past)
     and after.is_paid == (move == :pay)
 }

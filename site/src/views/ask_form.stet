@@ -107,7 +107,7 @@ view Forecast(friend: Friend, cents: Int) {
     <b>
       match mood {
         :treated => "{friend.label} would owe you dinner, which is a new thread."
-        :content | :waiting => "{friend.label} would be content."
+        :content | :waiting | :away => "{friend.label} would be content."
         :grumbling => "{friend.label} would grumble, but get over it."
         :fed_up
           if feelings.limit(game.evening, friend)

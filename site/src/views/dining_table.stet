@@ -11,7 +11,7 @@ import ./seating
 import ./threads { Threads, Token }
 
 pub table face_for(mood: Mood) -> Face {
-  :waiting   => :calm
+  :waiting or :away => :calm
   :treated   => :beaming
   :content   => :glad
   :grumbling => :wary

@@ -45,4 +45,5 @@ pub table remark(friend: Friend, mood: Mood) -> Str {
   :felix  | :grumbling => "Is that with the musician’s discount?"
   :felix  | :fed_up    => "Wow. This is how the band broke up."
   :you    | _          => ""
+  _       | :away      => ""
 }
