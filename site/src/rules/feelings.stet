@@ -78,10 +78,12 @@ pub fn fair_share(evening: Evening, friend: Friend) -> Int {
   claim never panics
   claim result
     == evening.bill.tab(friend)
+      + evening.past.carried_by(friend)
       + evening.memories.keys().sum(favor => weight(evening, friend, favor))
 
   proof adjustments_add_up(evening, friend, evening.memories.keys())
-  evening.bill.tab(friend) + adjustments(evening, friend).sum(adjustment => adjustment.cents)
+  for_favors = adjustments(evening, friend).sum(adjustment => adjustment.cents)
+  evening.bill.tab(friend) + evening.past.carried_by(friend) + for_favors
 }
 
 proof fn adjustments_add_up(evening: Evening, friend: Friend, awake: [Favor]) {

@@ -15,17 +15,40 @@ pub type Past {
   // The favors as they stood when tonight began.
   pub readonly memories: Map<Favor, Memory>,
   pub readonly driven_off: Map<Friend, Parting>,
+  // What last year's bill adds to each guest's fair share, in cents.
+  pub readonly carried: Map<Friend, Int>,
 }
+  // Nobody who came back was pushed further than their patience.
+  claim every friend, cents in @carried { -friend.patience <= cents <= 20_00 }
   claim not @driven_off.has(:you)
 
 pub fn Past.new() -> Past {
   claim result.bills.is_empty() and result.memories.is_empty() and result.driven_off.is_empty()
+  claim result.carried.is_empty()
 
-  Past { bills: [], memories: Map(), driven_off: Map() }
+  Past { bills: [], memories: Map(), driven_off: Map(), carried: Map() }
 }
+
+pub fn Past.carried_by(self, friend: Friend) -> Int { @carried.get(friend) else 0 }
 
 pub fn Past.has_spent(self, favor: Favor) -> Bool {
   @memories.get(favor) is some(memory) and memory.fate != :open
+}
+
+// Whether tonight's bill, as it stands, is more than someone at the table will take.
+fn drives_anyone_off(evening: Evening) -> Bool {
+  evening.company().any(friend => not feelings.mood(evening, friend).would_return)
+}
+
+// What a friend remembers of tonight's bill. Someone who wasn't there remembers nothing.
+pub spec fn remembered(evening: Evening, friend: Friend) -> Int {
+  if not evening.asked.has(friend) or not feelings.is_willing(evening, friend) { return 0 }
+  nobody_left = every other: Friend {
+    not evening.asked.has(other) or feelings.is_willing(evening, other)
+  }
+
+  if feelings.is_treated(evening, friend) and nobody_left { return 20_00 }
+  -max(0, evening.shares.of(friend) - feelings.fair_share(evening, friend))
 }
 
 // The past as it will be a year after this evening.
@@ -45,13 +68,28 @@ pub fn left_by(evening: Evening) -> Past {
     })
   }
 
-  var driven_off = evening.past.driven_off
+  claim every friend: Friend { result.carried_by(friend) == remembered(evening, friend) }
+
+  is_soured = drives_anyone_off(evening)
+  var driven_off = evening.past.driven_off, carried = Map<Friend, Int>()
   for friend in evening.company() {
     mood = feelings.mood(evening, friend)
-    if not mood.would_return {
-      driven_off[friend] = Parting { year: evening.bill.year, is_broke: mood == :broke }
+    match mood {
+      :fed_up | :broke => driven_off[friend] = Parting {
+        year: evening.bill.year,
+        is_broke: mood == :broke,
+      }
+      :grumbling =>
+        carried[friend] = feelings.fair_share(evening, friend) - evening.shares.of(friend)
+      :treated if not is_soured => carried[friend] = feelings.treat
+      else => {}
     }
   }
 
-  Past { bills: evening.past.bills + [evening.bill], memories: evening.memories, driven_off }
+  Past {
+    bills: evening.past.bills + [evening.bill],
+    memories: evening.memories,
+    driven_off,
+    carried,
+  }
 }

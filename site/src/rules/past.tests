@@ -85,3 +85,24 @@ test "the invitation reaches any other absent friend, and travels through them" 
   third = moves.after(second, :go_on) else panic("they should have gone on")
   expect third.bill.year == :third and third.company() == [:gus, :noor, :felix]
 }
+
+test "what was paid above a fair share comes off it next year, and a treat adds $20" {
+  second = year_after(games.all_nine())
+  expect others.map(friend => feelings.fair_share(second, friend))
+    == [70_96, 138_52, 31_39, 75_42, 60_02, 59_54, 26_04, 61_16]
+  expect (second.past.carried_by(:dee), second.past.carried_by(:theo)) == (-9_52, 20_00)
+  expect feelings.limit(second, :theo) == 40_00
+}
+
+test "nobody is grateful for a treat on a bill that drove anyone off" {
+  expect year_after(games.without_priya_and_theo()).past.carried.is_empty()
+}
+
+test "only the dinner just before counts" {
+  // June paid $4.99 over, and now pays just what she thinks is fair.
+  expect year_after(games.all_nine()).past.carried_by(:june) == -4_99
+  dinner: List<Move> = [:ask(:june, 60_02), :ask(:marcus, 530_00), :pay, :go_on]
+  third = year_after(games.all_nine(), games.round([0; 8]) + dinner)
+  expect third.bill.year == :third and third.is_present(:june)
+  expect third.past.carried_by(:june) == 0
+}
