@@ -34,6 +34,7 @@ pub view Figure(
   size: F64 = 1.0,
   tilt: Int = 0,
   faces_left: Bool = false,
+  sleeves: Literal? = none,
   children: view() = view() {},
 ) {
   <g transform="translate({x} {y}) rotate({tilt}) scale({if faces_left { -size } else { size }} {size})">
@@ -42,7 +43,7 @@ pub view Figure(
     children()
     <Limb
       path="M-15-90Q{arms.left_elbow} {arms.left_hand}M15-90Q{arms.right_elbow} {arms.right_hand}"
-      color={shirt(friend)}
+      color={sleeves else shirt(friend)}
       width={9}
     />
     <g transform="translate(0 -120)"><Head friend={friend} face={face} is_young={true}/></g>

@@ -2,6 +2,7 @@
 import ../rules/favors { Favor }
 import ./labors
 import ./mishaps
+import ./occasions
 import ./outings
 import ./shelter
 
@@ -25,6 +26,10 @@ pub view Scene(favor: Favor, label: Str) {
         :bail => <outings.Bail/>
         :airport => <outings.Airport/>
         :ticket => <outings.Ticket/>
+        :tuxedo => <occasions.Tuxedo/>
+        :amplifier => <occasions.Amplifier/>
+        :toast => <occasions.Toast/>
+        :lessons => <occasions.Lessons/>
       }
     </g>
   </svg>

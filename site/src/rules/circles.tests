@@ -1,5 +1,5 @@
-test "the favors make ten circles, and four of them would be accepted" {
-  found = find(Favor.all)
+test "the first dinner's favors make ten circles, and four of them would be accepted" {
+  found = find(Favor.all.filter(favor => favor.can_wake_in(:first)))
   expect found.size == 10 and found.all(circle => is_circle(circle))
   expect found.filter(circle => is_accepted(circle)) == [
     [:cat, :piano],
@@ -7,6 +7,11 @@ test "the favors make ten circles, and four of them would be accepted" {
     [:couch, :haircut, :cake],
     [:couch, :rent, :hospital, :bail],
   ]
+}
+
+test "the amplifier just makes up for the guitar, for Felix and for Gus" {
+  expect find([:guitar, :amplifier]) == [[:guitar, :amplifier]]
+    and is_accepted([:guitar, :amplifier])
 }
 
 test "Priya won't give up $500 of bail to be let off a $35 ticket" {
@@ -40,12 +45,14 @@ fn make_one_ring(favors: [Favor]) -> Bool {
 }
 
 test "the circles that are found are just those that trying every set of favors gives" {
-  var rings = List<List<Favor>>()
-  for bits in 0..(1 << Favor.all.size) {
-    chosen = Favor.all.filter(favor => (bits >> Int(favor)) & 1 == 1)
-    if make_one_ring(chosen) { rings.push(chosen) }
+  // A set in which someone owes twice is never a ring, and nor is any larger one.
+  var sets: List<List<Favor>> = [[]]
+  for favor in Favor.all {
+    has_room = sets.filter(chosen => chosen.all(other => other.taker != favor.taker))
+    sets.append(has_room.map(chosen => chosen + [favor]))
   }
 
+  rings = sets.filter(chosen => make_one_ring(chosen))
   found = find(Favor.all).map(circle => circle.sorted_by(favor => Int(favor)))
   expect found.size == rings.size and rings.all(ring => found.has(ring))
 }

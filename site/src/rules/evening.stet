@@ -12,7 +12,8 @@ import ./years
 // A favor is spent once it has been mentioned or canceled.
 pub type Fate = open | mentioned(price: Size) | canceled
 
-// A favor that has come up, tonight or at an earlier dinner. `is_told` means that the player has let its secret out.
+// A favor that has come up, tonight or at an earlier dinner. `is_told` means that the player has
+// let its secret out.
 pub data Memory { raised_by: Friend, is_told: Bool = false, fate: Fate = :open }
 
 pub type Evening {
@@ -34,6 +35,9 @@ pub type Evening {
   // People raise only events that they know about.
   claim every favor, memory in @memories { favor.is_remembered_by(memory.raised_by) }
 
+  // No favor comes up before its year.
+  claim every favor, _ in @memories { favor.can_wake_in(@bill.year) }
+
   // A favor is never spent behind the back of one of its two people.
   claim every favor, memory in @memories {
     memory.fate == :open or memory.is_told or kept_from(favor) is none
@@ -41,7 +45,9 @@ pub type Evening {
 
   // Only a friend who has been asked raises anything tonight. The player is never asked, and nor is
   // anyone who's away.
-  claim every favor, memory in @memories { @past.memories.has(favor) or @asked.has(memory.raised_by) }
+  claim every favor, memory in @memories {
+    @past.memories.has(favor) or @asked.has(memory.raised_by)
+  }
   claim every friend in @asked { @bill.party.has(friend) }
   claim not @asked.has(:you)
 
@@ -50,7 +56,9 @@ pub type Evening {
   claim every method { cancels_fairly(old self, self) }
   claim every method { mentions_in_full(old self, self) }
   claim every method { waits_for_both(old self, self) }
-  claim every method { every friend, parting in old @past.driven_off { @past.driven_off.get(friend) == parting } }
+  claim every method {
+    every friend, parting in old @past.driven_off { @past.driven_off.get(friend) == parting }
+  }
 
 // What has come up stays up, a secret stays out, and a spent favor stays as it was spent.
 spec fn forgets_nothing(before: Evening, after: Evening) -> Bool {
@@ -137,7 +145,9 @@ pub fn Evening.is_present(self, friend: Friend) -> Bool { @bill.party.has(friend
 
 // The friends who are at the table with the player.
 pub fn Evening.company(self) -> List<Friend> {
-  claim every friend: Friend { result.has(friend) == (friend != :you and @bill.party.has(friend)) }
+  claim every friend: Friend {
+    result.has(friend) == (friend != :you and @bill.party.has(friend))
+  }
 
   others.filter(friend => @is_present(friend))
 }
@@ -184,7 +194,8 @@ pub fn Evening.is_in_play(self, favor: Favor) -> Bool {
 
 // A favor that's in play is a thread, whoever is away, but it takes both of its people to spend it.
 pub fn Evening.can_spend(self, favor: Favor) -> Bool {
-  claim result == (@is_in_play(favor) and @bill.party.has(favor.giver) and @bill.party.has(favor.taker))
+  claim result
+    == (@is_in_play(favor) and @bill.party.has(favor.giver) and @bill.party.has(favor.taker))
 
   @is_in_play(favor) and @has_both_people(favor)
 }
@@ -192,9 +203,13 @@ pub fn Evening.can_spend(self, favor: Favor) -> Bool {
 // The favors that have come up and are unspent, including any that are still secret.
 pub fn Evening.open_favors(self) -> List<Favor> { Favor.all.filter(favor => @fate(favor) == :open) }
 
-// The favors that a friend could still bring up.
+// The favors that a friend could still bring up tonight.
 pub fn Evening.asleep_in(self, friend: Friend) -> List<Favor> {
-  Favor.all.filter(favor => favor.is_remembered_by(friend) and not @memories.has(favor))
+  Favor.all.filter(
+    favor => favor.is_remembered_by(friend)
+      and favor.can_wake_in(@bill.year)
+      and not @memories.has(favor)
+  )
 }
 
 // Someone who's asked for more than they had thinks of what they're owed, and anyone else thinks of
@@ -210,7 +225,10 @@ fn Evening.comes_to_mind(self, friend: Friend, cents: Int) -> Favor? {
 // The favor whose flashback the player sees, on asking a friend for `cents`.
 pub fn Evening.brings_up(self, friend: Friend, cents: Int) -> Favor? {
   // Every friend gets their say, whatever has come up before their turn.
-  spec has_news = any favor: Favor { favor.is_remembered_by(friend) and not @memories.has(favor) }
+  spec has_news = any favor: Favor {
+    favor.is_remembered_by(friend) and favor.can_wake_in(@bill.year) and not @memories.has(favor)
+  }
+
   claim (result is not none) == (has_news or not @asked.has(friend))
 
   // They know of it, and they only repeat a favor if they have no other.
@@ -220,12 +238,13 @@ pub fn Evening.brings_up(self, friend: Friend, cents: Int) -> Favor? {
 
   if @comes_to_mind(friend, cents) is some(favor) { return favor }
   if @asked.has(friend) { return none }
-  Favor.all.first_where(favor => favor.is_remembered_by(friend))
+  Favor.all.first_where(favor => favor.is_remembered_by(friend) and @memories.has(favor))
 }
 
 // Proposes a friend's share, and returns the favor that it wakes.
 pub fn Evening.ask(edit self, friend: Friend, cents: Size) -> Favor? {
-  claim succeeds == (friend != :you and old @is_present(friend) and cents <= old @shares.most_to_ask(friend))
+  claim succeeds
+    == (friend != :you and old @is_present(friend) and cents <= old @shares.most_to_ask(friend))
   claim if fails { identical(self, old self) } else { @shares.of(friend) == cents }
   claim every favor, memory in old @memories { @memories.get(favor) == memory }
   claim identical(self, Evening { ..old self, shares: @shares, memories: @memories, asked: @asked })
@@ -243,7 +262,9 @@ pub fn Evening.ask(edit self, friend: Friend, cents: Size) -> Favor? {
 
   // Every proposed share wakes a favor, until the friend has none left to remember.
   spec has_run_out = every favor: Favor {
-    not favor.is_remembered_by(friend) or (old @memories).has(favor)
+    not favor.is_remembered_by(friend)
+      or not favor.can_wake_in(old @bill.year)
+      or (old @memories).has(favor)
   }
 
   claim if succeeds { (result is none) == has_run_out }
@@ -421,7 +442,10 @@ pub fn Evening.not_yet_asked(self) -> List<Friend> {
 pub fn Evening.shortfall(self) -> Int { max(0, @shares.of(:you) - card_limit) }
 
 pub fn Evening.can_pay(self) -> Bool {
-  spec everyone_is_asked = every friend: Friend { friend == :you or not @is_present(friend) or @asked.has(friend) }
+  spec everyone_is_asked = every friend: Friend {
+    friend == :you or not @is_present(friend) or @asked.has(friend)
+  }
+
   claim result == (everyone_is_asked and @shares.of(:you) <= 65_00)
 
   @not_yet_asked().is_empty() and @shortfall() == 0

@@ -2,6 +2,7 @@
 import json { Json }
 import ./bill { Bill }
 import ./friends { Friend }
+import ./years { Year }
 
 // The taker owes the giver. `to_giver` and `to_taker` are what it's worth to each, in cents.
 pub table Favor | giver: Friend | taker: Friend | to_giver: Size | to_taker: Size {
@@ -21,9 +22,21 @@ pub table Favor | giver: Friend | taker: Friend | to_giver: Size | to_taker: Siz
   airport       | :you          | :felix        | 40_00          | 25_00
   ticket        | :felix        | :priya        | 60_00          | 35_00
   goldfish      | :june         | :you          | 20_00          | 45_00
+  tuxedo        | :gus          | :marcus       | 30_00          | 80_00
+  amplifier     | :gus          | :felix        | 40_00          | 260_00
+  toast         | :june         | :priya        | 20_00          | 65_00
+  lessons       | :marcus       | :noor         | 10_00          | 40_00
 }
 
 pub Favor is Json
+
+table first_dinner(favor: Favor) -> Year {
+  :tuxedo or :amplifier => :second
+  :toast or :lessons    => :third
+  else                  => :first
+}
+
+pub fn Favor.can_wake_in(self, year: Year) -> Bool { Int(first_dinner(self)) <= Int(year) }
 
 // One of the two people in a favor may never have found out about it.
 pub table kept_from(favor: Favor) -> Friend? {
@@ -103,4 +116,11 @@ test "the envelope is kept from Theo, the goldfish from June, and there's no fou
   expect Friend.all.filter(friend => Favor.rent.is_remembered_by(friend)) == [:gus, :noor]
   expect Friend.all.filter(friend => Favor.goldfish.is_remembered_by(friend)) == [:you, :theo]
   expect Favor.all.filter(favor => kept_from(favor) is not none) == [:coat, :rent, :goldfish]
+}
+
+test "two more favors can wake each year, and only their own two people know of them" {
+  expect Year.all.map(year => Favor.all.count(favor => favor.can_wake_in(year))) == [16, 18, 20]
+  for favor in Favor.all[16..] {
+    expect Friend.all.all(friend => favor.is_remembered_by(friend) == favor.involves(friend))
+  }
 }

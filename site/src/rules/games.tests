@@ -27,3 +27,10 @@ pub fn without_priya_and_theo() -> List<Move> { round([0; 8]) + [Move.ask(:theo,
 pub fn only_gus_and_noor() -> List<Move> {
   round([45, 130, 0, 0, 60, 60, 0, 75]) + [Move.ask(:theo, 210_66), :pay]
 }
+
+// All nine come to the second dinner and to the third, and the tuxedo is mentioned.
+pub fn all_nine_twice() -> List<Move> {
+  second =
+    round([0; 8]) + [Move.mention(:tuxedo, :taker)] + round([75, 218, 38, 40, 66, 44, 36, 71])
+  all_nine() + [Move.go_on] + second + [Move.pay]
+}

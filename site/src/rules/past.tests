@@ -81,9 +81,11 @@ test "the invitation reaches any other absent friend, and travels through them" 
   ]
   second = year_after(games.only_gus_and_noor(), dinner)
   expect second.company() == [:gus, :noor]
-  expect reunion.guests(second) == [:you, :noor, :felix, :gus]
+  expect reunion.guests(second) == [:you, :noor, :felix, :gus, :marcus, :dee, :june]
   third = moves.after(second, :go_on) else panic("they should have gone on")
-  expect third.bill.year == :third and third.company() == [:gus, :noor, :felix]
+  expect third.bill.year == :third
+    and third.company() == [:dee, :marcus, :june, :gus, :noor, :felix]
+  expect (feelings.fair_share(third, :noor), feelings.fair_share(third, :dee)) == (58_02, 40_48)
 }
 
 test "what was paid above a fair share comes off it next year, and a treat adds $20" {

@@ -10,10 +10,13 @@ import ./reunion
 
 pub spec fn allows(evening: Evening, move: Move) -> Bool {
   evening.is_paid == (move == :go_on) and match move {
-    :ask(friend, cents) => friend != :you and evening.bill.party.has(friend) and cents <= evening.shares.most_to_ask(friend)
+    :ask(friend, cents) => friend != :you
+      and evening.bill.party.has(friend)
+      and cents <= evening.shares.most_to_ask(friend)
     :tell(favor) => evening.is_secret(favor) and are_both_here(evening, favor)
-    :mention(favor, side) =>
-      evening.is_in_play(favor) and are_both_here(evening, favor) and covers(evening, favor, favor.price(side, evening.bill))
+    :mention(favor, side) => evening.is_in_play(favor)
+      and are_both_here(evening, favor)
+      and covers(evening, favor, favor.price(side, evening.bill))
     :cancel(circle) => can_cancel(evening, circle)
     :pay => evening.can_pay()
     :go_on => evening.bill.year != :third and reunion.guests(evening).size > 1
@@ -33,7 +36,10 @@ spec fn covers(evening: Evening, favor: Favor, price: Int) -> Bool {
 }
 
 pub spec fn can_cancel(evening: Evening, circle: [Favor]) -> Bool {
-  are_in_play = every favor in circle { evening.is_in_play(favor) and are_both_here(evening, favor) }
+  are_in_play = every favor in circle {
+    evening.is_in_play(favor) and are_both_here(evening, favor)
+  }
+
   everyone_accepts = every at in 0..circle.size {
     circle[(at + 1) % circle.size].to_taker >= circle[at].to_giver
   }
@@ -64,11 +70,14 @@ pub spec fn fate_after(before: Evening, was: Fate, move: Move, favor: Favor) -> 
 // Asking a friend wakes one favor, if they have any left. No other move wakes one.
 pub spec fn wakes_a_favor(before: Evening, move: Move) -> Bool {
   move is :ask(friend, _) and not every favor: Favor {
-    before.memories.has(favor) or not favor.is_remembered_by(friend)
+    before.memories.has(favor)
+      or not favor.is_remembered_by(friend)
+      or not favor.can_wake_in(before.bill.year)
   }
 }
 
-// A year later just the guests sit down, the favors are as they stood, and the player has the check.
+// A year later just the guests sit down, the favors are as they stood, and the player has the
+// check.
 spec fn is_a_year_later(before: Evening, after: Evening) -> Bool {
   guests_sit_down = every friend: Friend {
     after.bill.party.has(friend) == reunion.guests(before).has(friend)

@@ -12,11 +12,11 @@ import ./threads { Threads, Token }
 
 pub table face_for(mood: Mood) -> Face {
   :waiting or :away => :calm
-  :treated   => :beaming
-  :content   => :glad
-  :grumbling => :wary
-  :fed_up    => :angry
-  :broke     => :worried
+  :treated          => :beaming
+  :content          => :glad
+  :grumbling        => :wary
+  :fed_up           => :angry
+  :broke            => :worried
 }
 
 pub view DiningTable() {

@@ -9,12 +9,13 @@ import ./words
 
 pub view FavorList() {
   awake = game.evening.memories.keys().reversed()
+  so_far = Favor.all.count(favor => favor.can_wake_in(game.year))
 
   <p class="note">
     if awake.is_empty() {
       "Nobody has brought anything up yet. Ask someone for a share."
     } else {
-      "{awake.size} of {Favor.all.size} favors have come up."
+      "{awake.size} of {so_far} favors have come up."
     }
   </p>
   <ul class="entries">

@@ -3,6 +3,7 @@ import ../helpers { ask, choose, open_game, payments, propose }
 import ../rules/favors { Favor, kept_from }
 import ../rules/friends { Friend }
 import ../rules/games
+import ../rules/moves { Move }
 
 with test_tabs
 
@@ -128,7 +129,7 @@ test "on a phone, all of a flashback's choices are in view" {
   (width, height) = each((390, 800), (360, 640))
   tab = open_game(games.four_rounds())
   tab.resize(width, height)
-  for favor in Favor.all {
+  for favor in Favor.all.filter(favor => favor.can_wake_in(:first)) {
     tab.click(css(".token[aria-label^='{stories.heading(favor)}']"))
     expect_choices_in_view(tab, height)
     if kept_from(favor) is some(unaware) {
@@ -137,5 +138,24 @@ test "on a phone, all of a flashback's choices are in view" {
     }
 
     tab.press("escape")
+  }
+}
+
+test "four more favors wake in the later years, each with a drawing of just its two people" {
+  (played, name, favor, opinions) = each(
+    (games.all_nine(), "Marcus", Favor.tuxedo, "Gus says $30 Marcus says $80"),
+    (games.all_nine(), "Gus", Favor.tuxedo, "Gus says $30 Marcus says $80"),
+    (games.all_nine(), "Felix", Favor.amplifier, "Gus says $40 Felix says $260"),
+    (games.all_nine_twice(), "Priya", Favor.toast, "June says $20 Priya says $65"),
+    (games.all_nine_twice(), "Marcus", Favor.lessons, "Marcus says $10 Noor says $40"),
+  )
+  tab = open_game(played + [Move.go_on])
+  propose(tab, name, "0")
+  expect tab.texts(css("dialog :is(.eyebrow, h2)")) == ["{name} remembers", stories.heading(favor)]
+  expect tab.texts(css(".opinion :is(b, strong)")).join(" ") == opinions
+  expect tab.attribute(css(".scene"), "data-scene") == favor.name
+    and tab.count(css(".scene path")) > 20
+  for friend in Friend.all {
+    expect (tab.count(css(".scene [data-friend={friend.name}]")) > 0) == favor.involves(friend)
   }
 }

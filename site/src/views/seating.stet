@@ -17,24 +17,28 @@ pub fn chair(friend: Friend) -> Point { around(friend, 408.0) }
 pub fn plate(friend: Friend) -> Point { around(friend, 272.0) }
 
 // How far each thread bows to one side, and how far along it its token sits. These keep every token
-// clear of the other threads when all sixteen are out.
+// clear of the other threads when all twenty are out.
 table course(favor: Favor) -> (F64, F64) {
-  :van      => (20.0, 0.5)
-  :couch    => (-10.0, 0.5)
-  :bail     => (-40.0, 0.4)
-  :coat     => (70.0, 0.6)
-  :thesis   => (-20.0, 0.5)
-  :cat      => (-100.0, 0.5)
-  :piano    => (-50.0, 0.5)
-  :guitar   => (160.0, 0.6)
-  :haircut  => (10.0, 0.6)
-  :hospital => (-10.0, 0.5)
-  :rent     => (40.0, 0.6)
-  :cake     => (10.0, 0.75)
-  :calculus => (-20.0, 0.65)
-  :airport  => (0.0, 0.5)
-  :ticket   => (-50.0, 0.4)
-  :goldfish => (20.0, 0.5)
+  :van       => (20.0, 0.5)
+  :couch     => (-10.0, 0.5)
+  :bail      => (-40.0, 0.4)
+  :coat      => (70.0, 0.6)
+  :thesis    => (-20.0, 0.5)
+  :cat       => (-100.0, 0.5)
+  :piano     => (-50.0, 0.5)
+  :guitar    => (180.0, 0.7)
+  :haircut   => (10.0, 0.6)
+  :hospital  => (-10.0, 0.5)
+  :rent      => (40.0, 0.6)
+  :cake      => (10.0, 0.75)
+  :calculus  => (-20.0, 0.65)
+  :airport   => (0.0, 0.5)
+  :ticket    => (-50.0, 0.4)
+  :goldfish  => (20.0, 0.5)
+  :tuxedo    => (-70.0, 0.8)
+  :amplifier => (-100.0, 0.5)
+  :toast     => (0.0, 0.7)
+  :lessons   => (-200.0, 0.55)
 }
 
 // A curve from the plate of someone who owes to the plate of the person that they owe.
