@@ -48,7 +48,7 @@ body { background: var(--room) }
   .dinner { grid-template: "table" "legend" "notebook" "receipt" / minmax(0, 36rem); justify-content: center; padding-inline: 0.5rem }
 }
 
-.mood-waiting { --mood: #8a7a6e }
+.mood-waiting, .mood-away { --mood: #8a7a6e }
 .mood-treated, .mood-content { --mood: var(--good) }
 .mood-grumbling { --mood: var(--uneasy) }
 .mood-fed_up, .mood-broke { --mood: var(--bad) }

@@ -96,6 +96,18 @@ pub fn cancel(circle: [Favor]) {
 
 pub fn pay() { _ = make(:pay) }
 
+pub fn go_on() {
+  if make(:go_on) is not none { sit_down() }
+}
+
+// An evening opens on the player's own card, at the top of the page.
+fn sit_down() {
+  @selected = :you
+  @leaf = :person
+  Window.focus("table")
+  Window.scroll_to("masthead")
+}
+
 // Cuts the game down to its first `kept` moves. A tab may miss another's saves while it's frozen,
 // so this returns false, and does nothing, if the game is no longer the one that the player saw.
 fn rewind(seen: [Move], kept: Size) -> Bool {

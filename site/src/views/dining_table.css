@@ -66,3 +66,4 @@ button.seat:hover :global(.portrait) { scale: 1.06 }
 .tag.adrift { background: #cfe0ee; color: #1f3d57 }
 
 .vacant .place-card { background: #4b3835; color: #d5c3b4; box-shadow: none }
+.vacant[aria-pressed="true"] .place-card { box-shadow: 0 0 0 0.4cqw var(--candle) }

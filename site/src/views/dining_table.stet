@@ -1,4 +1,4 @@
-// The round table, seen from above, with the nine friends about it.
+// The round table, seen from above, with a chair for each of the nine.
 import ../art/looks { Face }
 import ../art/people { Portrait }
 import ../game
@@ -19,12 +19,17 @@ pub table face_for(mood: Mood) -> Face {
   :broke            => :worried
 }
 
+// What an empty chair's place card says.
+pub fn absence(mood: Mood) -> Str {
+  if mood.would_return { mood.label } else { "Gone for good" }
+}
+
 pub view DiningTable() {
   open = game.evening.open_favors()
 
   // This takes the focus when a spent favor's token goes.
   <section class="dining-table" id="table" tabindex="-1" aria-label="The table">
-    <Cloth diners={Friend.all}/>
+    <Cloth diners={game.bill.party}/>
     if game.evening.memories.is_empty() { <CheckOnTray total={game.bill.total}/> }
     <Threads
       threads={reunion.threads(game.evening)}
@@ -66,25 +71,28 @@ pub view NextYearsTable(guests: [Friend]) {
 view Seat(friend: Friend) {
   mood = feelings.mood(game.evening, friend)
   at = seating.chair(friend)
+  is_present = game.evening.is_present(friend)
+  share = money.exact(game.evening.shares.of(friend))
 
   <button
     class="seat plain mood-{mood.name}"
+    class.vacant={not is_present}
     aria-label={friend.label}
-    aria-description="Pays {money.exact(game.evening.shares.of(friend))}. {mood.label}."
+    aria-description={if is_present { "Pays {share}. {mood.label}." } else { "{absence(mood)}." }}
     aria-pressed={game.selected == friend}
     on.click={game.select(friend)}
     style.left="{at.x / 10.0}%"
     style.top="{at.y / 10.0}%"
   >
-    <Portrait friend={friend} face={face_for(mood)}/>
-    if friend != :you and not mood.would_return {
+    if is_present { <Portrait friend={friend} face={face_for(mood)}/> } else { <EmptyChair/> }
+    if friend != :you and is_present and not mood.would_return {
       <span class="tag">{mood.label}</span>
     } else if mood != :waiting and game.adrift.has(friend) {
       <span class="tag adrift">"Adrift"</span>
     }
     <span class="place-card">
       <b>{friend.label}</b>
-      <span class="amount">{money.exact(game.evening.shares.of(friend))}</span>
+      if is_present { <span class="amount">{share}</span> } else { <span>{absence(mood)}</span> }
     </span>
   </button>
 }

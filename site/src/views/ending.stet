@@ -11,6 +11,7 @@ pub view Ending() {
   task scroll_to_top { Window.scroll_to("ending") }
 
   guests = reunion.guests(game.evening)
+  can_go_on = game.evening.can_go_on()
 
   <main class="ending" id="ending" tabindex="-1" autofocus>
     <NextYearsTable guests={guests}/>
@@ -25,7 +26,10 @@ pub view Ending() {
       </ul>
       <p class="note">{tally()}</p>
       <footer class="row">
-        <button class="primary" on.click={game.confirm_start_over()}>
+        if can_go_on {
+          <button class="primary" on.click={game.go_on()}>"Go to next year’s dinner"</button>
+        }
+        <button class.primary={not can_go_on} on.click={game.confirm_start_over()}>
           "Play the evening again"
         </button>
         <button on.click={go_back()}>"Go back to before you paid"</button>

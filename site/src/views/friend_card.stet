@@ -7,7 +7,7 @@ import ../rules/feelings
 import ../rules/friends { Friend }
 import ../rules/money
 import ./ask_form { AskForm }
-import ./dining_table { face_for }
+import ./dining_table { absence, face_for }
 import ./small_talk
 import ./stories
 
@@ -24,11 +24,7 @@ pub view FriendCard(friend: Friend) {
     </header>
     <blockquote>"“{small_talk.remark(friend, @mood)}”"</blockquote>
     <Reckoning friend={friend}/>
-    if game.adrift.has(friend) and @mood != :waiting {
-      <p class="note">
-        "Adrift: no chain of open favors leads from you to {friend.label}, so next year’s invitation won’t get there. Keep asking to turn up a favor of your own, or treat someone to dinner."
-      </p>
-    }
+    if game.adrift.has(friend) and @mood != :waiting { <Adrift friend={friend}/> }
     <AskForm friend={friend} key={friend}/>
     if @mood != :waiting and game.evening.not_yet_asked().first() is some(next) {
       <button class="ghost" on.click={game.select(next)}>
@@ -36,6 +32,38 @@ pub view FriendCard(friend: Friend) {
       </button>
     }
   </article>
+}
+
+pub view AbsentCard(friend: Friend) {
+  mood = feelings.mood(game.evening, friend)
+
+  <article class="friend-card absent mood-{mood.name}">
+    <header>
+      <Portrait friend={friend} face={face_for(mood)}/>
+      <h2>{friend.label} <span class="mood">{absence(mood)}</span></h2>
+    </header>
+    <p>
+      match game.evening.past.driven_off.get(friend) {
+        some(parting) => {
+          "{friend.label} "
+          if parting.is_broke { "couldn’t afford" } else { "was fed up with" }
+          " the bill at the {parting.year.name} dinner, and will never come back or pass on an invitation."
+        }
+        none => "{friend.label} can’t be asked tonight, but has nothing against coming back. Next year’s invitation can reach {friend.label} along the threads, and go on from there."
+      }
+    </p>
+    if game.adrift.has(friend) { <Adrift friend={friend}/> }
+  </article>
+}
+
+view Adrift(friend: Friend) {
+  <p class="note">
+    "Adrift: no chain of open favors leads from you to {friend.label}"
+    if not game.evening.past.driven_off.is_empty() {
+      " without passing someone who’s gone for good"
+    }
+    ", so next year’s invitation won’t get there. Keep asking to turn up a favor of your own, or treat someone to dinner."
+  </p>
 }
 
 table wording(reason: feelings.Reason) -> Str {
@@ -47,10 +75,20 @@ table wording(reason: feelings.Reason) -> Str {
 
 // The sum that the friend is doing in their head.
 view Reckoning(friend: Friend) {
+  carried = game.evening.past.carried_by(friend)
+
   <dl class="reckoning">
     <div>
       <dt>"Had {order(friend, game.year).dishes}"</dt><dd>{money.exact(game.bill.tab(friend))}</dd>
     </div>
+    if carried != 0 {
+      <div>
+        <dt>
+          if carried < 0 { "Paid too much last year" } else { "Was treated last year" }
+        </dt>
+        <Difference cents={carried}/>
+      </div>
+    }
     for adjustment in feelings.adjustments(game.evening, friend) {
       <div>
         <dt>
@@ -59,10 +97,7 @@ view Reckoning(friend: Friend) {
             {stories.title(adjustment.favor)}
           </button>
         </dt>
-        <dd class={if adjustment.cents < 0 { "bad-news" } else { "good-news" }}>
-          if adjustment.cents > 0 { "+" }
-          {money.exact(adjustment.cents)}
-        </dd>
+        <Difference cents={adjustment.cents}/>
       </div>
     }
     <div class="fair">
@@ -76,4 +111,11 @@ view Reckoning(friend: Friend) {
       </div>
     }
   </dl>
+}
+
+view Difference(cents: Int) {
+  <dd class={if cents < 0 { "bad-news" } else { "good-news" }}>
+    if cents > 0 { "+" }
+    {money.exact(cents)}
+  </dd>
 }

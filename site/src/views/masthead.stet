@@ -1,10 +1,13 @@
-// The title, and the buttons that apply to the whole game.
+// The title, which dinner it is, and the buttons that apply to the whole game.
 import icons { Icon }
 import ../game
 
 pub view Masthead() {
-  <header class="masthead">
-    <h1>"Nine Friends, " <em>"One Bill"</em></h1>
+  <header class="masthead" id="masthead">
+    <hgroup>
+      <h1>"Nine Friends, " <em>"One Bill"</em></h1>
+      <p>"The {game.year.name} dinner of three"</p>
+    </hgroup>
     <div class="tools">
       <Tool label="Undo" icon={icons.undo_2} is_enabled={game.has_begun} on.use={game.undo()}/>
       <Tool

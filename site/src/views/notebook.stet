@@ -6,7 +6,7 @@ import ../rules/money
 import ../rules/answers
 import ./circle_list { CircleList }
 import ./favor_list { FavorList }
-import ./friend_card { FriendCard }
+import ./friend_card { AbsentCard, FriendCard }
 
 pub view Notebook() {
   <section class="notebook" id="notebook" tabindex="-1" aria-label="Your notes">
@@ -31,8 +31,10 @@ pub view Notebook() {
       match game.leaf {
         :person => if game.selected == :you {
           <Briefing/>
-        } else {
+        } else if game.evening.is_present(game.selected) {
           <FriendCard friend={game.selected}/>
+        } else {
+          <AbsentCard friend={game.selected}/>
         }
         :favors => <FavorList/>
         :circles => <CircleList/>

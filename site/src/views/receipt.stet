@@ -21,7 +21,7 @@ pub view Receipt() {
   <section class="receipt" aria-label="The check">
     <header>
       <h2>"Trattoria Lucia"</h2>
-      <p>"Table 4 · party of 9"</p>
+      <p>"Table 4 · party of {game.bill.party.size}"</p>
     </header>
     <Lines/>
     <dl>
@@ -86,7 +86,7 @@ view Step(is_done: Bool, children: view()) {
 }
 
 view Lines() {
-  live lines = Friend.all.map(friend => Line {
+  live lines = game.bill.party.map(friend => Line {
     friend,
     had: game.bill.tab(friend),
     pays: game.evening.shares.of(friend),
