@@ -135,20 +135,38 @@ pub fn undo() {
 pub action confirm_start_over() {
   skip if running
 
-  seen = copy @played
-  detail = "The check goes back to the waiter, and every favor goes back to sleep."
-  if await dialog.confirm(
-    "Start the evening over?",
-    detail: detail,
-    accept: "Yes, start over",
-    is_destructive: true,
-  ) {
-    start_over(seen)
-  }
+  await confirm_rewind(0)
 }
 
-fn start_over(seen: [Move]) {
-  if not rewind(seen, 0) { return }
-  @selected = :you
-  @leaf = :person
+pub action confirm_play_again() {
+  skip if running
+
+  await confirm_rewind(moves.before_tonight(@played))
+}
+
+fn confirm_rewind(kept: Size) {
+  seen = copy @played
+  (title, detail, accept): (Text, Str, Str) = if kept > 0 {
+    (
+      "Play the {@year.name} dinner again?",
+      "The check goes back to the waiter, and the favors go back to how they stood when you sat down. What came before stays as it was.",
+      "Yes, play it again",
+    )
+  } else if @year != :first {
+    (
+      "Start over from the first dinner?",
+      "Every year’s check goes back to the waiter, and every favor goes back to sleep.",
+      "Yes, start over",
+    )
+  } else {
+    (
+      "Start the evening over?",
+      "The check goes back to the waiter, and every favor goes back to sleep.",
+      "Yes, start over",
+    )
+  }
+
+  if await dialog.confirm(title, detail: detail, accept: accept, is_destructive: true) {
+    if rewind(seen, kept) { sit_down() }
+  }
 }

@@ -141,3 +141,103 @@ test "on a phone, the next dinner opens at the top of the page" {
   expect 0.0 <= tab.bounding_box(css(".masthead p")).y < 100.0
   expect not tab.overflows_horizontally(css("html"))
 }
+
+const nine = "Dee, Marcus, Priya, Theo, June, Gus, Noor, Felix and you"
+
+// Asks each friend for nothing, and returns the flashbacks that have only just woken.
+fn wake_with_nothing(tab: BrowserTab) -> List<Text> {
+  var woken = List<Text>()
+  for name in ["Dee", "Marcus", "Priya", "Theo", "June", "Gus", "Noor", "Felix"] {
+    propose(tab, name, "0")
+    if tab.texts(css("dialog .eyebrow")) == ["{name} remembers"] {
+      woken.push("{name}: {tab.texts(css("dialog h2"))[0]}")
+    }
+
+    tab.press("escape")
+  }
+
+  woken
+}
+
+test "all nine can come three years running, and the last ending shows each year's check" {
+  set_time_limit(120s)
+  tab = open_game(games.all_nine())
+  tab.click(go_on)
+  expect wake_with_nothing(tab) == ["Marcus: The tuxedo", "Gus: The amplifier"]
+  expect tab.texts(css(".receipt .note b")) == ["$570.63", "$587.75"]
+  tab.click("The tuxedo: Marcus owes Gus")
+  choose(tab, "Mention it for $80")
+  ask_everyone(tab, "75 218 38 40 66 44 36 71")
+  tab.click("Pay the check")
+  expect tab.count(css(".history")) == 0
+  tab.click(go_on)
+  expect [fair_share(tab, "Marcus"), fair_share(tab, "Gus")] == ["$141.76", "$43.31"]
+  expect wake_with_nothing(tab) == ["Marcus: The driving lessons", "Priya: The wedding toast"]
+  tab.click("The wedding toast: Priya owes June")
+  choose(tab, "Mention it for $65")
+  ask_everyone(tab, "86 155 101 40 49 60 35 62")
+  tab.click("Pay the check")
+  expect tab.is_visible("One year later · 9 of 9 at the table") and not tab.is_visible(go_on)
+  expect tab.texts(css(".history tbody :is(th, td)")) == [
+    "The first", nine, "$645.66",
+    "The second", nine, "$652.75",
+    "The third", nine, "$652.75",
+  ]
+
+  tab.click("Play the evening again")
+  expect tab.is_visible("Play the third dinner again?")
+  tab.press("escape")
+  expect tab.count(css(".history")) == 1
+  tab.click("Play the evening again")
+  tab.click("Yes, play it again")
+  expect dinner(tab) == "The third dinner of three" and payments(tab).starts_with("$652.75 ")
+  expect tab.is_focused(css(".dining-table"))
+  tab.click("Favors (18)")
+  expect tab.texts(css(".entry :is(b, em)"))[..4]
+    == ["The amplifier", "Open", "The tuxedo", "Mentioned, $80"]
+}
+
+test "a game that ends early, with a table for one, shows the dinners that there were" {
+  tab = open_game(
+    games.only_gus_and_noor() + [Move.go_on, :ask(:noor, 38_02), :ask(:gus, 83_77), :pay]
+  )
+  expect tab.is_visible("A table for one.") and not tab.is_visible(go_on)
+  expect tab.texts(css(".history tbody :is(th, td)"))
+    == ["The first", nine, "$645.66", "The second", "Gus, Noor and you", "$170.76"]
+}
+
+test "Start over asks first, and then takes back all three years" {
+  tab = open_game(games.all_nine_twice() + [Move.go_on])
+  tab.click("Start over")
+  expect tab.is_visible("Start over from the first dinner?")
+  tab.press("escape")
+  expect dinner(tab) == "The third dinner of three"
+  tab.click("Start over")
+  tab.click("Yes, start over")
+  expect dinner(tab) == "The first dinner of three" and tab.is_visible("Favors (0)")
+}
+
+test "a refused move in a save doesn't count as the start of a year" {
+  second: List<Move> = [:go_on, :ask(:noor, 38_02), :go_on, :ask(:gus, 83_77), :pay, :go_on]
+  tab = open_game(games.only_gus_and_noor() + second)
+  tab.click("Play the evening again")
+  tab.click("Yes, play it again")
+  expect payments(tab) == "$170.76 $0.00 $0.00"
+}
+
+test "two tabs that both go on only go on one year, and neither replays a year that it hasn't seen" {
+  first = open_game(games.all_nine())
+  second = open_tab("/")
+  second.click("Play the evening again")
+  first.click(go_on)
+  second.click("Yes, start over")
+  expect dinner(first) == "The second dinner of three" and dinner(second) == dinner(first)
+
+  // This time the other tab goes on just before the press.
+  gone_on = first.stored(:local, "nine-friends") else ""
+  first.click("Undo")
+  first.store(:local, "nine-friends", gone_on, is_heard: false)
+  first.click(go_on)
+  expect first.stored(:local, "nine-friends") == gone_on
+  expect dinner(first) == "The second dinner of three"
+}

@@ -115,6 +115,16 @@ pub fn without_refused(moves: [Move]) -> List<Move> {
   made
 }
 
+// How many of a game's moves came before its latest evening began. None of them may be a refused
+// one.
+pub fn before_tonight(played: [Move]) -> Size {
+  claim result <= played.size and not played[result..].has(:go_on)
+  claim result == 0 or played[result - 1] == :go_on
+
+  last = played.find_last_where(move => move == :go_on) else return 0
+  last + 1
+}
+
 // Each move is made on the evening that the ones before it left.
 spec fn in_turn(moves: [Move]) -> Evening {
   last = moves.last() else return Evening()

@@ -5,6 +5,7 @@ import ../rules/friends { Friend, friend_count, others }
 import ../rules/reunion
 import ./dining_table { NextYearsTable }
 import ./epilogues
+import ./history { History }
 
 pub view Ending() {
   // On a phone, the button that pays is a long way down the page.
@@ -24,12 +25,13 @@ pub view Ending() {
           <Epilogue friend={friend}/>
         }
       </ul>
+      if not can_go_on { <History/> }
       <p class="note">{tally()}</p>
       <footer class="row">
         if can_go_on {
           <button class="primary" on.click={game.go_on()}>"Go to next year’s dinner"</button>
         }
-        <button class.primary={not can_go_on} on.click={game.confirm_start_over()}>
+        <button class.primary={not can_go_on} on.click={game.confirm_play_again()}>
           "Play the evening again"
         </button>
         <button on.click={go_back()}>"Go back to before you paid"</button>
