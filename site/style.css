@@ -58,6 +58,7 @@ body { background: var(--room) }
 .scene { display: block; width: 100%; height: auto }
 .lettering { stroke: none; font-family: "Trebuchet MS", var(--font-sans); font-weight: 700; text-anchor: middle }
 .portrait { display: block; flex: none; width: 3rem; height: auto; border-radius: 50% }
+.away .portrait { filter: grayscale(1) contrast(0.6) brightness(1.25) }
 
 /* Wherever a toast goes it may cover a seat or a button, so presses pass through it. */
 .toasts { --toasts-inset: 0.25rem 0 auto 0; margin-inline: auto }

@@ -5,19 +5,24 @@ import ./favors { Favor }
 import ./friends { Friend }
 import ./rulebook
 
-pub type Answer = yes | no | unaware(of: Favor)
+pub type Answer = yes | no | unaware(of: Favor) | away
 
 spec fn knows(evening: Evening, friend: Friend, favor: Favor) -> Bool {
   not (evening.is_secret(favor) and favor.involves(friend)) or favor.is_remembered_by(friend)
 }
 
 pub fn answer(evening: Evening, stake: Stake) -> Answer {
-  // Nobody votes on a favor that they haven't heard of, and anyone else goes by their own values.
+  // Nobody votes from afar, or on a favor that they haven't heard of. Anyone else goes by their own
+  // values.
+  spec is_here = evening.bill.party.has(stake.friend())
   spec knows_both =
     knows(evening, stake.friend(), stake.gives_up) and knows(evening, stake.friend(), stake.let_off)
-  claim (result is :unaware(_)) == not knows_both
-  claim (result == :yes) == (knows_both and stake.let_off.to_taker >= stake.gives_up.to_giver)
+  claim (result == :away) == not is_here
+  claim (result is :unaware(_)) == (is_here and not knows_both)
+  claim (result == :yes)
+    == (is_here and knows_both and stake.let_off.to_taker >= stake.gives_up.to_giver)
 
+  if not evening.is_present(stake.friend()) { return :away }
   for favor in [stake.gives_up, stake.let_off] {
     if evening.is_unaware(stake.friend(), favor) { return :unaware(favor) }
   }
@@ -25,7 +30,7 @@ pub fn answer(evening: Evening, stake: Stake) -> Answer {
   if stake.is_accepted() { :yes } else { :no }
 }
 
-pub type Prospect = agreed | needs_telling | refused
+pub type Prospect = agreed | needs_telling | refused | incomplete
 
 pub fn prospect(evening: Evening, circle: [Favor]) -> Prospect {
   // The page offers to cancel a circle of open favors just when the rules would cancel it.
@@ -47,6 +52,7 @@ pub fn prospect(evening: Evening, circle: [Favor]) -> Prospect {
     }
   }
 
+  if answers.has(:away) { return :incomplete }
   if answers.has(:no) { return :refused }
   if answers.all(answer => answer == :yes) { :agreed } else { :needs_telling }
 }

@@ -22,4 +22,4 @@
 .choice:disabled { border: 1px dashed var(--rule); background: none; color: var(--faded-ink); opacity: 1 }
 .choice:disabled :global(svg) { color: inherit }
 
-.spent { margin: 0; padding: 0.75rem; border-radius: 0.6rem; background: var(--paper-shade) }
+.spent, .missing { margin: 0; padding: 0.75rem; border-radius: 0.6rem; background: var(--paper-shade) }

@@ -5,12 +5,13 @@ import ../rules/favors { Favor, Side, kept_from }
 import ../rules/feelings
 import ../rules/friends { Friend }
 import ../rules/money
-import ../rules/answers
 import ./circle_list
 import ./consequences { Consequences }
 import ./words
 
 pub view Choices(favor: Favor) {
+  when = if game.evening.past.has_spent(favor) { " at an earlier dinner" } else { "" }
+
   <div class="choices" tabindex="-1">
     if game.circles.first_where(circle => circle.has(favor)) is some(circle) {
       <Choice
@@ -18,13 +19,17 @@ pub view Choices(favor: Favor) {
         icon={icons.refresh_cw}
         on.choose={game.show(:circle(circle))}
       >
-        "{circle_list.route(circle)}. {circle_list.verdict(answers.prospect(game.evening, circle))}."
+        "{circle_list.route(circle)}. {circle_list.verdict(circle)}."
       </Choice>
     }
     match game.evening.fate(favor) {
-      some(:mentioned(price)) => <Spent>"You mentioned this for {money.spoken(price)}."</Spent>
-      some(:canceled) => <Spent>"This was canceled in a circle."</Spent>
-      else => if game.evening.is_secret(favor) and kept_from(favor) is some(unaware) {
+      some(:mentioned(price)) => <Spent>
+        "You mentioned this for {money.spoken(price)}{when}."
+      </Spent>
+      some(:canceled) => <Spent>"This was canceled in a circle{when}."</Spent>
+      else => if not game.evening.has_both_people(favor) {
+        <OutOfReach favor={favor}/>
+      } else if game.evening.is_secret(favor) and kept_from(favor) is some(unaware) {
         <Secret favor={favor} unaware={unaware}/>
       } else {
         <InPlay favor={favor}/>
@@ -51,15 +56,30 @@ view Spent(children: view()) {
   <button on.click={game.close()}>"Back to the table"</button>
 }
 
+view OutOfReach(favor: Favor) {
+  is_secret = game.evening.is_secret(favor)
+
+  <p class="missing">
+    "{words.not_here(game.evening.missing_from([favor]))}, so this can’t be "
+    if is_secret { "told, " }
+    "mentioned or canceled tonight."
+  </p>
+  if is_secret { <KeepQuiet favor={favor}/> } else { <LetLie favor={favor}/> }
+}
+
 view Secret(favor: Favor, unaware: Friend) {
   <Choice label="Tell {unaware.label}" icon={icons.megaphone} on.choose={game.tell(favor)}>
     "Then it can be mentioned or canceled, and until it is, it ties the two together. "
     if unaware == favor.giver { "It will nag at {unaware.label}. " }
     <Consequences move={:tell(favor)}/>
   </Choice>
+  <KeepQuiet favor={favor}/>
+}
+
+view KeepQuiet(favor: Favor) {
   <Choice label="Keep it quiet" icon={icons.eye_off} on.choose={game.close()}>
     "A secret ties nobody to anybody. "
-    if unaware != favor.giver { <Nagging favor={favor}/> }
+    if kept_from(favor) != favor.giver { <Nagging favor={favor}/> }
   </Choice>
 }
 
@@ -90,6 +110,10 @@ view InPlay(favor: Favor) {
       <Consequences move={:mention(favor, side)}/>
     </Choice>
   }
+  <LetLie favor={favor}/>
+}
+
+view LetLie(favor: Favor) {
   <Choice label="Let it lie" icon={icons.spline} on.choose={game.close()}>
     "It stays as a thread between {words.names([favor.giver, favor.taker])}. "
     <Nagging favor={favor}/>
@@ -97,7 +121,7 @@ view InPlay(favor: Favor) {
 }
 
 view Nagging(favor: Favor) {
-  if favor.giver != :you {
+  if favor.giver != :you and game.evening.is_present(favor.giver) {
     "It nags at {favor.giver.label}, who wants {money.spoken(feelings.nag(favor))} off the bill."
   }
 }

@@ -3,16 +3,20 @@ import icons { Icon }
 import ../game
 import ../rules/answers
 import ../rules/favors { Favor }
+import ./words
 
 // Who owes whom, as in "Gus → Noor → Gus".
 pub fn route(circle: [Favor]) -> Text {
   "{circle.map(favor => favor.taker.label).join(" → ")} → {circle[0].taker.label}"
 }
 
-pub table verdict(prospect: answers.Prospect) -> Str {
-  :agreed        => "Everyone would accept"
-  :needs_telling => "Someone has to be told first"
-  :refused       => "Someone refuses"
+pub fn verdict(circle: [Favor]) -> Text {
+  match answers.prospect(game.evening, circle) {
+    :agreed => "Everyone would accept"
+    :needs_telling => "Someone has to be told first"
+    :refused => "Someone refuses"
+    :incomplete => words.not_here(game.evening.missing_from(circle))
+  }
 }
 
 pub view CircleList() {
@@ -28,7 +32,7 @@ pub view CircleList() {
           <Icon name={icons.refresh_cw}/>
           <span>
             <b>{route(circle)}</b>
-            <small class.good-news={prospect == :agreed}>{verdict(prospect)}</small>
+            <small class.good-news={prospect == :agreed}>{verdict(circle)}</small>
           </span>
         </button>
       </li>

@@ -20,7 +20,7 @@ pub view CircleVote(circle: [Favor]) {
 
   <dialog.Dialog class="circle-vote light" aria-label="A circle of debt" on.close={game.close()}>
     <p class="eyebrow">"A circle of {circle.size}"</p>
-    <h2 tabindex="-1" autofocus>{circle_list.verdict(prospect)}</h2>
+    <h2 tabindex="-1" autofocus>{circle_list.verdict(circle)}</h2>
     <div class="spread">
       <Ring circle={circle}/>
       <div class="ballot">
@@ -46,6 +46,13 @@ view Vote(stake: Stake) {
   // This takes the focus when its Tell button goes, so a second Enter presses nothing.
   <div class="vote" tabindex="-1">
     match answers.answer(game.evening, stake) {
+      :away => <p><b>{words.not_here([friend])}</b> <span>"to accept or refuse."</span></p>
+      :unaware(secret) if not game.evening.has_both_people(secret) => <p>
+        <b>"{friend.label} doesn’t know"</b>
+        <span>
+          "about {stories.title(secret)}, and can’t be told without {words.names(game.evening.missing_from([secret]))}."
+        </span>
+      </p>
       :unaware(secret) => {
         <p>
           <b>"{friend.label} doesn’t know"</b> <span>"about {stories.title(secret)}."</span> <small>
@@ -78,7 +85,7 @@ fn face_for(answer: Answer) -> Face {
   match answer {
     :yes => :beaming
     :no => :angry
-    :unaware(_) => :calm
+    :unaware(_) | :away => :calm
   }
 }
 
@@ -109,7 +116,11 @@ view Ring(circle: [Favor]) {
       >
         <Icon name={stories.icon(stake.gives_up)}/>
       </span>
-      <span class="on-ring" style.--turn="{step * F64(at + 1)}deg">
+      <span
+        class="on-ring"
+        class.away={not game.evening.is_present(stake.friend())}
+        style.--turn="{step * F64(at + 1)}deg"
+      >
         <Portrait friend={stake.friend()} face={face_for(answers.answer(game.evening, stake))}/>
         <b>{stake.friend().label}</b>
       </span>

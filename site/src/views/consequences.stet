@@ -21,6 +21,10 @@ fn sentence(change: Change) -> Text {
     :fed_up(friend) => "{friend.label} would be fed up with that share."
     :broke(friend) => "{friend.label} couldn’t afford that share."
     :won_back(friend) => "{friend.label} would be won back."
+    :adrift(friends) if not game.evening.past.driven_off.is_empty() =>
+      "The invitation would have no way to reach {words.names(friends)}."
+    :joined(friends) if not game.evening.past.driven_off.is_empty() =>
+      "The invitation would have a way to reach {words.names(friends)}."
     :adrift(friends) => "No thread would lead from you to {words.names(friends)}."
     :joined(friends) => "A thread would lead from you to {words.names(friends)}."
   }

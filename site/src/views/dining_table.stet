@@ -29,7 +29,10 @@ pub view DiningTable() {
 
   // This takes the focus when a spent favor's token goes.
   <section class="dining-table" id="table" tabindex="-1" aria-label="The table">
-    <Cloth diners={game.bill.party}/>
+    <Cloth
+      diners={game.bill.party}
+      absent={Friend.all.filter(friend => not game.evening.is_present(friend))}
+    />
     if game.evening.memories.is_empty() { <CheckOnTray total={game.bill.total}/> }
     <Threads
       threads={reunion.threads(game.evening)}

@@ -24,6 +24,10 @@ pub view Flashback(favor: Favor, retold_by: Friend? = none) {
         <p class="eyebrow">
           match retold_by {
             some(friend) => "{friend.label} remembers too"
+            none
+              if game.evening.past.memories.has(
+                favor
+              ) => "{memory.raised_by.label} remembered at an earlier dinner"
             none => "{memory.raised_by.label} remembers"
           }
         </p>
@@ -46,6 +50,7 @@ pub view Flashback(favor: Favor, retold_by: Friend? = none) {
 view Opinion(favor: Favor, side: Side) {
   friend = favor.person(side)
   is_unaware = game.evening.is_unaware(friend, favor)
+  is_away = not game.evening.is_present(friend)
 
   // When the giver puts the higher value on it, there's something to argue about.
   face: Face = if is_unaware {
@@ -56,13 +61,21 @@ view Opinion(favor: Favor, side: Side) {
     :glad
   }
 
-  <div class="opinion">
+  <div class="opinion" class.away={is_away}>
     <Portrait friend={friend} face={face}/>
-    if is_unaware {
+    if is_unaware and is_away {
+      <p><b>"{friend.label} isn’t here, and doesn’t know."</b></p>
+      <strong>"?"</strong>
+    } else if is_unaware {
       <p><b>"{friend.label} doesn’t know."</b> <q>"What are you two whispering about?"</q></p>
       <strong>"?"</strong>
     } else {
-      <p><b>{words.does(friend, "say")}</b> <q>{stories.opinion(favor, side)}</q></p>
+      says: Text = if is_away {
+        "{friend.label} isn’t here, but would say"
+      } else {
+        words.does(friend, "say")
+      }
+      <p><b>{says}</b> <q>{stories.opinion(favor, side)}</q></p>
       <strong>{money.spoken(favor.worth(side))}</strong>
     }
   </div>

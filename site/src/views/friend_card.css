@@ -5,8 +5,7 @@ header :global(.portrait) { width: 3.75rem; box-shadow: 0 0 0 3px var(--mood) }
 header h2 { display: flex; align-items: center; gap: 0.6rem; margin: 0; font-size: 1.5rem }
 header p { margin: 0; color: var(--faded-ink); font-size: 0.85rem }
 
-.absent > p { margin: 0 }
-.absent :global(.portrait) { filter: grayscale(1); opacity: 0.6 }
+.friend-card > p { margin: 0 }
 
 .mood {
   padding: 0.1rem 0.55rem;

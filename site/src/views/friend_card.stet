@@ -37,7 +37,7 @@ pub view FriendCard(friend: Friend) {
 pub view AbsentCard(friend: Friend) {
   mood = feelings.mood(game.evening, friend)
 
-  <article class="friend-card absent mood-{mood.name}">
+  <article class="friend-card away mood-{mood.name}">
     <header>
       <Portrait friend={friend} face={face_for(mood)}/>
       <h2>{friend.label} <span class="mood">{absence(mood)}</span></h2>

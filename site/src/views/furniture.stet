@@ -59,8 +59,9 @@ pub view EmptyChair() {
   </svg>
 }
 
-// The tablecloth, with a plate for each of the diners.
-pub view Cloth(diners: [Friend]) {
+// The tablecloth, with a plate for each of the diners, and a ring where an absent friend's threads
+// end.
+pub view Cloth(diners: [Friend], absent: [Friend] = []) {
   <svg class="cloth" viewBox="0 0 1000 1000" aria-hidden="true">
     <defs>
       <radialGradient id="candlelight">
@@ -82,6 +83,19 @@ pub view Cloth(diners: [Friend]) {
       />
       <circle r="318" fill="url(#candlelight)"/>
     </g>
+    for friend in absent {
+      at = seating.plate(friend)
+      <circle
+        cx={at.x}
+        cy={at.y}
+        r="30"
+        fill="none"
+        stroke={shirt(friend)}
+        stroke-width="3"
+        stroke-dasharray="5 7"
+        opacity="0.6"
+      />
+    }
     for friend in diners {
       at = seating.plate(friend)
       <g transform="translate({at.x} {at.y}) rotate({Int(friend) * 40})">

@@ -22,5 +22,10 @@ pub fn names(friends: [Friend]) -> Text {
   if rest.is_empty() { name(last) } else { "{rest.join(", ")} and {name(last)}" }
 }
 
+pub fn not_here(friends: [Friend]) -> Text {
+  "{names(friends)} {if friends.size == 1 { "isn’t" } else { "aren’t" }} here"
+}
+
 expect names([:dee]) == "Dee" and names([:dee, :gus, :you]) == "Dee, Gus and you"
 expect does(:you, "owe") == "You owe" and does(:gus, "owe") == "Gus owes"
+expect not_here([:dee]) == "Dee isn’t here" and not_here([:dee, :gus]) == "Dee and Gus aren’t here"

@@ -1,0 +1,80 @@
+import test_tabs { BrowserTab, css }
+import ./helpers { choose, open_game, propose }
+import ./rules/games
+import ./rules/moves { Move }
+
+with test_tabs
+
+fn without_priya_and_theo(then: List<Move> = []) -> BrowserTab {
+  open_game(games.without_priya_and_theo() + [Move.go_on] + then)
+}
+
+test "a favor can't be mentioned without both of its people, and says who's missing" {
+  (token, missing) = each(
+    ("The haircut: Theo owes Dee", "Theo isn’t here"),
+    ("The month on the couch: Priya owes Theo", "Priya and Theo aren’t here"),
+    ("The bail money: Felix owes Priya", "Priya isn’t here"),
+  )
+  tab = without_priya_and_theo()
+  tab.click(token)
+  expect tab.texts(css(".missing"))
+    == ["{missing}, so this can’t be mentioned or canceled tonight."]
+  expect tab.texts(css(".choice b")) == ["Let it lie"]
+
+  // Only someone who's at the table wants anything off the bill.
+  expect tab.has_text(css(".choice"), "It nags at") == token.contains("haircut")
+}
+
+test "an absent friend isn't shown raising a favor, or speaking" {
+  tab = without_priya_and_theo()
+  tab.click("The haircut: Theo owes Dee")
+  expect tab.texts(css("dialog .eyebrow")) == ["Theo remembered at an earlier dinner"]
+  expect tab.texts(css(".opinion :is(b, strong)"))
+    == ["Dee says", "$20", "Theo isn’t here, but would say", "$60"]
+}
+
+test "a guest can wake a secret that's kept from an absent friend, but it can't be told" {
+  tab = without_priya_and_theo()
+  propose(tab, "Noor", "40")
+  expect tab.texts(css("dialog :is(.eyebrow, h2)")) == ["Noor remembers", "The envelope"]
+  expect tab.texts(css(".opinion :is(b, strong)"))
+    == ["Noor says", "$100", "Theo isn’t here, and doesn’t know.", "?"]
+  expect tab.texts(css(".missing"))
+    == ["Theo isn’t here, so this can’t be told, mentioned or canceled tonight."]
+  expect tab.texts(css(".choice b")) == ["Keep it quiet"]
+}
+
+test "June can be told of the goldfish, though Theo, who raised it, has gone" {
+  tab = without_priya_and_theo([:ask(:june, 67_02)])
+  tab.click("The goldfish: You owe June")
+  expect tab.has_text(
+    css(".choices"),
+    "The invitation would have a way to reach Dee, Marcus and June.",
+  )
+  choose(tab, "Tell June")
+  expect tab.texts(css(".choice b")) == ["Mention it for $20", "Mention it for $45", "Let it lie"]
+}
+
+test "a circle says who's missing, and they accept nothing" {
+  tab = without_priya_and_theo([:ask(:dee, 0)])
+  tab.click("The wedding cake: Dee owes Priya")
+  expect tab.has_text(css(".choices"), "Priya → Theo → Dee → Priya. Priya and Theo aren’t here.")
+  choose(tab, "It’s part of a circle")
+  expect tab.texts(css("dialog h2")) == ["Priya and Theo aren’t here"]
+  expect tab.texts(css(".vote b")) == ["Theo isn’t here", "Dee accepts", "Priya isn’t here"]
+  expect tab.count(css(".choice")) == 0
+  tab.press("escape")
+  tab.click("Circles (3)")
+  expect tab.texts(css(".entry small"))
+    == ["Everyone would accept", "Someone has to be told first", "Priya and Theo aren’t here"]
+}
+
+test "a circle offers no way to tell a secret while its other person is away" {
+  // Dee can't afford the first dinner, and June never hears about the coat.
+  tab = open_game(games.round([0; 8]) + [Move.ask(:dee, 596_68), :pay, :go_on])
+  tab.click("The ruined coat: Dee owes June")
+  choose(tab, "It’s part of a circle")
+  expect tab.texts(css(".vote b")) == ["Dee isn’t here", "June doesn’t know", "Marcus accepts"]
+  expect tab.is_visible("about the ruined coat, and can’t be told without Dee.")
+  expect tab.count(css(".vote button")) == 0
+}
