@@ -59,7 +59,8 @@ test "all nine go on to a second dinner, and remember the first" {
 
   for _ in 0..2 { tab.click("Undo") }
 
-  expect dinner(tab) == "The first dinner of three" and tab.is_visible("The same table, please.")
+  expect dinner(tab) == "After the first dinner of three"
+    and tab.is_visible("The same table, please.")
 }
 
 test "a save from when there was one dinner opens at its ending, and goes on" {
@@ -240,4 +241,60 @@ test "two tabs that both go on only go on one year, and neither replays a year t
   first.click(go_on)
   expect first.stored(:local, "nine-friends") == gone_on
   expect dinner(first) == "The second dinner of three"
+}
+
+test "the briefing, the form and the help speak of this year and this party" {
+  tab = open_game(games.only_gus_and_noor() + [Move.go_on])
+  expect tab.texts(css(".briefing p"))[0]
+    .starts_with("Twenty-one years after the house on Alder Street, three of you")
+  expect tab.texts(css(".briefing b")) == ["$170.76", "$65"]
+  tab.click("Start with Gus")
+  expect tab.is_visible("An even third")
+    and tab.texts(css(".suggestions b")) == ["$83.77", "$56.92"]
+  tab.click("How it works")
+  expect tab.texts(css("dialog p"))[0]
+    .starts_with("This is the second of three dinners, a year apart. Ask Gus and Noor for a share")
+  expect tab.has_text(css("dialog"), "you can go on to next year’s dinner")
+  tab.press("escape")
+  tab.click("Favors (9)")
+  expect tab.is_visible("9 of 18 favors have come up.")
+}
+
+test "Priya's salad and Theo's fifteen dollars belong to the first year" {
+  is_first = each(true, false)
+  tab = open_game(if is_first { [] } else { games.all_nine() + [Move.go_on] })
+  ask(tab, "Priya", "100")
+  expect tab.has_text(css(".friend-card"), "a salad") == is_first
+  expect tab.has_text(css(".friend-card"), "lasagna") == not is_first
+  ask(tab, "Theo", "40.01")
+  expect tab.has_text(css("blockquote"), if is_first { "fifteen" } else { "forty" })
+  expect tab.texts(css(".forecast b")) == [
+    "Theo can only afford {if is_first { "$15" } else { "$40" }}, and would stay home for good.",
+  ]
+}
+
+test "the form says what a grumble will cost next year, unless this is the last dinner" {
+  tab = open_game(games.all_nine() + [Move.go_on])
+  ask(tab, "Dee", "75")
+  expect tab.texts(css(".forecast b")) == ["Dee would grumble, and want $4.04 off next year."]
+  last = open_game(games.all_nine_twice() + [Move.go_on])
+  ask(last, "Dee", "86")
+  expect last.texts(css(".reckoning dd"))[1] == "−$4.04"
+  expect last.texts(css(".forecast b")) == ["Dee would grumble, but get over it."]
+  last.click("How it works")
+  expect last.has_text(css("dialog"), "This is the last dinner that you play")
+}
+
+test "a later ending says which bill drove each friend off" {
+  second = [Move.go_on] + games.round([0; 8]) + [Move.ask(:marcus, 500_00), :pay]
+  tab = open_game(games.without_priya_and_theo() + second)
+  expect tab.texts(css(".absent :is(b, small)")) == [
+    "Marcus stays away.",
+    "Couldn’t afford last year’s dinner, and won’t risk another.",
+    "Priya stays away.",
+    "Still fed up about the first dinner’s bill.",
+    "Theo stays away.",
+    "Couldn’t afford the first dinner, and won’t risk another.",
+  ]
+  expect tab.has_text(css(".letter"), "favors that came up in two dinners")
 }

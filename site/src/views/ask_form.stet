@@ -1,8 +1,9 @@
 // Proposing one friend's share.
 import ../game
 import ../rules/feelings
-import ../rules/friends { Friend, friend_count }
+import ../rules/friends { Friend }
 import ../rules/money
+import ./words
 
 type Dollars = Decimal(2)
 
@@ -11,9 +12,13 @@ data Suggestion { key label: Text, cents: Int }
 // What someone will put up with is only known once they've been asked.
 fn suggestions(friend: Friend) -> List<Suggestion> {
   if not game.evening.asked.has(friend) {
+    party_size = game.bill.party.size
     return [
       Suggestion { label: "What they had", cents: game.bill.tab(friend) },
-      Suggestion { label: "An even ninth", cents: game.bill.total / friend_count },
+      Suggestion {
+        label: "An even {words.fraction(party_size)}",
+        cents: game.bill.total / party_size,
+      },
     ]
   }
 
@@ -102,18 +107,20 @@ view Forecast(friend: Friend, cents: Int) {
   }
 
   mood = feelings.mood_at(game.evening, friend, cents)
+  over = cents - feelings.fair_share(game.evening, friend)
 
   <p class="forecast mood-{mood.name}">
     <b>
       match mood {
         :treated => "{friend.label} would owe you dinner, which is a new thread."
         :content | :waiting | :away => "{friend.label} would be content."
-        :grumbling => "{friend.label} would grumble, but get over it."
+        :grumbling if game.year == :third => "{friend.label} would grumble, but get over it."
+        :grumbling => "{friend.label} would grumble, and want {money.spoken(over)} off next year."
         :fed_up
           if feelings.limit(game.evening, friend)
             < 0 => "Even $0 would leave {friend.label} fed up. Look to the favors above."
-        :fed_up => "{friend.label} would be fed up, and stay home next year."
-        :broke => "{friend.label} can only afford {money.spoken(friend.purse(game.year))}, and would stay home next year."
+        :fed_up => "{friend.label} would be fed up, and stay home for good."
+        :broke => "{friend.label} can only afford {money.spoken(friend.purse(game.year))}, and would stay home for good."
       }
     </b>
     if game.evening.asleep_in(friend).is_empty() {

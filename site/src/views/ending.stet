@@ -6,6 +6,7 @@ import ../rules/reunion
 import ./dining_table { NextYearsTable }
 import ./epilogues
 import ./history { History }
+import ./words
 
 pub view Ending() {
   // On a phone, the button that pays is a long way down the page.
@@ -18,8 +19,8 @@ pub view Ending() {
     <NextYearsTable guests={guests}/>
     <section class="letter">
       <p class="eyebrow">"One year later · {guests.size} of {friend_count} at the table"</p>
-      <h2>{epilogues.headline(guests.size)}</h2>
-      <p class="moral">{epilogues.moral(guests.size)}</p>
+      <h2>{epilogues.headline(guests.size, guests.size < game.bill.party.size)}</h2>
+      <p class="moral">{epilogues.moral(guests.size, game.year)}</p>
       <ul>
         for friend in others.sorted_by(friend => not guests.has(friend)) {
           <Epilogue friend={friend}/>
@@ -60,9 +61,11 @@ view Epilogue(friend: Friend) {
         <b>
           "{friend.label} " if is_coming { "comes." } else { "stays away." }
         </b>
-        " {epilogues.glimpse(friend, outcome)}"
+        " {epilogues.glimpse(friend, outcome, game.year)}"
       </span>
-      <small>{epilogues.reason(friend, outcome)}</small>
+      <small>
+        {epilogues.reason(friend, outcome, game.evening.past.driven_off.get(friend)?.year)}
+      </small>
     </p>
   </li>
 }
@@ -71,5 +74,11 @@ fn tally() -> Text {
   fates = game.evening.memories.values().map(memory => memory.fate)
   mentioned = fates.count(fate => fate is :mentioned(_))
   canceled = fates.count(fate => fate == :canceled)
-  "Of the {fates.size} favors that came up, you mentioned {mentioned}, canceled {canceled} and let {fates.count(fate => fate == :open)} lie."
+  over: Text = if game.year == :first {
+    ""
+  } else {
+    " in {words.number(Int(game.year) + 1)} dinners"
+  }
+
+  "Of the {fates.size} favors that came up{over}, you mentioned {mentioned}, canceled {canceled} and let {fates.count(fate => fate == :open)} lie."
 }

@@ -94,7 +94,7 @@ test "the ending counts the favors that were mentioned" {
 }
 
 test "the headline counts the guests" {
-  expect [1, 2, 3, 5, 6, 7, 8, 9].map(count => Text(epilogues.headline(count))) == [
+  expect [1, 2, 3, 5, 6, 7, 8, 9].map(count => Text(epilogues.headline(count, true))) == [
     "A table for one.",
     "Dinner for two.",
     "A smaller table will do.",

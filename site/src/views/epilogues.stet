@@ -1,6 +1,7 @@
 // What's said about each friend, a year later.
 import ../rules/friends { Friend }
 import ../rules/reunion { Outcome }
+import ../rules/years { Year }
 import ./stories
 import ./words
 
@@ -28,11 +29,17 @@ table absence(friend: Friend) -> Str {
   :felix  => "Has a new number."
 }
 
-pub fn glimpse(friend: Friend, outcome: Outcome) -> Str {
-  if outcome is :comes(_) { arrival(friend) } else { absence(friend) }
+pub fn glimpse(friend: Friend, outcome: Outcome, year: Year) -> Str {
+  if outcome is not :comes(_) { return absence(friend) }
+  if friend == :theo and year != :first {
+    "Has kept the job, and the haircut."
+  } else {
+    arrival(friend)
+  }
 }
 
-pub fn reason(friend: Friend, outcome: Outcome) -> Text {
+// `left_in` is the year of an earlier bill that drove the friend off.
+pub fn reason(friend: Friend, outcome: Outcome, left_in: Year?) -> Text {
   match outcome {
     :comes(thread) => match thread.cause {
       :treat => "Still owes you dinner."
@@ -41,6 +48,9 @@ pub fn reason(friend: Friend, outcome: Outcome) -> Text {
       :favor(favor) =>
         "{words.does(favor.taker, "still owe")} {friend.label} for {stories.title(favor)}."
     }
+    :fed_up if left_in is some(year) => "Still fed up about the {year.name} dinner’s bill."
+    :broke if left_in is some(year) =>
+      "Couldn’t afford the {year.name} dinner, and won’t risk another."
     :fed_up => "Still fed up about last year’s bill."
     :broke => "Couldn’t afford last year’s dinner, and won’t risk another."
     :drifted => "No hard feelings, but no open debt to bring them back."
@@ -49,17 +59,19 @@ pub fn reason(friend: Friend, outcome: Outcome) -> Text {
   }
 }
 
-pub table headline(guest_count: Int) -> Str {
-  9     => "The same table, please."
-  8     => "One empty chair."
-  6..=7 => "Most of the old crowd."
-  3..=5 => "A smaller table will do."
-  2     => "Dinner for two."
-  else  => "A table for one."
+pub table headline(guest_count: Int, has_shrunk: Bool) -> Str {
+  9     | _     => "The same table, please."
+  8     | _     => "One empty chair."
+  6..=7 | _     => "Most of the old crowd."
+  3..=5 | true  => "A smaller table will do."
+  3..=5 | false => "A few of the old crowd."
+  2     | _     => "Dinner for two."
+  _     | _     => "A table for one."
 }
 
-pub table moral(guest_count: Int) -> Str {
-  9    => "Nobody is even, and nobody wants to be. When the check arrives, everyone looks at you."
-  1    => "The arithmetic was perfect. This year’s is easier still."
-  else => "Someone proposes a toast to absent friends. There was a way to keep all nine."
+pub table moral(guest_count: Int, year: Year) -> Str {
+  9 | _      => "Nobody is even, and nobody wants to be. When the check arrives, everyone looks at you."
+  1 | _      => "The arithmetic was perfect. This year’s is easier still."
+  _ | :first => "Someone proposes a toast to absent friends. There was a way to keep all nine."
+  _ | _      => "Someone proposes a toast to absent friends. Starting from the first dinner, there was a way to keep all nine."
 }

@@ -19,10 +19,10 @@ pub view FriendCard(friend: Friend) {
       <Portrait friend={friend} face={face_for(@mood)}/>
       <div>
         <h2>{friend.label} <span class="mood">{@mood.label}</span></h2>
-        <p>{small_talk.these_days(friend)}</p>
+        <p>{small_talk.these_days(friend, game.year)}</p>
       </div>
     </header>
-    <blockquote>"“{small_talk.remark(friend, @mood)}”"</blockquote>
+    <blockquote>"“{small_talk.remark(friend, @mood, game.year)}”"</blockquote>
     <Reckoning friend={friend}/>
     if game.adrift.has(friend) and @mood != :waiting { <Adrift friend={friend}/> }
     <AskForm friend={friend} key={friend}/>

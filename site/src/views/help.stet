@@ -2,19 +2,43 @@
 import widgets/dialog
 import ../game
 import ../rules/feelings
-import ../rules/friends { Friend, card_limit }
+import ../rules/friends { card_limit, others }
 import ../rules/money
+import ./words
 
 pub view Help() {
+  company = game.evening.company()
+  whom: Text = if company == others { "all eight friends" } else { words.names(company) }
+
   <dialog.Dialog class="help light" aria-label="How it works" on.close={game.close()}>
     <h2 tabindex="-1" autofocus>"How it works"</h2>
     <p>
-      "Ask all eight friends for a share, and get your own line down to {money.spoken(card_limit)}. Each time that you ask someone, they bring up a favor, for as long as they remember any. After that, asking again only changes their share."
+      "This is the {game.year.name} of three dinners, a year apart. Ask {whom} for a share, and get your own line down to {money.spoken(card_limit)}. Each time that you ask someone, they bring up a favor, for as long as they remember any. After that, asking again only changes their share."
     </p>
     <h3>"Who comes next year"</h3>
     <p>
       "A friend comes if their share was within their limit, and a chain of threads leads from you to them, through friends who also come. A favor that never came up ties nobody. If every chain to a willing friend is broken, the ending names whoever comes just before them on the shortest."
     </p>
+    <h3>"From one year to the next"</h3>
+    <ul>
+      <li>
+        if game.year == :third {
+          "This is the last dinner that you play, though the ending still shows who comes next year."
+        } else {
+          "Unless you’d dine alone, you can go on to next year’s dinner. The favors carry over as they stand, and two more can wake."
+        }
+        " A favor that was spent in an earlier year no longer moves anyone’s fair share."
+      </li>
+      <li>
+        "Each friend remembers the dinner just before. Whatever they paid above their fair share then comes off it now. One who owed you dinner thinks {money.spoken(feelings.treat)} more is fair, unless that bill drove anyone off, and either way that thread is gone."
+      </li>
+      <li>
+        "A friend whom a bill drove off never returns. Any other absent friend is willing, so the invitation can reach them and travel through them."
+      </li>
+      <li>
+        "Absent friends aren’t asked, and pay nothing. Their favors still wake, nag and tie, but a favor can’t be told, mentioned or canceled unless both of its people are at the table."
+      </li>
+    </ul>
     <h3>"What you can do with a favor"</h3>
     <ul>
       <li>

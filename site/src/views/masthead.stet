@@ -6,7 +6,9 @@ pub view Masthead() {
   <header class="masthead" id="masthead">
     <hgroup>
       <h1>"Nine Friends, " <em>"One Bill"</em></h1>
-      <p>"The {game.year.name} dinner of three"</p>
+      <p>
+        if game.evening.is_paid { "After the" } else { "The" } " {game.year.name} dinner of three"
+      </p>
     </hgroup>
     <div class="tools">
       <Tool label="Undo" icon={icons.undo_2} is_enabled={game.has_begun} on.use={game.undo()}/>

@@ -1,8 +1,21 @@
 // Who the friends are now, and what they say about their shares.
 import ../rules/feelings { Mood }
 import ../rules/friends { Friend }
+import ../rules/years { Year }
 
-pub table these_days(friend: Friend) -> Str {
+pub table these_days(friend: Friend, year: Year) -> Str {
+  :priya | :second or :third => "A judge now. Has overruled the salad."
+  :theo  | :second or :third => "Has work again, and is careful with it."
+  _      | _                 => at_first(friend)
+}
+
+pub table remark(friend: Friend, mood: Mood, year: Year) -> Str {
+  :theo  | :broke  | :second or :third => "The job’s real, but it isn’t much. I can do forty."
+  :priya | :fed_up | :second or :third => "It was one lasagna. And I have a very long memory."
+  _      | _       | _                 => usual_remark(friend, mood)
+}
+
+table at_first(friend: Friend) -> Str {
   :you    => "Good at math, and never allowed to forget it."
   :dee    => "Runs a moving company. Keeps receipts."
   :marcus => "Sells software. Picked the restaurant."
@@ -14,7 +27,7 @@ pub table these_days(friend: Friend) -> Str {
   :felix  => "Between bands. Ordered the oysters anyway."
 }
 
-pub table remark(friend: Friend, mood: Mood) -> Str {
+table usual_remark(friend: Friend, mood: Mood) -> Str {
   :theo   | :broke     => "I was laid off in October. I’ve got fifteen dollars on me."
   :felix  | :broke     => "So, funny thing. This card stops at seventy-five."
   _       | :broke     => "I honestly don’t have that much this month."

@@ -22,6 +22,30 @@ pub fn names(friends: [Friend]) -> Text {
   if rest.is_empty() { name(last) } else { "{rest.join(", ")} and {name(last)}" }
 }
 
+// The size of a party, or of the part of it that isn't the player.
+pub table number(count: Int) -> Str {
+  1    => "one"
+  2    => "two"
+  3    => "three"
+  4    => "four"
+  5    => "five"
+  6    => "six"
+  7    => "seven"
+  8    => "eight"
+  else => "nine"
+}
+
+pub table fraction(party_size: Int) -> Str {
+  2    => "half"
+  3    => "third"
+  4    => "quarter"
+  5    => "fifth"
+  6    => "sixth"
+  7    => "seventh"
+  8    => "eighth"
+  else => "ninth"
+}
+
 pub fn not_here(friends: [Friend]) -> Text {
   "{names(friends)} {if friends.size == 1 { "isn’t" } else { "aren’t" }} here"
 }
