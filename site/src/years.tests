@@ -298,3 +298,9 @@ test "a later ending says which bill drove each friend off" {
   ]
   expect tab.has_text(css(".letter"), "favors that came up in two dinners")
 }
+
+test "pressing things at random breaks nothing in a later year, with friends away" {
+  set_time_limit(180s)
+  tab = open_game(games.without_priya_and_theo() + [Move.go_on] + games.round([0; 8]))
+  tab.run_random_steps(60)
+}

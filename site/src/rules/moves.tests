@@ -58,6 +58,19 @@ test "once the check is paid, nothing more can be done that evening" {
 // table.
 type Step = ask(Friend, u16) | tell(u8) | mention(u8, Side) | cancel(u8)
 
+type Opening = new | all_out | nine_again | seven | three | last_year
+
+fn opening(kind: Opening) -> Evening {
+  replay(match kind {
+    :new => []
+    :all_out => everything_out()
+    :nine_again => games.all_nine() + [Move.go_on]
+    :seven => games.without_priya_and_theo() + [Move.go_on] + everything_out()
+    :three => games.only_gus_and_noor() + [Move.go_on]
+    :last_year => games.all_nine_twice() + [Move.go_on] + everything_out()
+  })
+}
+
 fn as_move(evening: Evening, step: Step) -> Move? {
   awake = evening.memories.keys()
   circles = evening.circles()
@@ -70,10 +83,10 @@ fn as_move(evening: Evening, step: Step) -> Move? {
 }
 
 test "in any game, circles leave nobody worse off, and what the page predicts is what happens" (
-  starts_out: Bool,
+  start: Opening,
   steps: List<Step>,
 ) {
-  var evening = replay(if starts_out { everything_out() } else { [] })
+  var evening = opening(start)
   for step in steps {
     move = as_move(evening, step) else continue
     evening = after(evening, move) else continue
@@ -97,11 +110,14 @@ test "in any game, circles leave nobody worse off, and what the page predicts is
 }
 
 // Who is adrift, worked out by spreading from the player nine times over, without any `Thread`.
+// Nothing spreads to someone who's gone for good, and they aren't adrift.
 fn plainly_adrift(evening: Evening) -> List<Friend> {
   treated = others.filter(friend => feelings.mood(evening, friend) == :treated)
+  gone = evening.past.driven_off.keys()
   var joined = Set.of(treated + [Friend.you])
   for _ in 0..9 {
     for favor in Favor.all {
+      if gone.has(favor.giver) or gone.has(favor.taker) { continue }
       if evening.is_in_play(favor) and (joined.has(favor.giver) or joined.has(favor.taker)) {
         joined.add(favor.giver)
         joined.add(favor.taker)
@@ -109,7 +125,7 @@ fn plainly_adrift(evening: Evening) -> List<Friend> {
     }
   }
 
-  others.filter(friend => not joined.has(friend))
+  others.filter(friend => not joined.has(friend) and not gone.has(friend))
 }
 
 // Acts out a forecast on what the player can see, and expects to arrive where the move did.
@@ -142,8 +158,8 @@ fn expect_comes_true(changes: [Change], before: Evening, now: Evening) {
     == others.filter(friend => feelings.mood(now, friend).would_return)
 }
 
-test "in any game, every forecast comes true" (starts_out: Bool, steps: List<Step>) {
-  var evening = replay(if starts_out { everything_out() } else { [] })
+test "in any game, every forecast comes true" (start: Opening, steps: List<Step>) {
+  var evening = opening(start)
   for step in steps {
     move = as_move(evening, step) else continue
     now = after(evening, move) else copy evening

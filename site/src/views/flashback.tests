@@ -159,3 +159,18 @@ test "four more favors wake in the later years, each with a drawing of just its 
     expect (tab.count(css(".scene [data-friend={friend.name}]")) > 0) == favor.involves(friend)
   }
 }
+
+test "on a phone, the later years' choices are in view too" {
+  set_time_limit(120s)
+  (played, titles): (List<Move>, List<Str>) = each(
+    (games.all_nine_twice(), ["The amplifier", "The wedding toast", "The driving lessons"]),
+    (games.without_priya_and_theo(), ["The tuxedo", "The month on the couch", "The envelope"]),
+  )
+  tab = open_game(played + [Move.go_on] + games.four_rounds())
+  tab.resize(390, 800)
+  for title in titles {
+    tab.click(css(".token[aria-label^='{title}']"))
+    expect_choices_in_view(tab, 800)
+    tab.press("escape")
+  }
+}
