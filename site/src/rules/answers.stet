@@ -52,6 +52,16 @@ pub fn prospect(evening: Evening, circle: [Favor]) -> Prospect {
     }
   }
 
+  prove if circles.is_circle(circle) and answers.all(answer => answer == :yes) {
+    every at in 0..circle.size { evening.has_both_people(circle[at]) }
+  } by {
+    prove every at in 0..circle.size { evening.has_both_people(circle[at]) } by {
+      spec previous = if at == 0 { circle.size - 1 } else { at - 1 }
+      prove answers[at] == :yes and answers[previous] == :yes
+      prove circle[previous].giver == circle[at].taker
+    }
+  }
+
   if answers.has(:away) { return :incomplete }
   if answers.has(:no) { return :refused }
   if answers.all(answer => answer == :yes) { :agreed } else { :needs_telling }

@@ -24,16 +24,34 @@ pub type Bill {
   pub readonly party: List<Friend>,
   pub readonly subtotal: Size,
   pub readonly total: Size,
+  prices: List<Size>,
   tabs: List<Int>,
 }
   claim @party.has(:you)
 
   // The check covers those who are there, and nobody else.
-  claim @subtotal
-    == Friend.all.sum(friend => if @party.has(friend) { order(friend, @year).cents } else { 0 })
-  claim @subtotal <= @total <= 1000_00
+  claim @prices.size == friend_count and @prices.sum() == @subtotal
+  claim every friend: Friend {
+    @prices[Int(friend)] == if @party.has(friend) { order(friend, @year).cents } else { 0 }
+  }
+
+  claim @subtotal <= @total <= 2000_00
   claim @tabs.size == friend_count and @tabs.sum() == @total
   claim every tab in @tabs { 0 <= tab <= @total }
+
+fn prices_for(party: [Friend], year: Year) -> List<Size> {
+  require party.has(:you)
+  claim result.size == friend_count and 0 < result.sum() <= 110_00 * friend_count
+  claim every friend: Friend {
+    result[Int(friend)] == if party.has(friend) { order(friend, year).cents } else { 0 }
+  }
+
+  prices: List<Size> =
+    Friend.all.map(friend => if party.has(friend) { order(friend, year).cents } else { 0 })
+  prove prices.size == 9 and prices[0] == 38_00
+  prove every cents in prices { cents <= 110_00 }
+  prices
+}
 
 // The check for the player and these guests.
 pub fn Bill.new(year: Year, guests: [Friend]) -> Bill {
@@ -43,17 +61,20 @@ pub fn Bill.new(year: Year, guests: [Friend]) -> Bill {
   }
 
   party = Friend.all.filter(friend => friend == :you or guests.has(friend))
-  prices: List<Size> =
-    Friend.all.map(friend => if party.has(friend) { order(friend, year).cents } else { 0 })
+  prices = prices_for(party, year)
   subtotal: Size = prices.sum()
 
   // Tax is 8.875%, to the nearest cent, and the tip is 20%.
   total: Size = subtotal + (subtotal * 8_875 + 50_000) / 100_000 + subtotal / 5
-  Bill { year, party, subtotal, total, tabs: money.split(total, prices) }
+  Bill { year, party, subtotal, total, tabs: money.split(total, prices), prices }
 }
 
 // What someone had, with their part of the tax and the tip.
-pub fn Bill.tab(self, friend: Friend) -> Int { @tabs[Int(friend)] }
+pub fn Bill.tab(self, friend: Friend) -> Int {
+  claim 0 <= result <= 2000_00
+
+  @tabs[Int(friend)]
+}
 
 test "the first check is for all nine" {
   bill = Bill(:first, Friend.all)

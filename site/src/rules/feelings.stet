@@ -82,8 +82,17 @@ pub fn fair_share(evening: Evening, friend: Friend) -> Int {
       + evening.memories.keys().sum(favor => weight(evening, friend, favor))
 
   proof adjustments_add_up(evening, friend, evening.memories.keys())
-  for_favors = adjustments(evening, friend).sum(adjustment => adjustment.cents)
+  lines = adjustments(evening, friend)
+  proof sum_is_small(lines)
+  for_favors = lines.sum(adjustment => adjustment.cents)
   evening.bill.tab(friend) + evening.past.carried_by(friend) + for_favors
+}
+
+proof fn sum_is_small(lines: [Adjustment]) {
+  require every line in lines { -1000_00 <= line.cents <= 1000_00 }
+  claim -1000_00 * lines.size <= lines.sum(line => line.cents) <= 1000_00 * lines.size
+
+  if lines.size > 0 { sum_is_small(lines[..lines.size - 1]) }
 }
 
 proof fn adjustments_add_up(evening: Evening, friend: Friend, awake: [Favor]) {

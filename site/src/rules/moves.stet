@@ -3,6 +3,7 @@
 import json { Json }
 import ./evening { Evening, Refusal }
 import ./favors { Favor, Side }
+import ./feelings
 import ./friends { Friend }
 import ./rulebook
 
@@ -70,6 +71,11 @@ pub fn play(edit evening: Evening, move: Move) {
 pub fn after(evening: Evening, move: Move) -> Evening? {
   claim (result is not none) == rulebook.allows(evening, move)
   claim if result is some(changed) { rulebook.follows(evening, move, changed) }
+  claim if result is some(changed) {
+    every favor: Favor {
+      not evening.is_spent(favor) or changed.fate(favor) == evening.fate(favor)
+    }
+  }
 
   var next = evening
   play(edit next, move) catch _ { return none }
@@ -130,4 +136,34 @@ spec fn in_turn(moves: [Move]) -> Evening {
   last = moves.last() else return Evening()
   before = in_turn(moves[..moves.size - 1])
   after(before, last) else before
+}
+
+// A friend who was down for more than they'd take, when a check was paid, is at no later dinner.
+pub proof fn the_driven_off_never_return(moves: [Move], paid_at: Size, friend: Friend) {
+  require paid_at <= moves.size and friend != :you
+
+  spec then = in_turn(moves[..paid_at])
+  spec now = in_turn(moves)
+  claim if then.is_paid and not feelings.is_willing(then, friend) {
+    identical(now, then) or (now.past.driven_off.has(friend) and not now.bill.party.has(friend))
+  }
+
+  if moves.size > paid_at {
+    the_driven_off_never_return(moves[..moves.size - 1], paid_at, friend)
+  }
+}
+
+// However many years go by, a favor that's been spent stays so, and no move may spend it again.
+pub proof fn no_favor_is_spent_twice(moves: [Move], spent_at: Size, favor: Favor, next: Move) {
+  require spent_at <= moves.size
+
+  spec then = in_turn(moves[..spent_at])
+  spec now = in_turn(moves)
+  claim if then.is_spent(favor) {
+    now.fate(favor) == then.fate(favor) and not (next.spends(favor) and rulebook.allows(now, next))
+  }
+
+  if moves.size > spent_at {
+    no_favor_is_spent_twice(moves[..moves.size - 1], spent_at, favor, next)
+  }
 }

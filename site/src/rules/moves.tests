@@ -1,6 +1,5 @@
 import ./answers
 import ./favors { kept_from }
-import ./feelings
 import ./forecast { Change }
 import ./friends { others }
 import ./games { round, two_circles }

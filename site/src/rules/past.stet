@@ -29,7 +29,11 @@ pub fn Past.new() -> Past {
   Past { bills: [], memories: Map(), driven_off: Map(), carried: Map() }
 }
 
-pub fn Past.carried_by(self, friend: Friend) -> Int { @carried.get(friend) else 0 }
+pub fn Past.carried_by(self, friend: Friend) -> Int {
+  claim result == (@carried.get(friend) else 0) and -20_00 <= result <= 20_00
+
+  @carried.get(friend) else 0
+}
 
 pub fn Past.has_spent(self, favor: Favor) -> Bool {
   @memories.get(favor) is some(memory) and memory.fate != :open
@@ -37,6 +41,10 @@ pub fn Past.has_spent(self, favor: Favor) -> Bool {
 
 // Whether tonight's bill, as it stands, is more than someone at the table will take.
 fn drives_anyone_off(evening: Evening) -> Bool {
+  claim result == any friend: Friend {
+    evening.asked.has(friend) and not feelings.is_willing(evening, friend)
+  }
+
   evening.company().any(friend => not feelings.mood(evening, friend).would_return)
 }
 
@@ -72,7 +80,25 @@ pub fn left_by(evening: Evening) -> Past {
 
   is_soured = drives_anyone_off(evening)
   var driven_off = evening.past.driven_off, carried = Map<Friend, Int>()
-  for friend in evening.company() {
+  company = evening.company()
+  for at, friend in company {
+    invariant every other: Friend {
+      driven_off.get(other)
+        == if company[..at].has(other) and not feelings.is_willing(evening, other) {
+          some(Parting {
+            year: evening.bill.year,
+            is_broke: evening.shares.of(other) > other.purse(evening.bill.year),
+          })
+        } else {
+          evening.past.driven_off.get(other)
+        }
+    }
+
+    invariant every other: Friend {
+      (carried.get(other) else 0)
+        == if company[..at].has(other) { remembered(evening, other) } else { 0 }
+    }
+
     mood = feelings.mood(evening, friend)
     match mood {
       :fed_up | :broke => driven_off[friend] = Parting {
