@@ -43,19 +43,13 @@ pub fn prospect(evening: Evening, circle: [Favor]) -> Prospect {
 
   // Each favor has both of its people's votes: its giver's, and its taker's just before that.
   prove if circles.is_circle(circle) and answers.all(answer => answer == :yes) {
-    every at in 0..circle.size { not evening.is_secret(circle[at]) }
-  } by {
-    prove every at in 0..circle.size { not evening.is_secret(circle[at]) } by {
-      spec previous = if at == 0 { circle.size - 1 } else { at - 1 }
-      prove answers[at] == :yes and answers[previous] == :yes
-      prove circle[previous].giver == circle[at].taker
+    every at in 0..circle.size {
+      evening.has_both_people(circle[at]) and not evening.is_secret(circle[at])
     }
-  }
-
-  prove if circles.is_circle(circle) and answers.all(answer => answer == :yes) {
-    every at in 0..circle.size { evening.has_both_people(circle[at]) }
   } by {
-    prove every at in 0..circle.size { evening.has_both_people(circle[at]) } by {
+    prove every at in 0..circle.size {
+      evening.has_both_people(circle[at]) and not evening.is_secret(circle[at])
+    } by {
       spec previous = if at == 0 { circle.size - 1 } else { at - 1 }
       prove answers[at] == :yes and answers[previous] == :yes
       prove circle[previous].giver == circle[at].taker

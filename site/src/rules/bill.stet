@@ -46,11 +46,7 @@ fn prices_for(party: [Friend], year: Year) -> List<Size> {
     result[Int(friend)] == if party.has(friend) { order(friend, year).cents } else { 0 }
   }
 
-  prices: List<Size> =
-    Friend.all.map(friend => if party.has(friend) { order(friend, year).cents } else { 0 })
-  prove prices.size == 9 and prices[0] == 38_00
-  prove every cents in prices { cents <= 110_00 }
-  prices
+  Friend.all.map(friend => if party.has(friend) { order(friend, year).cents } else { 0 })
 }
 
 // The check for the player and these guests.

@@ -2,6 +2,7 @@
 import ./evening { Evening }
 import ./favors { Favor, kept_from }
 import ./friends { Friend, card_limit, others }
+import ./shares
 
 // Being let off a debt in a circle makes someone this much more generous.
 pub const relief = 10_00
@@ -104,6 +105,8 @@ proof fn adjustments_add_up(evening: Evening, friend: Friend, awake: [Favor]) {
 
 // The most that a friend can be asked for, and still be willing to come next year.
 pub fn limit(evening: Evening, friend: Friend) -> Int {
+  claim never panics
+
   min(friend.purse(evening.bill.year), fair_share(evening, friend) + friend.patience)
 }
 
@@ -136,6 +139,7 @@ pub fn can_please_everyone(evening: Evening) -> Bool {
 
   if not beyond_pleasing(evening).is_empty() { return false }
   prove others == [:dee, :marcus, :priya, :theo, :june, :gus, :noor, :felix]
+  proof shares.everyone_together_pays_the_bill(evening.shares)
   prove others.sum(friend => evening.shares.of(friend))
     == evening.bill.total - evening.shares.of(:you)
   proof limits_cover_shares(evening, evening.company())
@@ -192,6 +196,7 @@ pub table Mood | label: Str        | would_return: Bool {
 // How a friend would feel about paying `cents`, as the favors stand, once the player's line has
 // taken up the difference.
 pub fn mood_at(evening: Evening, friend: Friend, cents: Int) -> Mood {
+  claim never panics
   claim result.would_return == (cents <= limit(evening, friend))
   claim (result == :treated) == (cents <= treat_share(evening, friend))
   claim (result == :treated) == would_be_treat(evening, friend, cents)
