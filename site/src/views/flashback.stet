@@ -23,6 +23,7 @@ pub view Flashback(favor: Favor, retold_by: Friend? = none) {
       <div class="then">
         <p class="eyebrow">
           match retold_by {
+            some(friend) if friend == memory.raised_by => "{friend.label} brings it up again"
             some(friend) => "{friend.label} remembers too"
             none
               if game.evening.past.memories.has(

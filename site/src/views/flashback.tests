@@ -174,3 +174,11 @@ test "on a phone, the later years' choices are in view too" {
     tab.press("escape")
   }
 }
+
+test "a first share brings up a flashback in a later year too, and says who has told it before" {
+  (name, eyebrow) = each(("Marcus", "Marcus brings it up again"), ("Dee", "Dee remembers too"))
+  tab = open_game(games.all_nine_twice() + [Move.go_on, :ask(:noor, 0)])
+  propose(tab, name, "0")
+  expect tab.texts(css("dialog :is(.eyebrow, h2)")) == [eyebrow, "The borrowed van"]
+  expect tab.has_text(css(".spent"), "This was canceled in a circle at an earlier dinner.")
+}

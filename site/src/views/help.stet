@@ -19,26 +19,6 @@ pub view Help() {
     <p>
       "A friend comes if their share was within their limit, and a chain of threads leads from you to them, through friends who also come. A favor that never came up ties nobody. If every chain to a willing friend is broken, the ending names whoever comes just before them on the shortest."
     </p>
-    <h3>"From one year to the next"</h3>
-    <ul>
-      <li>
-        if game.year == :third {
-          "This is the last dinner that you play, though the ending still shows who comes next year."
-        } else {
-          "Unless you’d dine alone, you can go on to next year’s dinner. The favors carry over as they stand, and two more can wake."
-        }
-        " A favor that was spent in an earlier year no longer moves anyone’s fair share."
-      </li>
-      <li>
-        "Each friend remembers the dinner just before. Whatever they paid above their fair share then comes off it now. One who owed you dinner thinks {money.spoken(feelings.treat)} more is fair, unless that bill drove anyone off, and either way that thread is gone."
-      </li>
-      <li>
-        "A friend whom a bill drove off never returns. Any other absent friend is willing, so the invitation can reach them and travel through them."
-      </li>
-      <li>
-        "Absent friends aren’t asked, and pay nothing. Their favors still wake, nag and tie, but a favor can’t be told, mentioned or canceled unless both of its people are at the table."
-      </li>
-    </ul>
     <h3>"What you can do with a favor"</h3>
     <ul>
       <li>
@@ -62,6 +42,26 @@ pub view Help() {
     <p>
       "Ask someone for {money.spoken(feelings.treat)} less than both what they had and what they think is fair, and they owe you dinner, for as long as your own line is more than the {money.spoken(game.bill.tab(:you))} that you had. One cent more is enough, however many you treat. A dinner that’s owed is a thread too."
     </p>
+    <h3>"From one year to the next"</h3>
+    <ul>
+      <li>
+        if game.year == :third {
+          "This is the last dinner that you play, though the ending still shows who comes next year."
+        } else {
+          "Unless you’d dine alone, you can go on to next year’s dinner. The favors carry over as they stand, and two more can wake."
+        }
+        " A favor that was spent in an earlier year no longer moves anyone’s fair share."
+      </li>
+      <li>
+        "Each friend remembers the dinner just before. Whatever they paid above their fair share then comes off it now. One who owed you dinner thinks {money.spoken(feelings.treat)} more is fair, unless that bill drove anyone off, and either way that thread is gone."
+      </li>
+      <li>
+        "A friend whom a bill drove off never returns. Any other absent friend is willing, so the invitation can reach them and travel through them."
+      </li>
+      <li>
+        "Absent friends aren’t asked, and pay nothing. Their favors still wake, nag and tie, but a favor can’t be told, mentioned or canceled unless both of its people are at the table."
+      </li>
+    </ul>
     <button class="primary" on.click={game.close()}>"Back to the table"</button>
   </dialog.Dialog>
 }
