@@ -22,7 +22,7 @@ pub fn nag(favor: Favor) -> Int { favor.to_giver / 10 }
 // and one that was spent in an earlier year adds nothing.
 spec fn weight(evening: Evening, friend: Friend, favor: Favor) -> Int {
   if evening.is_secret(favor) and not favor.is_remembered_by(friend) { return 0 }
-  if evening.past.has_spent(favor) { return 0 }
+  if evening.past.memories.get(favor) is some(then) and then.fate != :open { return 0 }
   fate = evening.fate(favor) else return 0
   if friend == favor.giver {
     match fate {
