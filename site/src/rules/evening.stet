@@ -236,9 +236,15 @@ pub fn Evening.brings_up(self, friend: Friend, cents: Int) -> Favor? {
     favor.is_remembered_by(friend) and @memories.has(favor) == not has_news
   }
 
+  // They only retell a spent favor if all that they could retell are spent.
+  claim if result is some(favor) and @is_spent(favor) {
+    every other: Favor { not other.is_remembered_by(friend) or @fate(other) != :open }
+  }
+
   if @comes_to_mind(friend, cents) is some(favor) { return favor }
   if @asked.has(friend) { return none }
-  Favor.all.first_where(favor => favor.is_remembered_by(friend) and @memories.has(favor))
+  known = Favor.all.filter(favor => favor.is_remembered_by(friend) and @memories.has(favor))
+  known.first_where(favor => not @is_spent(favor)) else try known.first()
 }
 
 // Proposes a friend's share, and returns the favor that it wakes.

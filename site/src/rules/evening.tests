@@ -13,6 +13,21 @@ test "a friend brings up each favor that they know once, and then runs out" {
   expect evening.shares.of(:theo) == 12_00
 }
 
+test "a favor that was spent tonight is only retold once the others are spent too" {
+  var evening = Evening()
+  for friend in [Friend.marcus, Friend.priya, Friend.theo, Friend.felix] {
+    for _ in 0..6 { _ = evening.ask(friend, 0) }
+  }
+
+  evening.tell(:coat)
+  for favor in [Favor.van, Favor.coat, Favor.haircut, Favor.cake] {
+    expect evening.brings_up(:dee, 0) == favor
+    evening.mention(favor, :giver)
+  }
+
+  expect evening.brings_up(:dee, 0) == :van
+}
+
 test "nobody can be asked for more than the player has left to hand over" {
   var evening = Evening()
   expect evening.ask(:marcus, 645_67) fails :more_than_is_left

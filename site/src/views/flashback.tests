@@ -176,9 +176,27 @@ test "on a phone, the later years' choices are in view too" {
 }
 
 test "a first share brings up a flashback in a later year too, and says who has told it before" {
-  (name, eyebrow) = each(("Marcus", "Marcus brings it up again"), ("Dee", "Dee remembers too"))
+  (name, eyebrow, title) = each(
+    ("Marcus", "Marcus brings it up again", "The calculus final"),
+    ("Dee", "Dee remembers too", "The haircut"),
+  )
   tab = open_game(games.all_nine_twice() + [Move.go_on, :ask(:noor, 0)])
   propose(tab, name, "0")
-  expect tab.texts(css("dialog :is(.eyebrow, h2)")) == [eyebrow, "The borrowed van"]
-  expect tab.has_text(css(".spent"), "This was canceled in a circle at an earlier dinner.")
+  expect tab.texts(css("dialog :is(.eyebrow, h2)")) == [eyebrow, title]
+  expect tab.count(css(".spent")) == 0
+}
+
+test "a friend retells their first unspent favor, and a spent one only if there's no other" {
+  tab = open_game(games.all_nine() + [Move.go_on])
+  for (name, favor) in [
+    ("Dee", Favor.haircut), ("Marcus", Favor.tuxedo), ("Priya", Favor.cake),
+    ("Theo", Favor.haircut), ("June", Favor.thesis), ("Gus", Favor.amplifier),
+    ("Noor", Favor.cat), ("Felix", Favor.guitar),
+  ] {
+    propose(tab, name, "0")
+    expect tab.texts(css("dialog h2")) == [stories.heading(favor)]
+    expect tab.has_text(css("dialog"), "This was canceled in a circle at an earlier dinner.")
+      == (name == "June")
+    tab.press("escape")
+  }
 }
