@@ -198,6 +198,35 @@ test "all nine can come three years running, and the last ending shows each year
     == ["The amplifier", "Open", "The tuxedo", "Mentioned, $80"]
 }
 
+fn expect_buttons_in_view(tab: BrowserTab, height: F64) {
+  wait(1s)
+  expect tab.bounding_box(css(".masthead")).y == 0.0
+  for label in tab.texts(css(".letter button")) {
+    button = tab.bounding_box(label)
+    expect 0.0 < button.y and button.y + button.height <= height
+  }
+}
+
+// A last dinner at which Marcus is driven off has the longest words.
+fn soured_third_dinner() -> List<Move> {
+  games.all_nine_twice() + [Move.go_on] + games.round([0; 8]) + [Move.ask(:marcus, 600_00), :pay]
+}
+
+test "on a laptop, an ending's buttons are in view, and hide none of its words" {
+  set_time_limit(120s)
+  (played, buttons) = each((games.all_nine(), 3), (soured_third_dinner(), 2))
+  tab = open_game(played)
+  tab.resize(1366, 768)
+  expect tab.count(css(".letter button")) == buttons
+  expect_buttons_in_view(tab, 768.0)
+  expect not tab.bounding_box(css(".letter .note"))
+    .overlaps(tab.bounding_box(css(".letter button:first-child")))
+
+  // The browser's own bars may take some of the screen.
+  tab.resize(1366, 640)
+  expect_buttons_in_view(tab, 640.0)
+}
+
 test "a game that ends early, with a table for one, shows the dinners that there were" {
   tab = open_game(
     games.only_gus_and_noor() + [Move.go_on, :ask(:noor, 38_02), :ask(:gus, 83_77), :pay]

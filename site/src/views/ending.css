@@ -26,6 +26,16 @@ li b { color: var(--good) }
 
 footer { margin-top: 0.75rem }
 
+/* On a laptop the letter tightens to leave room for each year's check. If that isn't enough, the
+   page scrolls, and the buttons stay at the bottom. */
+@media (width >= 62rem) and (height < 56rem) {
+  .ending { grid-template-columns: minmax(0, 1fr) 36rem }
+  .letter { padding-block: 1rem 0.25rem }
+  ul { gap: 0.35rem; margin-block: 0.7rem 0.5rem }
+  li :global(.portrait) { width: 2.25rem }
+  footer { position: sticky; bottom: 0; margin-top: 0; padding-block: 0.6rem; background: var(--paper) }
+}
+
 @media (width < 62rem) {
   .ending { grid-template: "table" "letter" / minmax(0, 40rem); justify-content: center; gap: 0.5rem; padding-inline: 0.5rem }
   .letter { padding: 1rem }
