@@ -3,10 +3,12 @@
 import ./bill { Bill }
 import ./circles
 import ./favors { Favor, Side, kept_from }
+import ./feelings
 import ./friends { Friend, card_limit, others }
 import ./past { Past }
 import ./reunion
 import ./shares { Shares }
+import ./sharing
 import ./years
 
 // A favor is spent once it has been mentioned or canceled.
@@ -128,6 +130,7 @@ pub type Refusal =
   | too_little_to_take_over
   | not_a_circle
   | not_accepted
+  | not_ready_to_share
   | not_ready_to_pay
   | already_paid
   | no_next_dinner
@@ -442,6 +445,17 @@ pub fn Evening.not_yet_asked(self) -> List<Friend> {
   }
 
   @company().filter(friend => not @asked.has(friend))
+}
+
+// The check only speaks of the friends' limits once they've all been asked.
+pub fn Evening.can_share_out(self) -> Bool {
+  @not_yet_asked().is_empty() and feelings.can_please_everyone(self)
+}
+
+// Sets every share at once. Nobody is asked, so no favor wakes.
+pub fn Evening.share_out(edit self) {
+  if not @can_share_out() { fail Refusal.not_ready_to_share }
+  @shares = sharing.shared_out(self)
 }
 
 // How much of the player's line their card wouldn't cover.

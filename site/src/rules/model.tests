@@ -74,8 +74,31 @@ fn Model.purse(self, friend: Friend) -> Int {
   if friend == :theo and @year > 1 { 40_00 } else { friend.first_purse }
 }
 
-fn Model.leaving(self) -> List<Friend> {
-  @asked.filter(friend => @share(friend) > min(@purse(friend), @fair(friend) + friend.patience))
+fn Model.limit(self, friend: Friend) -> Int { min(@purse(friend), @fair(friend) + friend.patience) }
+
+fn Model.leaving(self) -> List<Friend> { @asked.filter(friend => @share(friend) > @limit(friend)) }
+
+// Begins with everyone at their limit, and takes back a cent at a time from whoever is furthest
+// over what they think is fair, or from the last of them in seat order.
+fn Model.share_out(edit self) -> Bool {
+  company = @here[1..]
+  fair = company.map(friend => @fair(friend))
+  var pays = company.map(friend => @limit(friend))
+  spare = pays.sum() - (@total() - 65_00)
+  if @asked.size < company.size or pays.any(cents => cents < 0) or spare < 0 { return false }
+  for _ in 0..spare {
+    var furthest: Int? = none
+    for at, cents in pays {
+      is_further = furthest.map(other => cents - fair[at] >= pays[other] - fair[other]) else true
+      if cents > 0 and is_further { furthest = at }
+    }
+
+    pays[furthest else panic("nobody is paying")] -= 1
+  }
+
+  for at, friend in company { @pays[friend] = pays[at] }
+
+  true
 }
 
 fn Model.is_treated(self, friend: Friend) -> Bool {
@@ -150,6 +173,7 @@ fn Model.play(edit self, move: Move) -> Bool {
 
       @spent.extend(circle)
     }
+    :share_out => return @share_out()
     :pay => return @asked.size == @here.size - 1 and @share(:you) <= 65_00
     :go_on => {
       if @year == 3 or @guests().size == 1 { return false }
@@ -191,12 +215,12 @@ fn make(edit evening: Evening, edit model: Model, move: Move) {
   expect reunion.guests(evening).sorted_by(friend => Int(friend)) == model.guests()
 }
 
-type Step = ask(Friend, u8) | tell(Favor) | mention(Favor, Side) | cancel(u8)
+type Step = ask(Friend, u8) | tell(Favor) | mention(Favor, Side) | cancel(u8) | share_out
 type Steps = List<Step> where it.size <= 12
 
 // After the steps everyone is asked for their limit, or for nothing if they're in `let_off`. The
-// scapegoat then pays whatever the player's card can't.
-data Dinner { steps: Steps, let_off: Set<Friend>, scapegoat: u8 }
+// player may try to share it out, and the scapegoat then pays whatever the player's card can't.
+data Dinner { steps: Steps, let_off: Set<Friend>, shares_out: Bool, scapegoat: u8 }
 
 fn dine(edit evening: Evening, edit model: Model, dinner: Dinner) {
   for step in dinner.steps {
@@ -206,6 +230,7 @@ fn dine(edit evening: Evening, edit model: Model, dinner: Dinner) {
       :tell(favor) => :tell(favor)
       :mention(favor, side) => :mention(favor, side)
       :cancel(pick) => :cancel(circles.get(pick % max(1, circles.size)) else continue)
+      :share_out => :share_out
     }
 
     make(edit evening, edit model, move)
@@ -221,6 +246,7 @@ fn dine(edit evening: Evening, edit model: Model, dinner: Dinner) {
     )
   }
 
+  if dinner.shares_out { make(edit evening, edit model, :share_out) }
   company = evening.company()
   scapegoat = company[dinner.scapegoat % company.size]
   make(

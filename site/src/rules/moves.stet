@@ -14,6 +14,7 @@ pub type Move =
   | cancel(List<Favor>)
   | pay
   | go_on
+  | share_out
 
 pub Move is Json
 
@@ -62,6 +63,7 @@ pub fn play(edit evening: Evening, move: Move) {
     :tell(favor) => evening.tell(favor)
     :mention(favor, side) => evening.mention(favor, side)
     :cancel(circle) => evening.cancel(circle)
+    :share_out => evening.share_out()
     :pay => evening.pay()
     :go_on => evening.go_on()
   }

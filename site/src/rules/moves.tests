@@ -53,9 +53,26 @@ test "once the check is paid, nothing more can be done that evening" {
   }
 }
 
+test "it can't be shared out until everyone is asked, though their limits would be enough" {
+  evening = replay(games.only_gus_and_noor() + [Move.go_on, :ask(:gus, 0)])
+  expect feelings.can_please_everyone(evening) and after(evening, :share_out) is none
+}
+
+test "it can't be shared out once the check is paid" {
+  paid = replay(games.all_nine())
+  expect feelings.can_please_everyone(paid) and after(paid, :share_out) is none
+}
+
+test "sharing it out wakes no favor, even in friends who have more to remember" {
+  before = replay(games.only_gus_and_noor() + [Move.go_on, :ask(:gus, 0), :ask(:noor, 0)])
+  shared = after(before, :share_out) else panic("their limits are enough")
+  expect not before.asleep_in(:gus).is_empty() and shared.memories == before.memories
+  expect shared.shares.of(:you) == 65_00 and not shared.is_paid
+}
+
 // Moves that are drawn blindly would nearly all be refused, so these pick among what's on the
 // table.
-type Step = ask(Friend, u16) | tell(u8) | mention(u8, Side) | cancel(u8)
+type Step = ask(Friend, u16) | tell(u8) | mention(u8, Side) | cancel(u8) | share_out
 
 type Opening = new | all_out | nine_again | seven | three | last_year
 
@@ -78,6 +95,7 @@ fn as_move(evening: Evening, step: Step) -> Move? {
     :tell(pick) => :tell(try awake.get(pick % max(1, awake.size)))
     :mention(pick, side) => :mention(try awake.get(pick % max(1, awake.size)), side)
     :cancel(pick) => :cancel(try circles.get(pick % max(1, circles.size)))
+    :share_out => :share_out
   }
 }
 

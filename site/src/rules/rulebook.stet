@@ -3,10 +3,12 @@
 import ./circles
 import ./evening { Evening, Fate }
 import ./favors { Favor }
+import ./feelings
 import ./friends { Friend }
 import ./moves { Move }
 import ./past
 import ./reunion
+import ./shares { Shares }
 
 pub spec fn allows(evening: Evening, move: Move) -> Bool {
   evening.is_paid == (move == :go_on) and match move {
@@ -18,6 +20,7 @@ pub spec fn allows(evening: Evening, move: Move) -> Bool {
       and are_both_here(evening, favor)
       and covers(evening, favor, favor.price(side, evening.bill))
     :cancel(circle) => can_cancel(evening, circle)
+    :share_out => limits_are_enough(evening)
     :pay => evening.can_pay()
     :go_on => evening.bill.year != :third and reunion.guests(evening).size > 1
   }
@@ -47,7 +50,34 @@ pub spec fn can_cancel(evening: Evening, circle: [Favor]) -> Bool {
   circles.is_circle(circle) and are_in_play and everyone_accepts
 }
 
-// What one of the eight friends pays after a move. The player pays whatever is left of the bill.
+// What the check has to say first: everyone there has been asked, and their limits will do.
+pub spec fn limits_are_enough(evening: Evening) -> Bool {
+  everyone_is_asked = every friend: Friend {
+    friend == :you or not evening.bill.party.has(friend) or evening.asked.has(friend)
+  }
+
+  everyone_is_asked and feelings.can_please_everyone(evening)
+}
+
+// Each friend there pays what they think is fair and `amount`, from $0 up to their limit. For those
+// in the seats before `odd_until` the amount is a cent larger, which may or may not move them.
+pub spec fn is_shared_by(before: Evening, after: Shares, amount: Int, odd_until: Int) -> Bool {
+  every friend: Friend {
+    if friend != :you and before.bill.party.has(friend) {
+      odd_cent = if Int(friend) < odd_until { 1 } else { 0 }
+      wanted = feelings.fair_share(before, friend) + amount + odd_cent
+      after.of(friend) == max(0, min(wanted, feelings.limit(before, friend)))
+    }
+  }
+}
+
+pub spec fn is_shared_out(before: Evening, after: Shares) -> Bool {
+  after.of(:you) == 65_00 and any amount: Int {
+    any odd_until: Int { is_shared_by(before, after, amount, odd_until) }
+  }
+}
+
+// What one of the eight friends pays after any other move. The player pays whatever is left of the bill.
 pub spec fn share_after(before: Evening, move: Move, friend: Friend) -> Int {
   share = before.shares.of(friend)
   match move {
@@ -95,10 +125,17 @@ spec fn is_a_year_later(before: Evening, after: Evening) -> Bool {
 // Whether `after` is what an allowed move makes of `before`.
 pub spec fn follows(before: Evening, move: Move, after: Evening) -> Bool {
   if move == :go_on { return is_a_year_later(before, after) }
+  shares_follow = if move == :share_out {
+    is_shared_out(before, after.shares)
+  } else {
+    every friend: Friend {
+      friend == :you or after.shares.of(friend) == share_after(before, move, friend)
+    }
+  }
+
   friends_follow = every friend: Friend {
-    (friend == :you or after.shares.of(friend) == share_after(before, move, friend))
-      and after.asked.has(friend)
-        == (before.asked.has(friend) or (move is :ask(asked, _) and asked == friend))
+    after.asked.has(friend)
+      == (before.asked.has(friend) or (move is :ask(asked, _) and asked == friend))
   }
 
   old_favors_follow = every favor, was in before.memories {
@@ -117,7 +154,8 @@ pub spec fn follows(before: Evening, move: Move, after: Evening) -> Bool {
   }
 
   woken = if wakes_a_favor(before, move) { 1 } else { 0 }
-  friends_follow
+  shares_follow
+    and friends_follow
     and old_favors_follow
     and new_favors_follow
     and after.memories.size == before.memories.size + woken

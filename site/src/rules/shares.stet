@@ -20,6 +20,13 @@ pub fn Shares.new(total: Size) -> Shares {
   Shares { total, lines }
 }
 
+// The lines are in seat order, beginning with the player's.
+pub fn Shares.from_lines(take lines: List<Int>) -> Shares {
+  require lines.size == friend_count and lines.all(line => line >= 0)
+
+  Shares { total: lines.sum(), lines }
+}
+
 pub fn Shares.of(self, friend: Friend) -> Int { @lines[Int(friend)] }
 
 // Has `to` take over part of what `from` is paying, as far as there's that much to take.
