@@ -94,6 +94,8 @@ pub fn cancel(circle: [Favor]) {
   )
 }
 
+pub fn share_out() { _ = make(:share_out) }
+
 pub fn pay() { _ = make(:pay) }
 
 pub fn go_on() {

@@ -1,5 +1,5 @@
 import json
-import test_tabs { BrowserTab, css, open_blank_tab }
+import test_tabs { BrowserTab, css, open_blank_tab, wait }
 import ./rules/moves { Move }
 
 // Opens the page on a save that holds these moves.
@@ -42,3 +42,13 @@ pub fn choose(tab: BrowserTab, label: Str) { tab.click(css(".choice b", text: la
 
 // What each of the nine pays, in the order that they sit, as the check shows it.
 pub fn payments(tab: BrowserTab) -> Text { tab.texts(css(".receipt .pays")).join(" ") }
+
+// The ending's buttons are within a window of this height, which hasn't been scrolled.
+pub fn expect_buttons_in_view(tab: BrowserTab, height: F64) {
+  wait(1s)
+  expect tab.bounding_box(css(".masthead")).y == 0.0
+  for label in tab.texts(css(".letter button")) {
+    button = tab.bounding_box(label)
+    expect 0.0 < button.y and button.y + button.height <= height
+  }
+}

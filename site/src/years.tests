@@ -1,5 +1,7 @@
 import test_tabs { BrowserTab, css, open_tab, wait }
-import ./helpers { ask, ask_everyone, cancel, choose, open_game, payments, propose }
+import ./helpers {
+  ask, ask_everyone, cancel, choose, expect_buttons_in_view, open_game, payments, propose,
+}
 import ./rules/games
 import ./rules/moves { Move }
 
@@ -196,15 +198,6 @@ test "all nine can come three years running, and the last ending shows each year
   tab.click("Favors (18)")
   expect tab.texts(css(".entry :is(b, em)"))[..4]
     == ["The amplifier", "Open", "The tuxedo", "Mentioned, $80"]
-}
-
-fn expect_buttons_in_view(tab: BrowserTab, height: F64) {
-  wait(1s)
-  expect tab.bounding_box(css(".masthead")).y == 0.0
-  for label in tab.texts(css(".letter button")) {
-    button = tab.bounding_box(label)
-    expect 0.0 < button.y and button.y + button.height <= height
-  }
 }
 
 // A last dinner at which Marcus is driven off has the longest words.

@@ -38,6 +38,10 @@ pub view Help() {
         " Until both people know of a favor, it can’t be spent, and isn’t a thread."
       </li>
     </ul>
+    <h3>"Sharing it out"</h3>
+    <p>
+      "Once everyone has been asked, and the check says that their limits are enough, “Share it out” goes round the table for you. Each friend there is put down for what they think is fair, plus or minus one amount that’s the same for all, but never for less than $0 or more than their limit. That amount leaves your line at exactly {money.spoken(card_limit)}, and odd cents go one each, in seat order, to those whom a larger amount would move. It wakes no favor and doesn’t pay the check. You can still change any share, and one Undo takes it all back."
+    </p>
     <h3>"Making a new debt"</h3>
     <p>
       "Ask someone for {money.spoken(feelings.treat)} less than both what they had and what they think is fair, and they owe you dinner, for as long as your own line is more than the {money.spoken(game.bill.tab(:you))} that you had. One cent more is enough, however many you treat. A dinner that’s owed is a thread too."

@@ -52,9 +52,14 @@ view Payment() {
       </Step>
     </ul>
     if unasked.is_empty() { <Headroom/> }
-    <button class="primary" disabled={not game.evening.can_pay()} on.click={game.pay()}>
-      "Pay the check"
-    </button>
+    <div class="buttons">
+      <button disabled={not game.evening.can_share_out()} on.click={game.share_out()}>
+        "Share it out"
+      </button>
+      <button class="primary" disabled={not game.evening.can_pay()} on.click={game.pay()}>
+        "Pay the check"
+      </button>
+    </div>
   </footer>
 }
 

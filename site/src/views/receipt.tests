@@ -1,0 +1,135 @@
+import json
+import test_tabs { BrowserTab, css, open_tab }
+import ../helpers { ask, ask_everyone, cancel, choose, expect_buttons_in_view, open_game, payments }
+import ../rules/games
+import ../rules/moves { Move }
+
+with test_tabs
+
+const share_out = "Share it out"
+const go_on = "Go to next year’s dinner"
+
+const first_shares = "$65.00 $95.56 $156.84 $42.23 $15.00 $80.09 $70.85 $45.09 $75.00"
+
+// All sixteen favors are out, the two heavy circles are canceled, and everyone is down for $10.
+fn settled() -> List<Move> {
+  games.four_rounds() + [Move.tell(:coat), :tell(:rent), :tell(:goldfish)] + games.two_circles
+}
+
+fn limits(tab: BrowserTab) -> Text { tab.texts(css(".receipt .note b"))[0] }
+
+fn mood(tab: BrowserTab, name: Str) -> Text {
+  tab.click(css(".seat[aria-label={name}]"))
+  tab.texts(css(".friend-card .mood")).join("")
+}
+
+test "the check can be shared out once the limits are enough, and one Undo takes it all back" {
+  set_time_limit(120s)
+  tab = open_tab("/")
+  expect tab.is_disabled(share_out)
+  for _ in 0..4 { ask_everyone(tab, "10 10 10 10 10 10 10 10") }
+
+  expect tab.is_disabled(share_out) and limits(tab) == "$471.12"
+  for (secret, name) in [("coat", "June"), ("envelope", "Theo"), ("goldfish", "June")] {
+    tab.click(css(".token[aria-label*={secret}]"))
+    choose(tab, "Tell {name}")
+    choose(tab, "Let it lie")
+  }
+
+  cancel(tab, "Marcus → Dee → June → Marcus")
+  cancel(tab, "Priya → Theo → Noor → Felix → Priya")
+  tab.click(share_out)
+  expect payments(tab) == first_shares and tab.count(css("dialog")) == 0
+  tab.reload()
+  expect payments(tab) == first_shares
+  tab.click(share_out)
+  expect payments(tab) == first_shares
+  tab.click("Undo")
+  expect payments(tab) == "$565.66" + " $10.00".repeat(8)
+  tab.click("Favors (16)")
+  expect tab.count(css(".entry.is-spent")) == 7
+}
+
+test "what the friends were down for before doesn't matter" {
+  tab = open_game(settled())
+  ask(tab, "Theo", "100")
+  ask(tab, "Marcus", "400")
+  expect payments(tab).starts_with("$85.66 ")
+  tab.click(share_out)
+  expect payments(tab) == first_shares
+}
+
+test "it can't be shared out while even $0 would leave someone fed up" {
+  tab = open_game(settled())
+  expect not tab.is_disabled(share_out)
+  tab.click(css(".token[aria-label*=piano]"))
+  choose(tab, "Mention it for $38.02")
+  expect limits(tab) == "$599.40" and tab.is_disabled(share_out)
+  expect tab.has_text(css(".receipt .note"), "But even $0 would leave Noor fed up.")
+}
+
+test "all nine come three years running when each check is shared out" {
+  set_time_limit(120s)
+  tab = open_game(settled())
+  tab.resize(1366, 768)
+  for label in [share_out, "Pay the check", go_on] { tab.click(label) }
+
+  ask_everyone(tab, "0 0 0 0 0 0 0 0")
+  expect limits(tab) == "$570.97" and tab.is_disabled(share_out)
+  tab.click("The tuxedo: Marcus owes Gus")
+  choose(tab, "Mention it for $80")
+  tab.click(share_out)
+  expect payments(tab) == "$65.00 $83.81 $220.00 $37.57 $40.00 $68.34 $35.10 $33.36 $69.57"
+  for label in ["Pay the check", go_on] { tab.click(label) }
+
+  ask_everyone(tab, "0 0 0 0 0 0 0 0")
+  tab.click("The wedding toast: Priya owes June")
+  choose(tab, "Mention it for $65")
+  tab.click(share_out)
+  expect payments(tab) == "$65.00 $82.07 $151.17 $100.83 $40.00 $46.60 $67.08 $35.33 $64.67"
+  tab.click("Pay the check")
+  expect tab.is_visible("One year later · 9 of 9 at the table")
+  expect tab.texts(css(".letter button"))
+    == ["Play the evening again", "Go back to before you paid"]
+  expect_buttons_in_view(tab, 768.0)
+}
+
+test "a table of three shares it out over what's fair, and after a circle under it" {
+  tab = open_game(games.only_gus_and_noor() + [Move.go_on])
+  for _ in 0..4 {
+    for name in ["Gus", "Noor"] { ask(tab, name, "0") }
+  }
+
+  tab.click(share_out)
+  expect payments(tab) == "$65.00 $72.26 $33.50"
+  expect [mood(tab, "Gus"), mood(tab, "Noor")] == ["Grumbling", "Grumbling"]
+  cancel(tab, "Noor → Gus → Noor")
+  tab.click(share_out)
+  expect payments(tab) == "$65.00 $77.26 $28.50"
+  expect [mood(tab, "Gus"), mood(tab, "Noor")] == ["Content", "Content"]
+}
+
+test "sharing it out keeps the focus, shows in an open form, and leaves a share free to change" {
+  tab = open_game(settled())
+  tab.click("Marcus")
+  tab.press_in(share_out, "enter")
+  expect tab.is_focused(share_out) and tab.value(helpers.share_field) == "156.84"
+  ask(tab, "Marcus", "150")
+  expect payments(tab) == "$71.84 $95.56 $150.00 $42.23 $15.00 $80.09 $70.85 $45.09 $75.00"
+  expect tab.is_disabled("Pay the check")
+}
+
+test "a tab that missed a mention doesn't share out limits that are no longer enough" {
+  tab = open_game(settled())
+  newest = "\{\"moves\":{json.encode(settled() + [Move.mention(:piano, :giver)])}}"
+  tab.store(:local, "nine-friends", newest, is_heard: false)
+  tab.click(share_out)
+  expect tab.stored(:local, "nine-friends") == newest
+}
+
+test "the help explains the button" {
+  tab = open_tab("/")
+  tab.click("How it works")
+  expect tab.is_visible("Sharing it out")
+  expect tab.has_text(css("dialog"), "That amount leaves your line at exactly $65")
+}
