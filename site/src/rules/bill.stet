@@ -36,6 +36,9 @@ pub type Bill {
   }
 
   claim @subtotal <= @total <= 2000_00
+
+  // A dinner with any friend costs more than the player's card takes.
+  claim every friend in @party { friend == :you or @total > 65_00 }
   claim @tabs.size == friend_count and @tabs.sum() == @total
   claim every tab in @tabs { 0 <= tab <= @total }
 

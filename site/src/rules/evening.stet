@@ -7,6 +7,7 @@ import ./feelings
 import ./friends { Friend, card_limit, others }
 import ./past { Past }
 import ./reunion
+import ./rulebook
 import ./shares { Shares }
 import ./sharing
 import ./years
@@ -30,6 +31,9 @@ pub type Evening {
   // The payments add up to this year's check, and nobody who's away pays any of it.
   claim @shares.total == @bill.total
   claim every friend: Friend { @bill.party.has(friend) or @shares.of(friend) == 0 }
+
+  // The player never dines alone, so there's always something for the friends to pay.
+  claim @bill.total > 65_00
 
   // Nobody whom a bill drove off is at the table.
   claim every friend, _ in @past.driven_off { not @bill.party.has(friend) }
@@ -449,11 +453,33 @@ pub fn Evening.not_yet_asked(self) -> List<Friend> {
 
 // The check only speaks of the friends' limits once they've all been asked.
 pub fn Evening.can_share_out(self) -> Bool {
+  claim result == rulebook.limits_are_enough(self)
+
   @not_yet_asked().is_empty() and feelings.can_please_everyone(self)
 }
 
 // Sets every share at once. Nobody is asked, so no favor wakes.
 pub fn Evening.share_out(edit self) {
+  claim succeeds == old @can_share_out()
+  claim if fails { identical(self, old self) } else { rulebook.is_shared_out(old self, @shares) }
+  claim identical(self, Evening { ..old self, shares: @shares })
+
+  // The player's line is exactly $65, and the check can be paid.
+  claim if succeeds { @shares.of(:you) == 65_00 and @can_pay() }
+
+  // Nobody who's away is charged, and nobody who's there is past their limit, or driven off.
+  claim if succeeds {
+    every friend: Friend {
+      if not @is_present(friend) {
+        @shares.of(friend) == 0
+      } else if friend != :you {
+        @shares.of(friend) <= feelings.limit(self, friend) and feelings.is_willing(self, friend)
+      } else {
+        true
+      }
+    }
+  }
+
   if not @can_share_out() { fail Refusal.not_ready_to_share }
   @shares = sharing.shared_out(self)
 }
@@ -504,5 +530,7 @@ pub fn Evening.go_on(edit self) {
   if not @can_go_on() { fail Refusal.no_next_dinner }
   year = years.next(@bill.year) else panic("the third dinner is the last")
   bill = Bill(year, reunion.guests(self))
+  spec guest = reunion.guests(self)[1]
+  prove guest != :you and bill.party.has(guest)
   self = Evening { shares: Shares(bill.total), bill, memories: @memories, past: past.left_by(self) }
 }

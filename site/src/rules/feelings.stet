@@ -82,9 +82,13 @@ pub fn fair_share(evening: Evening, friend: Friend) -> Int {
       + evening.past.carried_by(friend)
       + evening.memories.keys().sum(favor => weight(evening, friend, favor))
 
+  // There are only twenty favors, so sums of these can't overflow.
+  claim -25_000_00 <= result <= 25_000_00
+
   proof adjustments_add_up(evening, friend, evening.memories.keys())
   lines = adjustments(evening, friend)
   proof sum_is_small(lines)
+  proof pigeonhole_in_range(evening.memories.keys(), favor => Int(favor), 0, Favor.all.size)
   for_favors = lines.sum(adjustment => adjustment.cents)
   evening.bill.tab(friend) + evening.past.carried_by(friend) + for_favors
 }
@@ -131,6 +135,10 @@ pub fn can_please_everyone(evening: Evening) -> Bool {
 
   claim if result {
     evening.bill.total - evening.company().sum(friend => max(0, limit(evening, friend))) <= 65_00
+  }
+
+  claim if result {
+    every friend in evening.company() { limit(evening, friend) >= 0 }
   }
 
   // A player who has found such a split is never told that there isn't one.

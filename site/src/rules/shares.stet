@@ -20,9 +20,10 @@ pub fn Shares.new(total: Size) -> Shares {
   Shares { total, lines }
 }
 
-// The lines are in seat order, beginning with the player's.
+// The lines are in seat order, beginning with the player's. No check is over $2,000.
 pub fn Shares.from_lines(take lines: List<Int>) -> Shares {
-  require lines.size == friend_count and lines.all(line => line >= 0)
+  require lines.size == friend_count and lines.all(line => 0 <= line <= 2000_00)
+  claim result.lines == lines
 
   Shares { total: lines.sum(), lines }
 }
