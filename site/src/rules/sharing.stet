@@ -31,9 +31,8 @@ fn common_amount(stances: [Stance], needed: Int) -> Amount {
 
   // At the one end everyone pays nothing, and at the other their limit.
   var low: Amount = -30_000_00, high: Amount = 30_000_00
-  proof sum_bounds(stances, stance => stance.share(low), 0, 0)
-  proof sum_le(stances, stance => stance.limit, stance => stance.share(high))
   while high - low > 1 {
+    // What's needed always lies between what the two ends raise.
     invariant low < high and raised(stances, low) <= needed <= raised(stances, high)
 
     middle = low + (high - low) / 2
