@@ -77,7 +77,8 @@ pub spec fn is_shared_out(before: Evening, after: Shares) -> Bool {
   }
 }
 
-// What one of the eight friends pays after any other move. The player pays whatever is left of the bill.
+// What one of the eight friends pays after any other move. The player pays whatever is left of the
+// bill.
 pub spec fn share_after(before: Evening, move: Move, friend: Friend) -> Int {
   share = before.shares.of(friend)
   match move {
