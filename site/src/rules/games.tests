@@ -15,6 +15,14 @@ pub const two_circles: List<Move> = [
   :cancel([:couch, :rent, :hospital, :bail]),
 ]
 
+// The limits are enough, and everyone is down for $10, but the envelope hasn't come up.
+pub fn envelope_asleep() -> List<Move> {
+  round([10; 8]) + round([10; 8]) + [
+    Move.tell(:coat), :tell(:goldfish),
+    :cancel([:van, :coat, :thesis]), :cancel([:couch, :haircut, :cake]), :cancel([:cat, :piano]),
+  ]
+}
+
 // Each of these is a first dinner, up to paying, that's named for who comes the year after.
 pub fn all_nine() -> List<Move> {
   secrets: List<Move> = [:tell(:coat), :tell(:rent), :tell(:goldfish)]

@@ -68,6 +68,27 @@ test "it can't be shared out while even $0 would leave someone fed up" {
   expect tab.has_text(css(".receipt .note"), "But even $0 would leave Noor fed up.")
 }
 
+test "it can't be shared out while a favor could still wake, and the check says in whom" {
+  tab = open_game(games.envelope_asleep())
+  expect limits(tab) == "$621.50" and tab.is_disabled(share_out)
+  expect tab.texts(css(".receipt .asleep")) == [
+    "“Share it out” has to wait for Gus and Noor to run out of favors to bring up. Keep asking.",
+  ]
+  ask(tab, "Noor", "10")
+  expect limits(tab) == "$611.50" and tab.count(css(".receipt .asleep")) == 0
+  tab.click(share_out)
+  expect payments(tab) == "$65.00 $110.40 $159.68 $2.06 $15.00 $82.92 $101.68 $45.93 $62.99"
+}
+
+test "an old save that shared it out too early, and then paid, opens unpaid" {
+  tab = open_game(games.envelope_asleep() + [Move.share_out, :pay])
+  expect payments(tab) == "$565.66" + " $10.00".repeat(8)
+
+  // Neither is a step of Undo, which brings back the cat and the piano.
+  tab.click("Undo")
+  expect tab.is_visible("The cat: Noor owes Gus")
+}
+
 test "all nine come three years running when each check is shared out" {
   set_time_limit(120s)
   tab = open_game(settled())
