@@ -62,6 +62,7 @@ pub type Evening {
   claim every method { cancels_fairly(old self, self) }
   claim every method { mentions_in_full(old self, self) }
   claim every method { waits_for_both(old self, self) }
+  claim every method { dodges_no_favor(old self, self) }
   claim every method {
     every friend, parting in old @past.driven_off { @past.driven_off.get(friend) == parting }
   }
@@ -81,6 +82,23 @@ spec fn waits_for_both(before: Evening, after: Evening) -> Bool {
   every favor, now in after.memories {
     was = before.memories.get(favor) else Memory { raised_by: now.raised_by }
     now == was or (before.bill.party.has(favor.giver) and before.bill.party.has(favor.taker))
+  }
+}
+
+// During a dinner, a friend's share only changes as they have their say, or as a favor of theirs is
+// put on the bill.
+spec fn dodges_no_favor(before: Evening, after: Evening) -> Bool {
+  after.bill.year != before.bill.year or every friend: Friend {
+    is_mentioned = any favor: Favor {
+      favor.involves(friend)
+        and after.fate(favor) is some(:mentioned(_))
+        and not before.is_spent(favor)
+    }
+
+    friend == :you
+      or after.shares.of(friend) == before.shares.of(friend)
+      or rulebook.has_had_a_say(before, after, friend)
+      or is_mentioned
   }
 }
 

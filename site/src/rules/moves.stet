@@ -32,6 +32,13 @@ pub fn play(edit evening: Evening, move: Move) {
   claim if fails { identical(evening, old evening) }
   claim if old evening.is_paid and move != :go_on { fails }
 
+  // Every share that's proposed wakes just one new favor, until that friend has none left.
+  claim every friend: Friend {
+    if succeeds and rulebook.proposes(old evening, move, friend) {
+      rulebook.has_had_a_say(old evening, evening, friend)
+    }
+  }
+
   // No favor is spent twice: a spent one stays as it was spent, and a move that needs it is
   // refused.
   claim every favor: Favor {

@@ -98,13 +98,36 @@ pub spec fn fate_after(before: Evening, was: Fate, move: Move, favor: Favor) -> 
   }
 }
 
+// All that this friend knows of, and that could wake by this year, has come up.
+pub spec fn has_none_left(evening: Evening, friend: Friend) -> Bool {
+  every favor: Favor {
+    evening.memories.has(favor)
+      or not favor.is_remembered_by(friend)
+      or not favor.can_wake_in(evening.bill.year)
+  }
+}
+
 // Asking a friend wakes one favor, if they have any left. No other move wakes one.
 pub spec fn wakes_a_favor(before: Evening, move: Move) -> Bool {
-  move is :ask(friend, _) and not every favor: Favor {
-    before.memories.has(favor)
-      or not favor.is_remembered_by(friend)
-      or not favor.can_wake_in(before.bill.year)
+  move is :ask(friend, _) and not has_none_left(before, friend)
+}
+
+// Whether the move proposes a share for this friend, even the one that they're down for already.
+pub spec fn proposes(before: Evening, move: Move, friend: Friend) -> Bool {
+  match move {
+    :ask(asked, _) => friend == asked
+    :share_out => friend != :you and before.bill.party.has(friend)
+    :tell(_) | :mention(_, _) | :cancel(_) | :pay | :go_on => false
   }
+}
+
+// Just one new favor has woken, and this friend raised it, unless they had none left.
+pub spec fn has_had_a_say(before: Evening, after: Evening, friend: Friend) -> Bool {
+  raised_one = any favor, memory in after.memories {
+    memory.raised_by == friend and not before.memories.has(favor)
+  }
+
+  has_none_left(before, friend) or (raised_one and after.memories.size == before.memories.size + 1)
 }
 
 // A year later just the guests sit down, the favors are as they stood, and the player has the
