@@ -230,6 +230,15 @@ pub fn Evening.open_favors(self) -> List<Favor> { Favor.all.filter(favor => @fat
 
 // The favors that a friend could still bring up tonight.
 pub fn Evening.asleep_in(self, friend: Friend) -> List<Favor> {
+  claim every favor: Favor {
+    result.has(favor)
+      == (favor.is_remembered_by(friend)
+        and favor.can_wake_in(@bill.year)
+        and not @memories.has(favor))
+  }
+
+  claim result.is_empty() == rulebook.has_none_left(self, friend)
+
   Favor.all.filter(
     favor => favor.is_remembered_by(friend)
       and favor.can_wake_in(@bill.year)
@@ -469,14 +478,31 @@ pub fn Evening.not_yet_asked(self) -> List<Friend> {
   @company().filter(friend => not @asked.has(friend))
 }
 
+// The friends at the table who have a favor left to wake, in the order that they sit.
+pub fn Evening.still_remembering(self) -> List<Friend> {
+  claim every friend: Friend {
+    result.has(friend)
+      == (friend != :you and @is_present(friend) and not rulebook.has_none_left(self, friend))
+  }
+
+  @company().filter(friend => not @asleep_in(friend).is_empty())
+}
+
 // The check only speaks of the friends' limits once they've all been asked.
-pub fn Evening.can_share_out(self) -> Bool {
+pub fn Evening.limits_are_enough(self) -> Bool {
   claim result == rulebook.limits_are_enough(self)
 
   @not_yet_asked().is_empty() and feelings.can_please_everyone(self)
 }
 
-// Sets every share at once. Nobody is asked, so no favor wakes.
+// A favor that woke could lower a limit that had just been kept to, so this waits for them all.
+pub fn Evening.can_share_out(self) -> Bool {
+  claim result == rulebook.can_share_out(self)
+
+  @limits_are_enough() and @still_remembering().is_empty()
+}
+
+// Sets every share at once.
 pub fn Evening.share_out(edit self) {
   claim succeeds == old @can_share_out()
   claim if fails { identical(self, old self) } else { rulebook.is_shared_out(old self, @shares) }

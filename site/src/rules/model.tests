@@ -78,10 +78,17 @@ fn Model.limit(self, friend: Friend) -> Int { min(@purse(friend), @fair(friend) 
 
 fn Model.leaving(self) -> List<Friend> { @asked.filter(friend => @share(friend) > @limit(friend)) }
 
+fn Model.asleep(self, friend: Friend) -> List<Favor> {
+  Favor.all[..14 + 2 * @year].filter(
+    favor => favor.is_remembered_by(friend) and not @awake.has(favor)
+  )
+}
+
 // Begins with everyone at their limit, and takes back a cent at a time from whoever is furthest
 // over what they think is fair, or from the last of them in seat order.
 fn Model.share_out(edit self) -> Bool {
   company = @here[1..]
+  if company.any(friend => not @asleep(friend).is_empty()) { return false }
   fair = company.map(friend => @fair(friend))
   var pays = company.map(friend => @limit(friend))
   spare = pays.sum() - (@total() - 65_00)
@@ -131,9 +138,7 @@ fn Model.play(edit self, move: Move) -> Bool {
         return false
       }
 
-      asleep = Favor.all[..14 + 2 * @year].filter(
-        favor => favor.is_remembered_by(friend) and not @awake.has(favor)
-      )
+      asleep = @asleep(friend)
       fitting = asleep.filter(
         favor => friend == if cents > @had(friend) { favor.giver } else { favor.taker }
       )

@@ -54,7 +54,13 @@ test "once the check is paid, nothing more can be done that evening" {
 }
 
 test "it can't be shared out until everyone is asked, though their limits would be enough" {
-  evening = replay(games.only_gus_and_noor() + [Move.go_on, :ask(:gus, 0)])
+  // In the second of these no favor is left to wake either.
+  evening = replay(
+    each(
+      games.only_gus_and_noor() + [Move.go_on, :ask(:gus, 0)],
+      games.all_nine() + [Move.go_on, :ask(:gus, 0), :ask(:gus, 0), :mention(:tuxedo, :taker)],
+    )
+  )
   expect feelings.can_please_everyone(evening) and after(evening, :share_out) is none
 }
 
@@ -63,10 +69,13 @@ test "it can't be shared out once the check is paid" {
   expect feelings.can_please_everyone(paid) and after(paid, :share_out) is none
 }
 
-test "sharing it out wakes no favor, even in friends who have more to remember" {
-  before = replay(games.only_gus_and_noor() + [Move.go_on, :ask(:gus, 0), :ask(:noor, 0)])
-  shared = after(before, :share_out) else panic("their limits are enough")
-  expect not before.asleep_in(:gus).is_empty() and shared.memories == before.memories
+test "it has to wait for the favors of those at the table, but not of the player or the absent" {
+  seated = games.only_gus_and_noor() + [Move.go_on, :ask(:gus, 0), :ask(:noor, 0)]
+  expect replay(seated).limits_are_enough() and after(replay(seated), :share_out) is none
+
+  before = replay(seated + games.four_rounds())
+  shared = after(before, :share_out) else panic("Gus and Noor have run out")
+  expect before.asleep_in(:felix).has(:airport) and shared.memories == before.memories
   expect shared.shares.of(:you) == 65_00 and not shared.is_paid
 }
 

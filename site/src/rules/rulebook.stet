@@ -20,7 +20,7 @@ pub spec fn allows(evening: Evening, move: Move) -> Bool {
       and are_both_here(evening, favor)
       and covers(evening, favor, favor.price(side, evening.bill))
     :cancel(circle) => can_cancel(evening, circle)
-    :share_out => limits_are_enough(evening)
+    :share_out => can_share_out(evening)
     :pay => evening.can_pay()
     :go_on => evening.bill.year != :third and reunion.guests(evening).size > 1
   }
@@ -57,6 +57,13 @@ pub spec fn limits_are_enough(evening: Evening) -> Bool {
   }
 
   everyone_is_asked and feelings.can_please_everyone(evening)
+}
+
+// Nor may anyone there have a favor left to wake.
+pub spec fn can_share_out(evening: Evening) -> Bool {
+  limits_are_enough(evening) and every friend: Friend {
+    friend == :you or not evening.bill.party.has(friend) or has_none_left(evening, friend)
+  }
 }
 
 // Each friend there pays what they think is fair and `amount`, from $0 up to their limit. For those

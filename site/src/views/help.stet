@@ -40,7 +40,10 @@ pub view Help() {
     </ul>
     <h3>"Sharing it out"</h3>
     <p>
-      "Once everyone has been asked, and the check says that their limits are enough, “Share it out” goes round the table for you. Each friend there is put down for what they think is fair, plus or minus one amount that’s the same for all, but never for less than $0 or more than their limit. That amount leaves your line at exactly {money.spoken(card_limit)}, and odd cents go one each, in seat order, to those whom a larger amount would move. It wakes no favor and doesn’t pay the check. You can still change any share, and one Undo takes it all back."
+      "Once everyone has been asked, the check says that their limits are enough, and nobody at the table has a favor left to wake this year, “Share it out” goes round the table for you. If it’s only waiting for favors, the check says whom to keep asking. Paying doesn’t have to wait."
+    </p>
+    <p>
+      "Each friend there is put down for what they think is fair, plus or minus one amount that’s the same for all, but never for less than $0 or more than their limit. That amount leaves your line at exactly {money.spoken(card_limit)}, and odd cents go one each, in seat order, to those whom a larger amount would move. It doesn’t pay the check. You can still change any share, and one Undo takes it all back."
     </p>
     <h3>"Making a new debt"</h3>
     <p>

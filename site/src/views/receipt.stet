@@ -35,6 +35,7 @@ pub view Receipt() {
 
 view Payment() {
   unasked = game.evening.not_yet_asked()
+  remembering = game.evening.still_remembering()
   shortfall = game.evening.shortfall()
   card = money.spoken(card_limit)
 
@@ -52,6 +53,11 @@ view Payment() {
       </Step>
     </ul>
     if unasked.is_empty() { <Headroom/> }
+    if game.evening.limits_are_enough() and not remembering.is_empty() {
+      <p class="asleep">
+        "“Share it out” has to wait for {words.names(remembering)} to run out of favors to bring up. Keep asking."
+      </p>
+    }
     <div class="buttons">
       <button disabled={not game.evening.can_share_out()} on.click={game.share_out()}>
         "Share it out"

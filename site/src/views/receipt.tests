@@ -80,6 +80,19 @@ test "it can't be shared out while a favor could still wake, and the check says 
   expect payments(tab) == "$65.00 $110.40 $159.68 $2.06 $15.00 $82.92 $101.68 $45.93 $62.99"
 }
 
+test "the check names nobody's favors while something else holds the button back too" {
+  tab = open_game(games.envelope_asleep())
+  tab.click("Undo")
+  expect limits(tab) == "$579.27" and tab.count(css(".receipt .asleep")) == 0
+}
+
+test "paying doesn't wait for the favors" {
+  tab = open_game(games.envelope_asleep() + [Move.ask(:marcus, 510_66)])
+  expect tab.is_disabled(share_out) and tab.count(css(".receipt .asleep")) == 1
+  tab.click("Pay the check")
+  expect tab.count(css(".ending")) == 1
+}
+
 test "an old save that shared it out too early, and then paid, opens unpaid" {
   tab = open_game(games.envelope_asleep() + [Move.share_out, :pay])
   expect payments(tab) == "$565.66" + " $10.00".repeat(8)
@@ -152,5 +165,6 @@ test "the help explains the button" {
   tab = open_tab("/")
   tab.click("How it works")
   expect tab.is_visible("Sharing it out")
+  expect tab.has_text(css("dialog"), "nobody at the table has a favor left to wake this year")
   expect tab.has_text(css("dialog"), "That amount leaves your line at exactly $65")
 }
