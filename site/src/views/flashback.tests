@@ -1,4 +1,4 @@
-import test_tabs { BrowserTab, css, open_tab }
+import test_tabs { BoundingBox, BrowserTab, css, open_tab }
 import ../helpers { ask, choose, open_game, payments, propose }
 import ../rules/favors { Favor, kept_from }
 import ../rules/friends { Friend }
@@ -138,6 +138,71 @@ test "on a phone, all of a flashback's choices are in view" {
     }
 
     tab.press("escape")
+  }
+}
+
+fn is_inside(inner: BoundingBox, outer: BoundingBox) -> Bool {
+  outer.x <= inner.x
+    and outer.y <= inner.y
+    and inner.x + inner.width <= outer.x + outer.width
+    and inner.y + inner.height <= outer.y + outer.height
+}
+
+// Turns the wheel over one part of the flashback, to bring it to the top, and returns where it is.
+fn scroll_to(tab: BrowserTab, part: Str) -> BoundingBox {
+  tab.hover(part)
+  tab.scroll_by(part, 0.0, tab.bounding_box(part).y - tab.bounding_box(css("dialog")).y - 4.0)
+  tab.bounding_box(part)
+}
+
+fn expect_each_choice_in_view(tab: BrowserTab) {
+  dialog = tab.bounding_box(css("dialog"))
+  for choice in tab.bounding_boxes(css(".choices > *")) { expect is_inside(choice, dialog) }
+}
+
+// The title, the drawing, the story and each valuation can be seen whole, clear of the choices.
+fn expect_the_rest_to_show(tab: BrowserTab, width: Int, height: Int) {
+  dialog = tab.bounding_box(css("dialog"))
+  expect is_inside(dialog, BoundingBox { x: 0.0, y: 0.0, width: F64(width), height: F64(height) })
+  for part in ["h2", "figure", ".story", "h3", "h3 + .opinion", ".opinion + .opinion"] {
+    box = scroll_to(tab, css("dialog {part}"))
+    expect is_inside(box, dialog) and not box.overlaps(tab.bounding_box(css(".choices")))
+  }
+}
+
+test "on a phone that's held sideways, letting the couch lie is in view" {
+  set_time_limit(120s)
+  tab = open_tab("/")
+  tab.resize(844, 390)
+  propose(tab, "Priya", "30")
+  expect tab.texts(css(".choice b")).last() == "Let it lie"
+  expect_each_choice_in_view(tab)
+}
+
+const sideways: List<(Int, Int)> = [(667, 375), (844, 390), (932, 430)]
+
+test "held sideways, the guitar's four choices are in view, and don't hide the rest" {
+  set_time_limit(120s)
+  (width, height) = sideways[each(0..sideways.size)]
+  tab = open_game(games.four_rounds())
+  tab.resize(width, height)
+  tab.click("The broken guitar: Gus owes Felix")
+  expect tab.count(css(".choice")) == 4
+  expect_each_choice_in_view(tab)
+  expect_the_rest_to_show(tab, width, height)
+  expect_each_choice_in_view(tab)
+}
+
+test "on a smaller screen each choice can be scrolled to, and so can the rest" {
+  set_time_limit(120s)
+  (width, height) = each((740, 300), (667, 331), (568, 320), (480, 270))
+  tab = open_game(games.four_rounds())
+  tab.resize(width, height)
+  tab.click("The broken guitar: Gus owes Felix")
+  expect_the_rest_to_show(tab, width, height)
+  for place in 1..=4 {
+    choice = scroll_to(tab, css(".choice:nth-of-type({place})"))
+    expect is_inside(choice, tab.bounding_box(css("dialog")))
   }
 }
 
