@@ -1,4 +1,8 @@
 // Lists of moves that several tests begin with.
+import random
+import ./evening { Evening }
+import ./favors { Favor, Side }
+import ./feelings
 import ./friends { others }
 import ./moves { Move }
 
@@ -41,4 +45,52 @@ pub fn all_nine_twice() -> List<Move> {
   second =
     round([0; 8]) + [Move.mention(:tuxedo, :taker)] + round([75, 218, 38, 40, 66, 44, 36, 71])
   all_nine() + [Move.go_on] + second + [Move.pay]
+}
+
+// A game that's played at random, and has none of the moves that were refused.
+type Drawn { rng: random.Rng, evening: Evening = Evening(), played: List<Move> = [] }
+
+fn Drawn.make(edit self, move: Move) {
+  @evening = moves.after(@evening, move) else return
+  @played.push(move)
+}
+
+// Most moves are asks, and a share is often right at the edge of a mood.
+fn Drawn.step(edit self) {
+  friend = @rng.choice(@evening.company()) else panic("the player never dines alone")
+  favor = Favor.all[@rng.below(Favor.all.size)]
+  @make(match @rng.below(12) {
+    0 => :mention(favor, Side.all[@rng.below(2)])
+    1 => :tell([Favor.coat, :rent, :goldfish][@rng.below(3)])
+    2 | 3 => :cancel(@rng.choice(@evening.circles()) else return)
+    4 | 5 => :ask(friend, max(0, feelings.limit(@evening, friend)))
+    6 | 7 => :ask(friend, 0)
+    else => :ask(friend, @rng.below(100_00))
+  })
+}
+
+// The check is shared out if it can be, and otherwise one friend pays what the player's card can't.
+fn Drawn.go_on(edit self) {
+  for friend in @evening.not_yet_asked() { @make(:ask(friend, 0)) }
+
+  @make(:share_out)
+  scapegoat = @rng.choice(@evening.company()) else panic("the player never dines alone")
+  @make(:ask(scapegoat, @evening.shares.of(scapegoat) + @evening.shortfall()))
+  @make(:pay)
+  @make(:go_on)
+}
+
+// A random game that stops during any of the three dinners, on an evening that `is_wanted`.
+pub fn drawn(seed: u32, is_wanted: fn(Evening) -> Bool) -> List<Move> {
+  for attempt in 0..10_000 {
+    var game = Drawn { rng: random.stream(seed, attempt) }
+    for dinner in 0..=game.rng.below(3) {
+      if dinner > 0 { game.go_on() }
+      for _ in 0..game.rng.below([4, 20, 100][game.rng.below(3)]) { game.step() }
+    }
+
+    if not game.evening.is_paid and is_wanted(game.evening) { return game.played }
+  }
+
+  panic("no such game was found")
 }

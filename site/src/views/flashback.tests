@@ -193,6 +193,58 @@ test "held sideways, the guitar's four choices are in view, and don't hide the r
   expect_each_choice_in_view(tab)
 }
 
+// Opens a favor from the list, which has the spent ones too, and tells it if it can be told.
+fn expect_to_fit_sideways(tab: BrowserTab, favor: Favor, width: Int, height: Int) {
+  tab.click(css(".entry b", text: stories.heading(favor)))
+  expect_each_choice_in_view(tab)
+  if tab.count(css(".choice b"), showing: "Tell ") > 0 {
+    tab.click(css(".choice b", showing: "Tell "))
+    expect_each_choice_in_view(tab)
+  }
+
+  expect_the_rest_to_show(tab, width, height)
+  expect_each_choice_in_view(tab)
+  tab.press("escape")
+}
+
+fn open_favors_list(played: List<Move>, width: Int, height: Int) -> BrowserTab {
+  tab = open_game(played)
+  tab.resize(width, height)
+  tab.click(css("[role=tab]", showing: "Favors"))
+  tab
+}
+
+test "all twenty flashbacks fit a phone that's held sideways" {
+  set_time_limit(300s)
+  (width, height) = sideways[each(0..sideways.size)]
+  (played, shown): (List<Move>, List<Favor>) = each(
+    (games.four_rounds(), Favor.all[..16]),
+    (games.all_nine_twice() + [Move.go_on] + games.four_rounds(), Favor.all[16..]),
+  )
+  tab = open_favors_list(played, width, height)
+  for favor in shown { expect_to_fit_sideways(tab, favor, width, height) }
+}
+
+test "so does any flashback in any game" (seed: u32, size: u8, pick: u8) {
+  set_time_limit(300s)
+  (width, height) = sideways[size % sideways.size]
+  played = games.drawn(seed, evening => not evening.memories.is_empty())
+  awake = moves.replay(played).memories.keys()
+  tab = open_favors_list(played, width, height)
+  expect_to_fit_sideways(tab, awake[pick % awake.size], width, height)
+}
+
+test "and so do the wordiest choices that a search of 40,000 games found" {
+  set_time_limit(120s)
+  (width, height) = sideways[each(0..sideways.size)]
+  played: List<Move> = [
+    :ask(:priya, 0), :ask(:gus, 103_77), :ask(:gus, 0), :mention(:piano, :giver), :ask(:gus, 6_38),
+    :ask(:marcus, 58_35), :ask(:gus, 110_00), :ask(:noor, 31_71), :ask(:june, 8_62),
+    :ask(:felix, 1_77), :ask(:noor, 0), :ask(:june, 73_85), :ask(:marcus, 0), :ask(:marcus, 0),
+  ]
+  expect_to_fit_sideways(open_favors_list(played, width, height), :guitar, width, height)
+}
+
 test "on a smaller screen each choice can be scrolled to, and so can the rest" {
   set_time_limit(120s)
   (width, height) = each((740, 300), (667, 331), (568, 320), (480, 270))
