@@ -26,7 +26,7 @@ figcaption { margin-top: 0.35rem; color: var(--faded-ink); font: italic 1rem var
 
 /* On a phone the drawing shrinks to leave room. If that isn't enough, the story scrolls, and the
    choices stay at the bottom. */
-@media (width < 50rem) {
+@media (width < 50rem), (orientation: landscape) and (height < 32rem) {
   .flashback { max-height: none; padding: 0 }
   .spread { display: flex; flex-direction: column; gap: 0.5rem; max-height: calc(100dvh - 1rem); padding: 0.75rem 1rem 0; overflow-y: auto }
   .then, .now { display: contents }
@@ -37,4 +37,18 @@ figcaption { margin-top: 0.35rem; color: var(--faded-ink); font: italic 1rem var
   figure :global(.scene) { width: auto; height: calc((100vw - 4.5rem) / 1.6); min-height: 0; aspect-ratio: 1.6 }
   .now :global(.choices) { position: sticky; bottom: 0; gap: 0.35rem; margin: 0 -1rem; padding: 0.5rem; border-top: 1px solid var(--rule); background: var(--paper-shade) }
   .now :global(.choice) { padding-block: 0.4rem }
+}
+
+/* Held sideways, there's no room for anything above the choices, so they stay beside the story. If
+   the screen is too low for them all, they scroll too. */
+@media (orientation: landscape) and (height < 32rem) {
+  .spread { display: grid; grid-template-columns: minmax(0, 1fr) min(62%, 29rem); gap: 0.5rem 0.75rem; padding: 0 0 0 0.75rem }
+  .then { display: grid; gap: 0.5rem; padding-top: 0.75rem }
+  .opinion:nth-of-type(2) { margin-bottom: 0.75rem }
+  figure { justify-self: center; width: min(100%, 21rem, (100dvh - 6rem) * 1.6); min-height: 0 }
+  figure :global(.scene) { width: 100%; height: auto }
+  .now :global(.choices) { top: 0; grid-area: 1 / 2 / span 4; grid-auto-rows: max-content; align-content: safe center; gap: 0.25rem; height: calc(100dvh - 1rem); margin: 0; padding: 0.35rem; border: 0; overflow-y: auto }
+  .now :global(.choice) { gap: 0.45rem; padding: 0.25rem 0.5rem }
+  .now :global(.choice b) { font-size: 0.9rem; line-height: 1.3 }
+  .now :global(.choice small) { font-size: 0.75rem; line-height: 1.25 }
 }

@@ -155,9 +155,20 @@ fn scroll_to(tab: BrowserTab, part: Str) -> BoundingBox {
   tab.bounding_box(part)
 }
 
+// No choice is made to fit by squeezing out its words.
+fn expect_choices_whole(tab: BrowserTab) {
+  if tab.count(css(".choice")) == 0 { return }
+  choices = tab.bounding_boxes(css(".choice"))
+  for at, label in tab.bounding_boxes(css(".choice > span")) {
+    expect is_inside(label, choices[at])
+  }
+}
+
 fn expect_each_choice_in_view(tab: BrowserTab) {
   dialog = tab.bounding_box(css("dialog"))
   for choice in tab.bounding_boxes(css(".choices > *")) { expect is_inside(choice, dialog) }
+
+  expect_choices_whole(tab)
 }
 
 // The title, the drawing, the story and each valuation can be seen whole, clear of the choices.
@@ -225,13 +236,14 @@ test "all twenty flashbacks fit a phone that's held sideways" {
   for favor in shown { expect_to_fit_sideways(tab, favor, width, height) }
 }
 
-test "so does any flashback in any game" (seed: u32, size: u8, pick: u8) {
+test "so do flashbacks from random games" {
   set_time_limit(300s)
-  (width, height) = sideways[size % sideways.size]
-  played = games.drawn(seed, evening => not evening.memories.is_empty())
+  seed = each(0..24)
+  (width, height) = sideways[seed % sideways.size]
+  played = games.drawn(u32(seed), evening => not evening.memories.is_empty())
   awake = moves.replay(played).memories.keys()
   tab = open_favors_list(played, width, height)
-  expect_to_fit_sideways(tab, awake[pick % awake.size], width, height)
+  expect_to_fit_sideways(tab, awake[seed % awake.size], width, height)
 }
 
 test "and so do the wordiest choices that a search of 40,000 games found" {
@@ -252,6 +264,7 @@ test "on a smaller screen each choice can be scrolled to, and so can the rest" {
   tab.resize(width, height)
   tab.click("The broken guitar: Gus owes Felix")
   expect_the_rest_to_show(tab, width, height)
+  expect_choices_whole(tab)
   for place in 1..=4 {
     choice = scroll_to(tab, css(".choice:nth-of-type({place})"))
     expect is_inside(choice, tab.bounding_box(css("dialog")))
