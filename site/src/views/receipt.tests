@@ -18,6 +18,12 @@ fn settled() -> List<Move> {
 
 fn limits(tab: BrowserTab) -> Text { tab.texts(css(".receipt .note b"))[0] }
 
+const warning = css(".receipt .caution")
+
+fn warning_of(names: Str) -> List<Text> {
+  ["Sharing it out would set {names} adrift, out of reach of next year’s invitation."]
+}
+
 fn mood(tab: BrowserTab, name: Str) -> Text {
   tab.click(css(".seat[aria-label={name}]"))
   tab.texts(css(".friend-card .mood")).join("")
@@ -100,6 +106,48 @@ test "an old save that shared it out too early, and then paid, opens unpaid" {
   // Neither is a step of Undo, which brings back the cat and the piano.
   tab.click("Undo")
   expect tab.is_visible("The cat: Noor owes Gus")
+}
+
+test "the check warns that sharing it out sets Dee adrift, and Undo brings the warning back" {
+  tab = open_game(games.envelope_asleep())
+  expect tab.count(warning) == 0
+  ask(tab, "Noor", "10")
+  expect tab.texts(warning) == warning_of("Dee")
+  tab.click(share_out)
+  expect tab.count(css(".adrift")) == 1 and tab.count(css(".seat[aria-label=Dee] .adrift")) == 1
+  expect tab.count(warning) == 0
+  tab.click("Undo")
+  expect payments(tab) == "$565.66" + " $10.00".repeat(8)
+  expect tab.texts(warning) == warning_of("Dee")
+}
+
+test "the warning names those who are away too, and the press is still allowed" {
+  tab = open_game(games.only_gus_and_noor() + [Move.go_on])
+  for _ in 0..4 {
+    for name in ["Gus", "Noor"] { ask(tab, name, "0") }
+  }
+
+  expect tab.count(css(".adrift")) == 0
+  expect tab.texts(warning) == warning_of("Dee, Marcus, June, Gus, Noor and Felix")
+  tab.click(share_out)
+  expect payments(tab) == "$65.00 $72.26 $33.50"
+  expect tab.texts(css(".seat:has(.adrift) b")) == ["Dee", "Marcus", "June", "Gus", "Noor", "Felix"]
+}
+
+test "there's no warning if nobody would be set adrift" {
+  tab = open_game(settled())
+  expect not tab.is_disabled(share_out) and tab.count(warning) == 0
+}
+
+test "a tab that missed some moves doesn't set anyone adrift whom its check hadn't named" {
+  tab = open_game(settled())
+  newest = "\{\"moves\":{json.encode(games.envelope_asleep() + [Move.ask(:noor, 10_00)])}}"
+  tab.store(:local, "nine-friends", newest, is_heard: false)
+  tab.click(share_out)
+  expect tab.stored(:local, "nine-friends") == newest and tab.texts(warning) == warning_of("Dee")
+  expect tab.has_text(css(".toast"), "Another tab has played since")
+  tab.click(share_out)
+  expect payments(tab).starts_with("$65.00 $110.40 ")
 }
 
 test "all nine come three years running when each check is shared out" {
