@@ -1,8 +1,10 @@
-import json
+import json { Json }
 import test_tabs { BrowserTab, css, open_tab }
 import ../helpers { ask, ask_everyone, cancel, choose, expect_buttons_in_view, open_game, payments }
+import ../rules/friends { others }
 import ../rules/games
 import ../rules/moves { Move }
+import ../rules/reunion
 
 with test_tabs
 
@@ -137,6 +139,28 @@ test "the warning names those who are away too, and the press is still allowed" 
 test "there's no warning if nobody would be set adrift" {
   tab = open_game(settled())
   expect not tab.is_disabled(share_out) and tab.count(warning) == 0
+}
+
+data Save { moves: List<Move> }
+Save is Json
+
+test "in any game, a press sets adrift just the friends whom the check named" (seed: u32) {
+  set_time_limit(120s)
+
+  // Only ending a treat can set anyone adrift, so half of the games have one.
+  played = games.drawn(
+    seed,
+    evening => evening.can_share_out()
+      and (seed % 2 == 0 or reunion.threads(evening).any(thread => thread.cause == :treat)),
+  )
+  tab = open_game(played)
+  warned = tab.texts(warning)
+  tab.click(share_out)
+  pressed = json.decode<Save>(tab.stored(:local, "nine-friends") else "").moves
+  (before, after) = (reunion.adrift(moves.replay(played)), reunion.adrift(moves.replay(pressed)))
+  lost = others.filter(friend => after.has(friend) and not before.has(friend))
+  expect payments(tab).starts_with("$65.00 ") and tab.count(warning) == 0
+  expect warned == if lost.is_empty() { [] } else { warning_of(words.names(lost)) }
 }
 
 test "a tab that missed some moves doesn't set anyone adrift whom its check hadn't named" {
