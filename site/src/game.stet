@@ -6,6 +6,7 @@ import widgets/toasts
 import ./rules/answers
 import ./rules/evening { Evening }
 import ./rules/favors { Favor, Side }
+import ./rules/forecast
 import ./rules/friends { Friend }
 import ./rules/money
 import ./rules/moves { Move }
@@ -56,17 +57,27 @@ pub fn show(overlay: Overlay) { @overlay = overlay }
 
 pub fn close() { @overlay = none }
 
-// Returns the evening that the move was made on, or none if the rules refuse it. If another tab has
-// just played, that may not be the evening that this one was showing.
+type Attempt = made(on: Evening) | refused | would_break_promise
+
+// Returns the evening that the move was made on, or none if it wasn't made. If another tab has just
+// played, that may not be the evening that this one was showing.
 fn make(move: Move) -> Evening? {
-  @saved.change(it => {
+  shown = copy @evening
+  attempt = @saved.change(it => {
     before = moves.replay(it.moves)
-    after = try moves.after(before, move)
+    after = moves.after(before, move) else return Attempt.refused
+    if not forecast.keeps_promise(shown, before, move) { return Attempt.would_break_promise }
 
     // A move that changed nothing would be a step of Undo that did nothing.
     if after != before { it.moves.push(copy move) }
-    some(before)
+    Attempt.made(before)
   })
+
+  if attempt is :would_break_promise {
+    toasts.show("Another tab has played since, so no share was changed.")
+  }
+
+  if attempt is :made(before) { before } else { none }
 }
 
 pub fn ask(friend: Friend, cents: Size) {

@@ -24,13 +24,29 @@ pub fn changes(before: Evening, move: Move) -> List<Change> {
   }
 
   found.append(before.company().filter_map(friend => change_of_heart(before, after, friend)))
-  (was_adrift, is_adrift) = (reunion.adrift(before), reunion.adrift(after))
-  lost = is_adrift.filter(friend => not was_adrift.has(friend))
-  gained = was_adrift.filter(friend => not is_adrift.has(friend))
+  (lost, gained) = (newly_adrift(before, after), newly_adrift(after, before))
   if not lost.is_empty() { found.push(:adrift(lost)) }
   if not gained.is_empty() { found.push(:joined(gained)) }
 
   found
+}
+
+fn newly_adrift(before: Evening, after: Evening) -> List<Friend> {
+  was_adrift = reunion.adrift(before)
+  reunion.adrift(after).filter(friend => not was_adrift.has(friend))
+}
+
+// Whom the check warns of, in the order that they sit. It's nobody if the button can't be pressed.
+pub fn set_adrift_by_sharing(evening: Evening) -> List<Friend> {
+  newly_adrift(evening, moves.after(evening, :share_out) else return [])
+}
+
+// Whether what the page promised of a move, while it showed one evening, is true of another.
+pub fn keeps_promise(shown: Evening, actual: Evening, move: Move) -> Bool {
+  match move {
+    :share_out => set_adrift_by_sharing(actual) == set_adrift_by_sharing(shown)
+    else => true
+  }
 }
 
 fn change_of_heart(before: Evening, after: Evening, friend: Friend) -> Change? {

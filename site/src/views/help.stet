@@ -45,6 +45,9 @@ pub view Help() {
     <p>
       "Each friend there is put down for what they think is fair, plus or minus one amount that’s the same for all, but never for less than $0 or more than their limit. That amount leaves your line at exactly {money.spoken(card_limit)}, and odd cents go one each, in seat order, to those whom a larger amount would move. It doesn’t pay the check. You can still change any share, and one Undo takes it all back."
     </p>
+    <p>
+      "The new shares can end a treat, and so cut its thread. Before you press, the check names anyone, at the table or away, whom that would set adrift, with no chain of threads from you. You can still go ahead."
+    </p>
     <h3>"Making a new debt"</h3>
     <p>
       "Ask someone for {money.spoken(feelings.treat)} less than both what they had and what they think is fair, and they owe you dinner, for as long as your own line is more than the {money.spoken(game.bill.tab(:you))} that you had. One cent more is enough, however many you treat. A dinner that’s owed is a thread too."

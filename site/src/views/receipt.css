@@ -32,7 +32,7 @@ footer { display: grid; gap: 0.7rem; margin-top: 0.7rem; padding-top: 0.8rem; bo
 ul { display: grid; gap: 0.4rem; margin: 0; padding: 0; list-style: none }
 li { display: flex; gap: 0.5rem; margin: 0; line-height: 1.35 }
 li :global(svg) { flex: none; width: 1.1rem; height: 1.1rem }
-.asleep { margin: 0; line-height: 1.35 }
+.asleep, .caution { margin: 0; line-height: 1.35 }
 
 /* These are side by side. Sharing it out shortens the lines above, and would otherwise slide the
    button that pays under the pointer. */

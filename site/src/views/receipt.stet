@@ -4,6 +4,7 @@ import icons { Icon }
 import extra/data_table
 import ../game
 import ../rules/feelings
+import ../rules/forecast
 import ../rules/friends { Friend, card_limit }
 import ../rules/money
 import ./words
@@ -36,6 +37,7 @@ pub view Receipt() {
 view Payment() {
   unasked = game.evening.not_yet_asked()
   remembering = game.evening.still_remembering()
+  set_adrift = forecast.set_adrift_by_sharing(game.evening)
   shortfall = game.evening.shortfall()
   card = money.spoken(card_limit)
 
@@ -56,6 +58,11 @@ view Payment() {
     if game.evening.limits_are_enough() and not remembering.is_empty() {
       <p class="asleep">
         "“Share it out” has to wait for {words.names(remembering)} to run out of favors to bring up. Keep asking."
+      </p>
+    }
+    if not set_adrift.is_empty() {
+      <p class="caution bad-news">
+        "Sharing it out would set {words.names(set_adrift)} adrift, out of reach of next year’s invitation."
       </p>
     }
     <div class="buttons">
