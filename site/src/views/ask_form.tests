@@ -1,5 +1,8 @@
-import test_tabs { css, open_tab }
-import ../helpers { ask, share_field }
+import json
+import test_tabs { BrowserTab, css, open_tab }
+import ../helpers { ask, open_game, propose, share_field }
+import ../rules/games
+import ../rules/moves { Move }
 
 with test_tabs
 
@@ -29,4 +32,53 @@ test "a treat is offered down to $0, and then left out" {
   ask(tab, "Gus", "596.69")
   tab.click("Dee")
   expect tab.texts(css(".suggestions b")) == ["$82.48", "$92.48"]
+}
+
+const if_pressed = "Ask for more than they had, and they’ll think of what they’re owed."
+const if_eased = "Go easy, and they’ll think of what they owe."
+
+fn hint(tab: BrowserTab, name: Str) -> Text {
+  tab.click(css(".seat[aria-label={name}]"))
+  tab.texts(css(".forecast")).join("")
+}
+
+test "June's form promises only a favor that she owes, and Dee's both kinds" {
+  tab = open_tab("/")
+  expect hint(tab, "Dee") == "{if_pressed} {if_eased}"
+  expect hint(tab, "June") == if_eased
+  propose(tab, "June", "100")
+  expect tab.texts(css("dialog h2")) == ["The retyped thesis"]
+}
+
+test "a year later the form promises only what's left to wake" {
+  tab = open_game(games.all_nine() + [Move.go_on])
+  expect hint(tab, "Gus") == if_pressed
+  expect hint(tab, "Marcus") == if_eased
+  expect hint(tab, "Dee")
+    == "All that Dee remembers has already come up, so asking wakes nothing new."
+}
+
+test "the form promises neither kind of a friend who only has what they saw left" {
+  // Priya brings up the couch and Dee the haircut, which leaves Theo with the goldfish.
+  tab = open_game([:ask(:priya, 0), :ask(:dee, 90_00), :ask(:dee, 90_00)])
+  expect hint(tab, "Theo") == "Asking wakes a favor."
+  propose(tab, "Theo", "0")
+  expect tab.texts(css("dialog h2")) == ["The goldfish"]
+}
+
+test "a tab that missed some moves doesn't ask if the favor that it promised is gone" {
+  tab = open_tab("/")
+  expect hint(tab, "Theo") == "{if_pressed} {if_eased}"
+  newest = "\{\"moves\":{json.encode([Move.ask(:priya, 0)])}}"
+  tab.store(:local, "nine-friends", newest, is_heard: false)
+  propose(tab, "Theo", "60")
+  expect tab.stored(:local, "nine-friends") == newest and hint(tab, "Theo") == if_eased
+  expect tab.has_text(css(".toast"), "Another tab has played since")
+}
+
+test "it still asks if the promise holds" {
+  tab = open_tab("/")
+  tab.store(:local, "nine-friends", `{"moves":[{"ask":["priya",0]}]}`, is_heard: false)
+  propose(tab, "Theo", "10")
+  expect tab.texts(css("dialog h2")) == ["The haircut"] and tab.is_visible("Favors (2)")
 }
