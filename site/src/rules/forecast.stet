@@ -1,5 +1,6 @@
 // What a move would change, so that the player can be told before making it.
 import ./evening { Evening }
+import ./favors { Side }
 import ./feelings
 import ./friends { Friend }
 import ./moves { Move }
@@ -39,6 +40,26 @@ fn newly_adrift(before: Evening, after: Evening) -> List<Friend> {
 // Whom the check warns of, in the order that they sit. It's nobody if the button can't be pressed.
 pub fn set_adrift_by_sharing(evening: Evening) -> List<Friend> {
   newly_adrift(evening, moves.after(evening, :share_out) else return [])
+}
+
+// Whether asking for `cents` wakes a favor in which the friend is on this side.
+fn wakes_kind(evening: Evening, friend: Friend, cents: Int, side: Side) -> Bool {
+  evening.brings_up(friend, cents) is some(favor)
+    and not evening.memories.has(favor)
+    and favor.person(side) == friend
+}
+
+// Whether the form promises a favor that the friend gave, if they're asked for more than they had,
+// or one that they took, if they aren't.
+pub fn promises(evening: Evening, friend: Friend, side: Side) -> Bool {
+  // Before a first share, it promises a kind just when every such share would wake one.
+  claim every cents: Int {
+    if (cents > evening.bill.tab(friend)) == (side == :giver) {
+      result == (not evening.asked.has(friend) and wakes_kind(evening, friend, cents, side))
+    }
+  }
+
+  not evening.asked.has(friend) and not evening.asleep_in(friend).is_empty()
 }
 
 // Whether what the page promised of a move, while it showed one evening, is true of another.

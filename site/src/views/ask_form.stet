@@ -1,6 +1,7 @@
 // Proposing one friend's share.
 import ../game
 import ../rules/feelings
+import ../rules/forecast
 import ../rules/friends { Friend }
 import ../rules/money
 import ./words
@@ -100,7 +101,12 @@ view Forecast(friend: Friend, cents: Int) {
       if game.evening.asleep_in(friend).is_empty() {
         "All that {friend.label} remembers has already come up, so asking wakes nothing new."
       } else {
-        "Ask for more than they had, and they’ll think of what they’re owed. Go easy, and they’ll think of what they owe."
+        if forecast.promises(game.evening, friend, :giver) {
+          "Ask for more than they had, and they’ll think of what they’re owed. "
+        }
+        if forecast.promises(game.evening, friend, :taker) {
+          "Go easy, and they’ll think of what they owe."
+        }
       }
     </p>
     return

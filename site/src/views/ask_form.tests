@@ -1,6 +1,7 @@
 import json
 import test_tabs { BrowserTab, css, open_tab }
 import ../helpers { ask, open_game, propose, share_field }
+import ../rules/favors { Favor }
 import ../rules/games
 import ../rules/moves { Move }
 
@@ -64,6 +65,27 @@ test "the form promises neither kind of a friend who only has what they saw left
   expect hint(tab, "Theo") == "Asking wakes a favor."
   propose(tab, "Theo", "0")
   expect tab.texts(css("dialog h2")) == ["The goldfish"]
+}
+
+test "in any game, the form promises a kind of favor just when that kind then comes up" (
+  seed: u32,
+  pick: u8,
+  is_pressed: Bool,
+) {
+  set_time_limit(120s)
+  played = games.drawn(seed, evening => not evening.not_yet_asked().is_empty())
+  before = moves.replay(played)
+  friend = before.not_yet_asked()[pick % before.not_yet_asked().size]
+  cents = before.bill.tab(friend) + if is_pressed { 1 } else { 0 }
+  if cents > before.shares.most_to_ask(friend) { return }
+
+  tab = open_game(played)
+  is_promised = hint(tab, friend.label).contains(if is_pressed { if_pressed } else { if_eased })
+  propose(tab, friend.label, money.exact(cents)[1..])
+  favor =
+    Favor.from_name(tab.attribute(css(".scene"), "data-scene") else "") else panic("no such favor")
+  is_that_kind = friend == if is_pressed { favor.giver } else { favor.taker }
+  expect is_promised == (is_that_kind and not before.memories.has(favor))
 }
 
 test "a tab that missed some moves doesn't ask if the favor that it promised is gone" {
