@@ -59,12 +59,19 @@ pub fn promises(evening: Evening, friend: Friend, side: Side) -> Bool {
     }
   }
 
-  not evening.asked.has(friend) and not evening.asleep_in(friend).is_empty()
+  not evening.asked.has(friend) and evening.asleep_in(friend).any(favor => favor.person(side) == friend)
 }
 
 // Whether what the page promised of a move, while it showed one evening, is true of another.
 pub fn keeps_promise(shown: Evening, actual: Evening, move: Move) -> Bool {
+  // A tab that's up to date is never held back.
+  claim if identical(shown, actual) { result }
+
   match move {
+    :ask(friend, cents) => {
+      side: Side = if cents > shown.bill.tab(friend) { :giver } else { :taker }
+      not promises(shown, friend, side) or wakes_kind(actual, friend, cents, side)
+    }
     :share_out => set_adrift_by_sharing(actual) == set_adrift_by_sharing(shown)
     else => true
   }

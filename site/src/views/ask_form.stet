@@ -1,5 +1,6 @@
 // Proposing one friend's share.
 import ../game
+import ../rules/favors { Side }
 import ../rules/feelings
 import ../rules/forecast
 import ../rules/friends { Friend }
@@ -95,18 +96,21 @@ fn first_offer(friend: Friend) -> Int {
   min(feelings.opening_share(game.evening, friend), shares.most_to_ask(friend))
 }
 
+table promise(side: Side) -> Str {
+  :giver => "Ask for more than they had, and they’ll think of what they’re owed."
+  :taker => "Go easy, and they’ll think of what they owe."
+}
+
 view Forecast(friend: Friend, cents: Int) {
   if not game.evening.asked.has(friend) {
+    promised = Side.all.filter(side => forecast.promises(game.evening, friend, side))
     <p class="forecast">
       if game.evening.asleep_in(friend).is_empty() {
         "All that {friend.label} remembers has already come up, so asking wakes nothing new."
+      } else if promised.is_empty() {
+        "Asking wakes a favor."
       } else {
-        if forecast.promises(game.evening, friend, :giver) {
-          "Ask for more than they had, and they’ll think of what they’re owed. "
-        }
-        if forecast.promises(game.evening, friend, :taker) {
-          "Go easy, and they’ll think of what they owe."
-        }
+        {promised.map(side => promise(side)).join(" ")}
       }
     </p>
     return

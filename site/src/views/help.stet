@@ -15,6 +15,9 @@ pub view Help() {
     <p>
       "This is the {game.year.name} of three dinners, a year apart. Ask {whom} for a share, and get your own line down to {money.spoken(card_limit)}. Each time that you ask someone, they bring up a favor, for as long as they remember any. After that, asking again only changes their share."
     </p>
+    <p>
+      "A friend who’s asked for more than they had thinks of what they’re owed, and otherwise of what they owe, but only if they have a favor of that kind left. If not, they bring up another. Before their first share, the form says which kinds they have."
+    </p>
     <h3>"Who comes next year"</h3>
     <p>
       "A friend comes if their share was within their limit, and a chain of threads leads from you to them, through friends who also come. A favor that never came up ties nobody. If every chain to a willing friend is broken, the ending names whoever comes just before them on the shortest."
