@@ -1,7 +1,11 @@
 import test_tabs { BrowserTab, css, open_tab }
 import ../helpers { ask, open_game }
+import ../rules/evening { Evening }
+import ../rules/favors { Favor }
+import ../rules/friends { Friend }
 import ../rules/games
 import ../rules/moves { Move }
+import ../rules/reunion
 
 with test_tabs
 
@@ -32,4 +36,54 @@ test "at a table of three, it suggests nothing, and then a treat once threads le
 
   tab.click("Share it out")
   expect [advice(tab, "Gus"), advice(tab, "Felix")] == [treating, treating]
+}
+
+// Takes the advice, by asking everyone there until they've run out.
+fn asking_turns_one_up(played: List<Move>) -> Bool {
+  before = moves.replay(played)
+  after = moves.replay(played + before.company().flat_map(friend => [Move.ask(friend, 0); 8]))
+  after.memories.keys().any(favor => favor.involves(:you) and not before.memories.has(favor))
+}
+
+// Spreads from this friend along the favors in play, and never to someone who's gone for good.
+fn leads_to_the_table(evening: Evening, friend: Friend) -> Bool {
+  var joined = Set.of([friend])
+  for _ in 0..9 {
+    for favor in Favor.all.filter(favor => evening.is_in_play(favor)) {
+      pair = [favor.giver, favor.taker]
+      if pair.any(one => evening.past.driven_off.has(one)) { continue }
+      if pair.any(one => joined.has(one)) {
+        for one in pair { joined.add(one) }
+      }
+    }
+  }
+
+  evening.company().any(guest => joined.has(guest))
+}
+
+// A card doesn't call a guest adrift until they've been asked.
+fn called_adrift(evening: Evening) -> List<Friend> {
+  reunion.adrift(evening).filter(friend => not evening.not_yet_asked().has(friend))
+}
+
+test "in any game, each piece of advice is given just when it could work" (seed: u32) {
+  set_time_limit(120s)
+
+  // In half of the games, someone who's adrift is away.
+  played = games.drawn(
+    seed,
+    evening => called_adrift(evening)
+      .any(friend => seed % 2 == 0 or not evening.is_present(friend)),
+  )
+  evening = moves.replay(played)
+  can_ask = asking_turns_one_up(played)
+  tab = open_game(played)
+  for friend in called_adrift(evening) {
+    expect advice(tab, friend.label) == match (can_ask, leads_to_the_table(evening, friend)) {
+      (true, true) => either
+      (true, false) => asking
+      (false, true) => treating
+      (false, false) => ""
+    }
+  }
 }
