@@ -488,6 +488,11 @@ pub fn Evening.still_remembering(self) -> List<Friend> {
   @company().filter(friend => not @asleep_in(friend).is_empty())
 }
 
+// Whether asking could still turn up a favor that the player gave or took.
+pub fn Evening.can_wake_players_favor(self) -> Bool {
+  @company().any(friend => @asleep_in(friend).any(favor => favor.involves(:you)))
+}
+
 // The check only speaks of the friends' limits once they've all been asked.
 pub fn Evening.limits_are_enough(self) -> Bool {
   claim result == rulebook.limits_are_enough(self)

@@ -158,12 +158,21 @@ pub fn guests(evening: Evening) -> List<Friend> {
   reached
 }
 
-// The friends whom no chain of threads joins to the player, whatever anyone's mood tonight. Those
-// whom an earlier bill drove off can't be won back, so they don't count, even as a link.
+// Those whom an earlier bill drove off can't be won back, so they don't count, even as a link.
+fn within_hope(evening: Evening) -> List<Friend> {
+  others.filter(friend => not evening.past.driven_off.has(friend))
+}
+
+// The friends whom no chain of threads joins to the player, whatever anyone's mood tonight.
 pub fn adrift(evening: Evening) -> List<Friend> {
-  within_hope = others.filter(friend => not evening.past.driven_off.has(friend))
-  joined = reach(threads(evening), within_hope)
-  within_hope.filter(friend => not joined.has(friend))
+  joined = reach(threads(evening), within_hope(evening))
+  within_hope(evening).filter(friend => not joined.has(friend))
+}
+
+// Whether a chain would lead to this friend, if everyone at the table owed the player dinner.
+pub fn a_treat_could_reach(evening: Evening, friend: Friend) -> Bool {
+  treats = evening.company().map(guest => Thread { giver: :you, taker: guest, cause: :treat })
+  reach(threads(evening) + treats, within_hope(evening)).has(friend)
 }
 
 spec fn are_joined(threads: [Thread], a: Friend, b: Friend) -> Bool {

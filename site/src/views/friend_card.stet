@@ -6,6 +6,7 @@ import ../rules/bill { order }
 import ../rules/feelings
 import ../rules/friends { Friend }
 import ../rules/money
+import ../rules/reunion
 import ./ask_form { AskForm }
 import ./dining_table { absence, face_for }
 import ./small_talk
@@ -62,8 +63,19 @@ view Adrift(friend: Friend) {
     if not game.evening.past.driven_off.is_empty() {
       " without passing someone who’s gone for good"
     }
-    ", so next year’s invitation won’t get there. Keep asking to turn up a favor of your own, or treat someone to dinner."
+    ", so next year’s invitation won’t get there. "
+    {remedies(
+      game.evening.can_wake_players_favor(),
+      reunion.a_treat_could_reach(game.evening, friend),
+    )}
   </p>
+}
+
+table remedies(can_ask: Bool, can_treat: Bool) -> Str {
+  true  | true  => "Keep asking to turn up a favor of your own, or treat someone to dinner."
+  true  | false => "Keep asking to turn up a favor of your own."
+  false | true  => "Treat someone to dinner."
+  false | false => ""
 }
 
 table wording(reason: feelings.Reason) -> Str {

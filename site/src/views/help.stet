@@ -22,6 +22,9 @@ pub view Help() {
     <p>
       "A friend comes if their share was within their limit, and a chain of threads leads from you to them, through friends who also come. A favor that never came up ties nobody. If every chain to a willing friend is broken, the ending names whoever comes just before them on the shortest."
     </p>
+    <p>
+      "A friend with no chain from you is adrift. Their card suggests asking while someone at the table can still bring up a favor of yours. It suggests a treat if they’re at the table, or a chain joins them to someone who is, without passing anyone who’s gone for good."
+    </p>
     <h3>"What you can do with a favor"</h3>
     <ul>
       <li>
@@ -49,7 +52,7 @@ pub view Help() {
       "Each friend there is put down for what they think is fair, plus or minus one amount that’s the same for all, but never for less than $0 or more than their limit. That amount leaves your line at exactly {money.spoken(card_limit)}, and odd cents go one each, in seat order, to those whom a larger amount would move. It doesn’t pay the check. You can still change any share, and one Undo takes it all back."
     </p>
     <p>
-      "The new shares can end a treat, and so cut its thread. Before you press, the check names anyone, at the table or away, whom that would set adrift, with no chain of threads from you. You can still go ahead."
+      "The new shares can end a treat, and so cut its thread. Before you press, the check names anyone, at the table or away, whom that would set adrift. You can still go ahead."
     </p>
     <h3>"Making a new debt"</h3>
     <p>
