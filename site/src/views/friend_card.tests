@@ -38,6 +38,17 @@ test "at a table of three, it suggests nothing, and then a treat once threads le
   expect [advice(tab, "Gus"), advice(tab, "Felix")] == [treating, treating]
 }
 
+test "a chain through someone who's gone for good is no reason to suggest a treat" {
+  // Felix's only thread is to Priya, whom the first bill drives off.
+  first = [Move.ask(:felix, 75_00)] + games.round([0; 8])[..7] + [Move.ask(:priya, 505_66), :pay]
+  tab = open_game(first + [Move.go_on])
+  expect advice(tab, "Felix") == asking
+
+  // Gus brings up the guitar, which joins Felix to the table.
+  ask(tab, "Gus", "70")
+  expect advice(tab, "Felix") == either
+}
+
 // Takes the advice, by asking everyone there until they've run out.
 fn asking_turns_one_up(played: List<Move>) -> Bool {
   before = moves.replay(played)
