@@ -59,7 +59,8 @@ pub fn promises(evening: Evening, friend: Friend, side: Side) -> Bool {
     }
   }
 
-  not evening.asked.has(friend) and evening.asleep_in(friend).any(favor => favor.person(side) == friend)
+  not evening.asked.has(friend)
+    and evening.asleep_in(friend).any(favor => favor.person(side) == friend)
 }
 
 // Whether what the page promised of a move, while it showed one evening, is true of another.
