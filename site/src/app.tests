@@ -1,5 +1,7 @@
-import test_tabs { BrowserTab, css, open_tab, wait }
-import ./helpers { ask, ask_everyone, choose, payments, propose, share_field }
+import test_tabs { css, open_tab, wait }
+import ./helpers {
+  ask, ask_everyone, choose, friend_names, payments, propose, save_unheard, share_field, store_save,
+}
 
 with test_tabs
 
@@ -7,8 +9,7 @@ const unreadable = "Your saved game couldn’t be read, so this is a new evening
 
 test "nine friends sit down, and the whole check starts with the player" {
   tab = open_tab("/")
-  expect tab.texts(css(".seat b"))
-    == ["You", "Dee", "Marcus", "Priya", "Theo", "June", "Gus", "Noor", "Felix"]
+  expect tab.texts(css(".seat b")) == [Text("You")] + friend_names
   expect tab.texts(css(".seat .amount")).first() == "$645.66"
 }
 
@@ -110,15 +111,10 @@ test "two tabs play one game, and can't both spend a favor" {
   expect payments(second) == payments(first)
 }
 
-// Saves moves as another tab would, in the instant before this one hears of them.
-fn save_unheard(tab: BrowserTab, moves: [Str]) {
-  tab.store(:local, "nine-friends", "\{\"moves\":[{moves.join(",")}]}", is_heard: false)
-}
-
 test "a favor that another tab has just spent isn't spent again" {
   tab = open_tab("/")
   propose(tab, "Priya", "30")
-  save_unheard(tab, [`{"ask":["priya",3000]}`, `{"mention":["couch","taker"]}`])
+  save_unheard(tab, [:ask(:priya, 30_00), :mention(:couch, :taker)])
   choose(tab, "Mention it for $50")
   expect payments(tab) == "$560.24 $0.00 $0.00 $85.42 $0.00 $0.00 $0.00 $0.00 $0.00"
   expect tab.count(css(".toast")) == 0 and tab.count(css(".choice")) == 0
@@ -129,11 +125,7 @@ test "a circle that another tab has just broken isn't canceled" {
   ask(tab, "Gus", "80")
   propose(tab, "Noor", "10")
   choose(tab, "It’s part of a circle")
-  save_unheard(tab, [
-    `{"ask":["gus",8000]}`,
-    `{"ask":["noor",1000]}`,
-    `{"mention":["cat","giver"]}`,
-  ])
+  save_unheard(tab, [:ask(:gus, 80_00), :ask(:noor, 10_00), :mention(:cat, :giver)])
   choose(tab, "Cancel the circle")
   expect tab.count(css(".toast")) == 0 and tab.count(css(".choice")) == 0
   expect tab.count(css(".token")) == 1
@@ -141,7 +133,7 @@ test "a circle that another tab has just broken isn't canceled" {
 
 test "a share that another tab has just left no room for is refused" {
   tab = open_tab("/")
-  save_unheard(tab, [`{"ask":["marcus",60000]}`])
+  save_unheard(tab, [:ask(:marcus, 600_00)])
   propose(tab, "Dee", "80")
   expect payments(tab) == "$45.66 $0.00 $600.00 $0.00 $0.00 $0.00 $0.00 $0.00 $0.00"
   expect tab.count(css("dialog")) == 0
@@ -149,7 +141,7 @@ test "a share that another tab has just left no room for is refused" {
 
 test "a share brings up its own flashback, though another tab has just woken one" {
   tab = open_tab("/")
-  save_unheard(tab, [`{"ask":["marcus",10000]}`])
+  save_unheard(tab, [:ask(:marcus, 100_00)])
   propose(tab, "Dee", "80")
   expect payments(tab).starts_with("$465.66 $80.00 $100.00")
   expect tab.texts(css("dialog :is(.eyebrow, h2)")) == ["Dee remembers", "The ruined coat"]
@@ -168,7 +160,7 @@ test "a tab that still shows the ending doesn't undo a move of the next game" {
   tab = open_tab("/")
   ask_everyone(tab, "100 166 47 15 85 85 55 75")
   tab.click("Pay the check")
-  save_unheard(tab, [`{"ask":["marcus",10000]}`, `{"ask":["dee",8000]}`])
+  save_unheard(tab, [:ask(:marcus, 100_00), :ask(:dee, 80_00)])
   tab.click("Go back to before you paid")
   expect payments(tab).starts_with("$465.66 $80.00 $100.00")
   expect tab.has_text(css(".toast"), "Another tab has played since, so nothing was taken back.")
@@ -198,11 +190,31 @@ test "a game goes on, with Undo, while it can't be saved, and is saved once it c
   expect payments(tab) == "$385.66 $80.00 $150.00 $0.00 $0.00 $0.00 $0.00 $30.00 $0.00"
 }
 
+// Players' browsers hold this key and these words, so neither comes from a helper. Most of these
+// moves are refused, but they're all read, and written back with the next one.
+test "every kind of move is stored as it always has been" {
+  stored = [
+    `{"ask":["priya",3000]}`,
+    `{"tell":"coat"}`,
+    `{"mention":["couch","taker"]}`,
+    `{"mention":["cat","giver"]}`,
+    `{"cancel":["cat","piano"]}`,
+    `"share_out"`,
+    `"pay"`,
+    `"go_on"`,
+  ].join(",")
+  tab = open_tab("/")
+  tab.store(:local, "nine-friends", `{"moves":[` + stored + `]}`)
+  ask(tab, "Dee", "80")
+  expect payments(tab) == "$480.24 $80.00 $0.00 $85.42 $0.00 $0.00 $0.00 $0.00 $0.00"
+  expect tab.stored(:local, "nine-friends") == `{"moves":[` + stored + `,{"ask":["dee",8000]}]}`
+}
+
 test "a save that breaks the rules is played only as far as they allow" {
   tab = open_tab("/")
   mention = `{"mention":["couch","giver"]}`
   moves = [`{"ask":["priya",3000]}`, mention, mention, `{"ask":["gus",99999]}`, `"pay"`]
-  tab.store(:local, "nine-friends", "\{\"moves\":[{moves.join(",")}]}")
+  store_save(tab, "\{\"moves\":[{moves.join(",")}]}")
   expect payments(tab) == "$565.66 $0.00 $0.00 $80.00 $0.00 $0.00 $0.00 $0.00 $0.00"
 }
 
@@ -212,7 +224,7 @@ const old_save =
 
 test "an old save opens without its mention that fell short" {
   tab = open_tab("/")
-  tab.store(:local, "nine-friends", old_save)
+  store_save(tab, old_save)
   tab.reload()
   expect payments(tab) == "$0.00 $0.00 $615.66 $30.00 $0.00 $0.00 $0.00 $0.00 $0.00"
   expect tab.is_visible("The month on the couch: Priya owes Theo")
@@ -221,7 +233,7 @@ test "an old save opens without its mention that fell short" {
 
 test "Undo passes over an old save's refused mention, and takes back the move before it" {
   tab = open_tab("/")
-  tab.store(:local, "nine-friends", old_save)
+  store_save(tab, old_save)
   tab.click("Undo")
   expect payments(tab) == "$615.66 $0.00 $0.00 $30.00 $0.00 $0.00 $0.00 $0.00 $0.00"
   tab.click("Undo")
@@ -230,7 +242,7 @@ test "Undo passes over an old save's refused mention, and takes back the move be
 
 test "a save that can't be read starts a new game" {
   tab = open_tab("/")
-  tab.store(:local, "nine-friends", "not a game")
+  store_save(tab, "not a game")
   tab.reload()
   ask(tab, "June", "60")
   expect payments(tab).starts_with("$585.66")
@@ -239,7 +251,7 @@ test "a save that can't be read starts a new game" {
 test "a save that's cut off says so, until the first move" {
   tab = open_tab("/")
   expect not tab.is_visible(unreadable)
-  tab.store(:local, "nine-friends", old_save.first_bytes(old_save.size / 2))
+  store_save(tab, old_save.first_bytes(old_save.size / 2))
   tab.reload()
   expect tab.is_visible(unreadable) and payments(tab).starts_with("$645.66")
 
@@ -257,11 +269,7 @@ test "a save that's cut off says so, until the first move" {
 
 test "the notice comes for any save that can't be read, and goes though the move can't be saved" {
   tab = open_tab("/")
-  tab.store(
-    :local,
-    "nine-friends",
-    each("", "null", `{"moves":7}`, `{"moves":[{"ask":["zed",1]}]}`),
-  )
+  store_save(tab, each("", "null", `{"moves":7}`, `{"moves":[{"ask":["zed",1]}]}`))
   tab.reload()
   expect tab.is_visible(unreadable)
   tab.set_storage_full(true)

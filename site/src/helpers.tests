@@ -1,20 +1,64 @@
-import json
+// What the page tests share. The openings that they begin with are in rules/games.tests.
+import json { Json }
 import test_tabs { BrowserTab, css, open_blank_tab, wait }
 import ./rules/moves { Move }
 
+const save_key = "nine-friends"
+
+data Save { moves: List<Move> }
+Save is Json
+
+pub fn as_save(played: [Move]) -> Text { json.encode(Save { moves: copy played }) }
+
+pub fn stored_save(tab: BrowserTab) -> Text? { tab.stored(:local, save_key) }
+
+pub fn saved_moves(tab: BrowserTab) -> List<Move> {
+  json.decode<Save>(stored_save(tab) else panic("nothing has been saved")).moves
+}
+
+// An open page hears of this, as it would of another tab's save.
+pub fn store_save(tab: BrowserTab, save: Str) { tab.store(:local, save_key, save) }
+
+// Saves moves as another tab would, in the instant before this one hears of them.
+pub fn save_unheard(tab: BrowserTab, played: [Move]) {
+  tab.store(:local, save_key, as_save(played), is_heard: false)
+}
+
 // Opens the page on a save that holds these moves.
-pub fn open_game(played: List<Move>) -> BrowserTab {
+pub fn open_game(played: [Move]) -> BrowserTab {
   tab = open_blank_tab()
-  tab.store(:local, "nine-friends", "\{\"moves\":{json.encode(played)}}")
+  store_save(tab, as_save(played))
   tab.visit("/")
   tab
 }
 
+// The eight friends, in the order that they sit.
+pub const friend_names: List<Text> = [
+  "Dee", "Marcus", "Priya", "Theo", "June", "Gus", "Noor", "Felix",
+]
+
+pub const go_on = "Go to next year’s dinner"
+pub const share_out = "Share it out"
 pub const share_field = css(".ask input")
+
+// A name alone may also match the notebook's tab.
+fn choose_seat(tab: BrowserTab, name: Str) { tab.click(css(".seat[aria-label={name}]")) }
+
+// Chooses a friend, and reads the part of their card that the selector matches.
+pub fn read_card(tab: BrowserTab, name: Str, selector: Str) -> Text {
+  choose_seat(tab, name)
+  tab.texts(css(".friend-card {selector}")).join(" ")
+}
+
+pub fn fair_share(tab: BrowserTab, name: Str) -> Text { read_card(tab, name, ".fair dd") }
+
+pub fn mood(tab: BrowserTab, name: Str) -> Text { read_card(tab, name, ".mood") }
+
+pub fn hint(tab: BrowserTab, name: Str) -> Text { read_card(tab, name, ".forecast") }
 
 // Asks for a share, and leaves any flashback open.
 pub fn propose(tab: BrowserTab, name: Str, dollars: Str) {
-  tab.click(css(".seat[aria-label={name}]"))
+  choose_seat(tab, name)
   tab.type(share_field, dollars)
   tab.click(css(".ask > button"))
 }
@@ -26,8 +70,7 @@ pub fn ask(tab: BrowserTab, name: Str, dollars: Str) {
 
 // Asks the eight friends for these amounts, in the order that they sit.
 pub fn ask_everyone(tab: BrowserTab, dollars: Str) {
-  names = ["Dee", "Marcus", "Priya", "Theo", "June", "Gus", "Noor", "Felix"]
-  for at, amount in dollars.words().list() { ask(tab, names[at], amount) }
+  for at, amount in dollars.words().list() { ask(tab, friend_names[at], amount) }
 }
 
 // Cancels the circle with this route, telling any secret that's in the way.

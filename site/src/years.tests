@@ -1,27 +1,20 @@
 import test_tabs { BrowserTab, css, open_tab, wait }
 import ./helpers {
-  ask, ask_everyone, cancel, choose, expect_buttons_in_view, open_game, payments, propose,
+  as_save, ask, ask_everyone, cancel, choose, expect_buttons_in_view, fair_share, friend_names,
+  go_on, open_game, payments, propose, save_unheard, saved_moves, store_save, stored_save,
 }
 import ./rules/games
 import ./rules/moves { Move }
 
 with test_tabs
 
-const go_on = "Go to next year’s dinner"
-
 fn dinner(tab: BrowserTab) -> Text { tab.texts(css(".masthead p")).join("") }
-
-fn fair_share(tab: BrowserTab, name: Str) -> Text {
-  tab.click(css(".seat[aria-label={name}]"))
-  tab.texts(css(".fair dd")).join("")
-}
 
 fn expect_second_dinner_for_nine(tab: BrowserTab) {
   expect dinner(tab) == "The second dinner of three" and tab.count(css(".vacant")) == 0
   expect payments(tab) == "$652.75 $0.00 $0.00 $0.00 $0.00 $0.00 $0.00 $0.00 $0.00"
   expect tab.texts(css(".receipt .had"))[3] == "$41.24"
-  names = ["Dee", "Marcus", "Priya", "Theo", "June", "Gus", "Noor", "Felix"]
-  expect names.map(name => fair_share(tab, name)).join(" ")
+  expect friend_names.map(name => fair_share(tab, name)).join(" ")
     == "$70.96 $138.52 $31.39 $75.42 $60.02 $59.54 $26.04 $61.16"
   expect tab.count(css(".strand.open")) == 9 and tab.count(css(".strand")) == 9
 }
@@ -73,7 +66,7 @@ test "a save from when there was one dinner opens at its ending, and goes on" {
   circles = `{"cancel":["van","coat","thesis"]},{"cancel":["couch","rent","hospital","bail"]},`
   asks = List.filled_by(8, at => "\{\"ask\":[\"{names[at]}\",{shares[at]}00]},").join("")
   tab = open_tab("/")
-  tab.store(:local, "nine-friends", "\{\"moves\":[{tens}{told}{circles}{asks}\"pay\"]}")
+  store_save(tab, "\{\"moves\":[{tens}{told}{circles}{asks}\"pay\"]}")
   tab.reload()
   expect tab.is_visible("The same table, please.")
   tab.click(go_on)
@@ -150,7 +143,7 @@ const nine = "Dee, Marcus, Priya, Theo, June, Gus, Noor, Felix and you"
 // Asks each friend for nothing, and returns the flashbacks that have only just woken.
 fn wake_with_nothing(tab: BrowserTab) -> List<Text> {
   var woken = List<Text>()
-  for name in ["Dee", "Marcus", "Priya", "Theo", "June", "Gus", "Noor", "Felix"] {
+  for name in friend_names {
     propose(tab, name, "0")
     if tab.texts(css("dialog .eyebrow")) == ["{name} remembers"] {
       woken.push("{name}: {tab.texts(css("dialog h2"))[0]}")
@@ -257,11 +250,11 @@ test "two tabs that both go on only go on one year, and neither replays a year t
   expect dinner(first) == "The second dinner of three" and dinner(second) == dinner(first)
 
   // This time the other tab goes on just before the press.
-  gone_on = first.stored(:local, "nine-friends") else ""
+  gone_on = saved_moves(first)
   first.click("Undo")
-  first.store(:local, "nine-friends", gone_on, is_heard: false)
+  save_unheard(first, gone_on)
   first.click(go_on)
-  expect first.stored(:local, "nine-friends") == gone_on
+  expect stored_save(first) == as_save(gone_on)
   expect dinner(first) == "The second dinner of three"
 }
 

@@ -1,6 +1,5 @@
-import json
-import test_tabs { BrowserTab, css, open_tab }
-import ../helpers { ask, open_game, propose, share_field }
+import test_tabs { css, open_tab }
+import ../helpers { as_save, ask, hint, open_game, propose, save_unheard, share_field, stored_save }
 import ../rules/favors { Favor }
 import ../rules/games
 import ../rules/moves { Move }
@@ -37,11 +36,6 @@ test "a treat is offered down to $0, and then left out" {
 
 const if_pressed = "Ask for more than they had, and they’ll think of what they’re owed."
 const if_eased = "Go easy, and they’ll think of what they owe."
-
-fn hint(tab: BrowserTab, name: Str) -> Text {
-  tab.click(css(".seat[aria-label={name}]"))
-  tab.texts(css(".forecast")).join("")
-}
 
 test "June's form promises only a favor that she owes, and Dee's both kinds" {
   tab = open_tab("/")
@@ -91,16 +85,16 @@ test "in any game, the form promises a kind of favor just when that kind then co
 test "a tab that missed some moves doesn't ask if the favor that it promised is gone" {
   tab = open_tab("/")
   expect hint(tab, "Theo") == "{if_pressed} {if_eased}"
-  newest = "\{\"moves\":{json.encode([Move.ask(:priya, 0)])}}"
-  tab.store(:local, "nine-friends", newest, is_heard: false)
+  newest = [Move.ask(:priya, 0)]
+  save_unheard(tab, newest)
   propose(tab, "Theo", "60")
-  expect tab.stored(:local, "nine-friends") == newest and hint(tab, "Theo") == if_eased
+  expect stored_save(tab) == as_save(newest) and hint(tab, "Theo") == if_eased
   expect tab.has_text(css(".toast"), "Another tab has played since")
 }
 
 test "it still asks if the promise holds" {
   tab = open_tab("/")
-  tab.store(:local, "nine-friends", `{"moves":[{"ask":["priya",0]}]}`, is_heard: false)
+  save_unheard(tab, [:ask(:priya, 0)])
   propose(tab, "Theo", "10")
   expect tab.texts(css("dialog h2")) == ["The haircut"] and tab.is_visible("Favors (2)")
 }

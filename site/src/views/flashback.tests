@@ -1,5 +1,5 @@
 import test_tabs { BoundingBox, BrowserTab, css, open_tab }
-import ../helpers { ask, choose, open_game, payments, propose }
+import ../helpers { ask, choose, friend_names, open_game, payments, propose }
 import ../rules/favors { Favor, kept_from }
 import ../rules/friends { Friend }
 import ../rules/games
@@ -90,7 +90,7 @@ test "a friend's first share brings up a flashback, even if someone else has tol
 test "all sixteen favors come up in the end, each with its own drawing" {
   tab = open_tab("/")
   var seen = Set<Favor>()
-  for name in ["Dee", "Marcus", "Priya", "Theo", "June", "Gus", "Noor", "Felix"] {
+  for name in friend_names {
     loop {
       propose(tab, name, "10")
       if tab.count(css("dialog")) == 0 { break }

@@ -1,5 +1,5 @@
-import test_tabs { BrowserTab, css, open_tab }
-import ../helpers { ask, open_game }
+import test_tabs { BrowserTab, open_tab }
+import ../helpers { ask, open_game, read_card }
 import ../rules/evening { Evening }
 import ../rules/favors { Favor }
 import ../rules/friends { Friend }
@@ -15,8 +15,7 @@ const either = "Keep asking to turn up a favor of your own, or treat someone to 
 
 // What a friend's card says after it has said that they're adrift.
 fn advice(tab: BrowserTab, name: Str) -> Text {
-  tab.click(css(".seat[aria-label={name}]"))
-  note = tab.texts(css(".friend-card .note")).join("")
+  note = read_card(tab, name, ".note")
   expect note.starts_with("Adrift: ")
   (note.cut_text("won’t get there.").1 else panic("it doesn't say why that matters")).trim()
 }

@@ -1,15 +1,14 @@
-import json { Json }
 import test_tabs { BrowserTab, css, open_tab }
-import ../helpers { ask, ask_everyone, cancel, choose, expect_buttons_in_view, open_game, payments }
+import ../helpers {
+  as_save, ask, ask_everyone, cancel, choose, expect_buttons_in_view, go_on, mood, open_game,
+  payments, save_unheard, saved_moves, share_field, share_out, stored_save,
+}
 import ../rules/friends { others }
 import ../rules/games
 import ../rules/moves { Move }
 import ../rules/reunion
 
 with test_tabs
-
-const share_out = "Share it out"
-const go_on = "Go to next year’s dinner"
 
 const first_shares = "$65.00 $95.56 $156.84 $42.23 $15.00 $80.09 $70.85 $45.09 $75.00"
 
@@ -24,11 +23,6 @@ const warning = css(".receipt .caution")
 
 fn warning_of(names: Str) -> List<Text> {
   ["Sharing it out would set {names} adrift, out of reach of next year’s invitation."]
-}
-
-fn mood(tab: BrowserTab, name: Str) -> Text {
-  tab.click(css(".seat[aria-label={name}]"))
-  tab.texts(css(".friend-card .mood")).join("")
 }
 
 test "the check can be shared out once the limits are enough, and one Undo takes it all back" {
@@ -141,9 +135,6 @@ test "there's no warning if nobody would be set adrift" {
   expect not tab.is_disabled(share_out) and tab.count(warning) == 0
 }
 
-data Save { moves: List<Move> }
-Save is Json
-
 test "in any game, a press sets adrift just the friends whom the check named" (seed: u32) {
   set_time_limit(120s)
 
@@ -156,7 +147,7 @@ test "in any game, a press sets adrift just the friends whom the check named" (s
   tab = open_game(played)
   warned = tab.texts(warning)
   tab.click(share_out)
-  pressed = json.decode<Save>(tab.stored(:local, "nine-friends") else "").moves
+  pressed = saved_moves(tab)
   (before, after) = (reunion.adrift(moves.replay(played)), reunion.adrift(moves.replay(pressed)))
   lost = others.filter(friend => after.has(friend) and not before.has(friend))
   expect payments(tab).starts_with("$65.00 ") and tab.count(warning) == 0
@@ -165,10 +156,10 @@ test "in any game, a press sets adrift just the friends whom the check named" (s
 
 test "a tab that missed some moves doesn't set anyone adrift whom its check hadn't named" {
   tab = open_game(settled())
-  newest = "\{\"moves\":{json.encode(games.envelope_asleep() + [Move.ask(:noor, 10_00)])}}"
-  tab.store(:local, "nine-friends", newest, is_heard: false)
+  newest = games.envelope_asleep() + [Move.ask(:noor, 10_00)]
+  save_unheard(tab, newest)
   tab.click(share_out)
-  expect tab.stored(:local, "nine-friends") == newest and tab.texts(warning) == warning_of("Dee")
+  expect stored_save(tab) == as_save(newest) and tab.texts(warning) == warning_of("Dee")
   expect tab.has_text(css(".toast"), "Another tab has played since")
   tab.click(share_out)
   expect payments(tab).starts_with("$65.00 $110.40 ")
@@ -219,7 +210,7 @@ test "sharing it out keeps the focus, shows in an open form, and leaves a share 
   tab = open_game(settled())
   tab.click("Marcus")
   tab.press_in(share_out, "enter")
-  expect tab.is_focused(share_out) and tab.value(helpers.share_field) == "156.84"
+  expect tab.is_focused(share_out) and tab.value(share_field) == "156.84"
   ask(tab, "Marcus", "150")
   expect payments(tab) == "$71.84 $95.56 $150.00 $42.23 $15.00 $80.09 $70.85 $45.09 $75.00"
   expect tab.is_disabled("Pay the check")
@@ -227,10 +218,10 @@ test "sharing it out keeps the focus, shows in an open form, and leaves a share 
 
 test "a tab that missed a mention doesn't share out limits that are no longer enough" {
   tab = open_game(settled())
-  newest = "\{\"moves\":{json.encode(settled() + [Move.mention(:piano, :giver)])}}"
-  tab.store(:local, "nine-friends", newest, is_heard: false)
+  newest = settled() + [Move.mention(:piano, :giver)]
+  save_unheard(tab, newest)
   tab.click(share_out)
-  expect tab.stored(:local, "nine-friends") == newest
+  expect stored_save(tab) == as_save(newest)
 }
 
 test "the help explains the button" {

@@ -1,5 +1,5 @@
 import test_tabs { BrowserTab, css, open_tab }
-import ../helpers { ask, ask_everyone, choose, propose }
+import ../helpers { ask, ask_everyone, choose, friend_names, propose }
 
 with test_tabs
 
@@ -110,6 +110,6 @@ test "the dots of Dee's and Felix's short threads don't run together" {
 
 test "every friend's treat is dotted, however far away they sit" {
   tab = open_tab("/")
-  ask(tab, each("Marcus", "Priya", "Theo", "June", "Gus", "Noor", "Dee", "Felix"), "0")
+  ask(tab, friend_names[each(0..friend_names.size)], "0")
   expect dot_spacing(tab, css(".strand.treat")) is some(spacing) and 1.5 < spacing < 2.5
 }
