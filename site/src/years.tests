@@ -21,18 +21,8 @@ fn expect_second_dinner_for_nine(tab: BrowserTab) {
 
 test "all nine go on to a second dinner, and remember the first" {
   set_time_limit(120s)
-  tab = open_tab("/")
+  tab = open_game(games.settled())
   expect dinner(tab) == "The first dinner of three"
-  for _ in 0..4 { ask_everyone(tab, "10 10 10 10 10 10 10 10") }
-
-  for (secret, name) in [("coat", "June"), ("envelope", "Theo"), ("goldfish", "June")] {
-    tab.click(css(".token[aria-label*={secret}]"))
-    choose(tab, "Tell {name}")
-    choose(tab, "Let it lie")
-  }
-
-  cancel(tab, "Marcus → Dee → June → Marcus")
-  cancel(tab, "Priya → Theo → Noor → Felix → Priya")
   ask_everyone(tab, "100 155 40 15 80 72 44 75")
   expect payments(tab).starts_with("$64.66 ")
   tab.click("Pay the check")

@@ -11,13 +11,21 @@ pub fn round(dollars: [Size]) -> List<Move> {
   List.filled_by(others.size, at => Move.ask(others[at], dollars[at] * 100))
 }
 
-// This wakes all sixteen of the first dinner's favors.
-pub fn four_rounds() -> List<Move> { [0, 1, 2, 3].flat_map(_ => round([10; 8])) }
+// This wakes every favor that those at the table have left, which at the first dinner is sixteen.
+pub fn four_rounds(dollars: Size = 10) -> List<Move> {
+  [0, 1, 2, 3].flat_map(_ => round([dollars; 8]))
+}
 
-pub const two_circles: List<Move> = [
-  :cancel([:van, :coat, :thesis]),
-  :cancel([:couch, :rent, :hospital, :bail]),
-]
+// Every favor has come up, and the three secrets are told.
+pub fn everything_out(dollars: Size = 10) -> List<Move> {
+  four_rounds(dollars: dollars) + [Move.tell(:coat), :tell(:rent), :tell(:goldfish)]
+}
+
+// Everything is out, the two heavy circles are canceled, and each friend is down for $10.
+pub fn settled() -> List<Move> {
+  everything_out()
+    + [Move.cancel([:van, :coat, :thesis]), :cancel([:couch, :rent, :hospital, :bail])]
+}
 
 // The limits are enough, and everyone is down for $10, but the envelope hasn't come up.
 pub fn envelope_asleep() -> List<Move> {
@@ -29,8 +37,7 @@ pub fn envelope_asleep() -> List<Move> {
 
 // Each of these is a first dinner, up to paying, that's named for who comes the year after.
 pub fn all_nine() -> List<Move> {
-  secrets: List<Move> = [:tell(:coat), :tell(:rent), :tell(:goldfish)]
-  four_rounds() + secrets + two_circles + round([100, 155, 40, 15, 80, 72, 44, 75]) + [Move.pay]
+  settled() + round([100, 155, 40, 15, 80, 72, 44, 75]) + [Move.pay]
 }
 
 // Priya is fed up, and Theo can't afford it.
@@ -38,6 +45,11 @@ pub fn without_priya_and_theo() -> List<Move> { round([0; 8]) + [Move.ask(:theo,
 
 pub fn only_gus_and_noor() -> List<Move> {
   round([45, 130, 0, 0, 60, 60, 0, 75]) + [Move.ask(:theo, 210_66), :pay]
+}
+
+// At the second dinner, Gus and Noor are down for nothing, and have no favor left to wake.
+pub fn gus_and_noor_run_out() -> List<Move> {
+  only_gus_and_noor() + [Move.go_on] + four_rounds(dollars: 0)
 }
 
 // All nine come to the second dinner and to the third, and the tuxedo is mentioned.

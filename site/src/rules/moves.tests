@@ -2,20 +2,14 @@ import ./answers
 import ./favors { kept_from }
 import ./forecast { Change }
 import ./friends { others }
-import ./games { round, two_circles }
+import ./games { everything_out, round, settled }
 import ./reunion
 
-// Asks each friend for nothing until they've run out of memories, and tells every secret.
-fn everything_out() -> List<Move> {
-  others.flat_map(friend => List.filled(6, Move.ask(friend, 0)))
-    + Favor.all.map(favor => Move.tell(favor))
-}
-
 // Asks the eight friends, in the order that they sit, for whole dollars, and then pays.
-fn settle(dollars: [Size]) -> List<Move> { round(dollars) + [Move.pay] }
+fn ask_and_pay(dollars: [Size]) -> List<Move> { round(dollars) + [Move.pay] }
 
 test "canceling the two heavy circles can bring all nine back" {
-  evening = replay(everything_out() + two_circles + settle([100, 166, 47, 15, 85, 85, 55, 75]))
+  evening = replay(settled() + ask_and_pay([100, 166, 47, 15, 85, 85, 55, 75]))
   expect evening.memories.size == 16
   expect evening.is_paid and evening.shares.of(:you) == 17_66
   expect reunion.guests(evening).size == 9
@@ -23,13 +17,13 @@ test "canceling the two heavy circles can bring all nine back" {
 
 test "so can one circle, with the couch put on the bill" {
   moves: List<Move> = [:cancel([:van, :coat, :thesis]), :mention(:couch, :taker)]
-  evening = replay(everything_out() + moves + settle([100, 166, 42, 15, 85, 85, 35, 65]))
+  evening = replay(everything_out() + moves + ask_and_pay([100, 166, 42, 15, 85, 85, 35, 65]))
   expect evening.is_paid and reunion.guests(evening).size == 9
 }
 
 test "canceling every circle leaves Noor content, and with no reason to come" {
-  moves = two_circles + [Move.cancel([:cat, :piano])]
-  evening = replay(everything_out() + moves + settle([100, 166, 47, 15, 85, 85, 55, 75]))
+  moves = settled() + [Move.cancel([:cat, :piano])]
+  evening = replay(moves + ask_and_pay([100, 166, 47, 15, 85, 85, 55, 75]))
   expect reunion.outcome(evening, :noor) == :drifted
   expect reunion.guests(evening).size == 8
 }
@@ -41,12 +35,12 @@ test "having everyone pay for what they had leaves the player dining alone" {
 
 test "the check can't be paid until everyone is asked and the card covers the rest" {
   expect not replay([:ask(:dee, 645_66), :pay]).is_paid
-  expect not replay(settle([100, 166, 47, 15, 85, 85, 55, 27])).is_paid
-  expect replay(settle([100, 166, 47, 15, 85, 85, 55, 28])).is_paid
+  expect not replay(ask_and_pay([100, 166, 47, 15, 85, 85, 55, 27])).is_paid
+  expect replay(ask_and_pay([100, 166, 47, 15, 85, 85, 55, 28])).is_paid
 }
 
 test "once the check is paid, nothing more can be done that evening" {
-  moves = everything_out() + settle([100, 166, 47, 15, 85, 85, 55, 75])
+  moves = everything_out() + ask_and_pay([100, 166, 47, 15, 85, 85, 55, 75])
   (unpaid, paid) = (replay(moves[..moves.size - 1]), replay(moves))
   for move in [Move.ask(:dee, 99_00), :mention(:van, :giver), :cancel([:cat, :piano]), :pay] {
     expect after(unpaid, move) is not none and after(paid, move) is none
@@ -88,11 +82,11 @@ type Opening = new | all_out | nine_again | seven | three | last_year
 fn opening(kind: Opening) -> Evening {
   replay(match kind {
     :new => []
-    :all_out => everything_out()
+    :all_out => everything_out(dollars: 0)
     :nine_again => games.all_nine() + [Move.go_on]
-    :seven => games.without_priya_and_theo() + [Move.go_on] + everything_out()
+    :seven => games.without_priya_and_theo() + [Move.go_on] + everything_out(dollars: 0)
     :three => games.only_gus_and_noor() + [Move.go_on]
-    :last_year => games.all_nine_twice() + [Move.go_on] + everything_out()
+    :last_year => games.all_nine_twice() + [Move.go_on] + everything_out(dollars: 0)
   })
 }
 

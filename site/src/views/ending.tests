@@ -1,5 +1,8 @@
-import test_tabs { BrowserTab, css, open_tab, wait }
-import ../helpers { ask, ask_everyone, cancel, choose, payments, propose }
+import test_tabs { css, open_tab, wait }
+import ../helpers {
+  as_save, ask, ask_everyone, cancel, choose, open_game, payments, propose, store_save,
+}
+import ../rules/games
 
 with test_tabs
 
@@ -8,17 +11,6 @@ const broke = "Couldn’t afford last year’s dinner, and won’t risk another.
 const no_chain = "No thread led from you to them."
 
 const what_they_had = "82.48 141.76 34.15 55.42 67.01 83.77 38.02 94.08"
-
-// Wakes all sixteen favors, cancels the two heavy circles and owns up about the goldfish.
-fn clear_the_air(tab: BrowserTab) {
-  for _ in 0..3 { ask_everyone(tab, "10 10 10 10 10 10 10 10") }
-
-  cancel(tab, "Marcus → Dee → June → Marcus")
-  cancel(tab, "Priya → Theo → Noor → Felix → Priya")
-  tab.click("The goldfish: You owe June")
-  choose(tab, "Tell June")
-  choose(tab, "Let it lie")
-}
 
 test "the check says what's left to do, and can't be paid until that's done" {
   tab = open_tab("/")
@@ -35,8 +27,7 @@ test "the check says what's left to do, and can't be paid until that's done" {
 }
 
 test "a well-played evening brings all nine back" {
-  tab = open_tab("/")
-  clear_the_air(tab)
+  tab = open_game(games.settled())
   ask_everyone(tab, "100 166 47 15 85 85 55 75")
   expect payments(tab) == "$17.66 $100.00 $166.00 $47.00 $15.00 $85.00 $85.00 $55.00 $75.00"
   tab.click("Pay the check")
@@ -47,8 +38,7 @@ test "a well-played evening brings all nine back" {
 }
 
 test "the ending leaves a chair empty for each friend who stays away, and says why" {
-  tab = open_tab("/")
-  clear_the_air(tab)
+  tab = open_game(games.settled())
   ask_everyone(tab, "101 132 47 15 85 85 55 76")
   tab.click("Pay the check")
   expect tab.texts(css(".vacant b")) == ["Dee", "Priya", "Gus", "Noor", "Felix"]
@@ -74,8 +64,7 @@ test "the ending leaves a chair empty for each friend who stays away, and says w
 }
 
 test "a friend who's content, but owes and is owed nothing, drifts away" {
-  tab = open_tab("/")
-  clear_the_air(tab)
+  tab = open_game(games.settled())
   cancel(tab, "Noor → Gus → Noor")
   ask_everyone(tab, "100 166 47 15 85 85 55 75")
   tab.click("Pay the check")
@@ -149,7 +138,7 @@ test "once everyone is asked, the check says whether their limits would cover it
   expect tab.texts(css(".receipt .note")) == [
     "Their limits add up to $491.04, and you need $580.66. A circle or a mention may raise them.",
   ]
-  clear_the_air(tab)
+  store_save(tab, as_save(games.settled()))
   expect tab.texts(css(".receipt .note")) == [
     "Their limits add up to $630.19, and you need $580.66. That’s enough, if you share it out well.",
   ]

@@ -1,5 +1,5 @@
 import test_tabs { BrowserTab, open_tab }
-import ../helpers { ask, open_game, read_card }
+import ../helpers { as_save, ask, open_game, read_card, store_save }
 import ../rules/evening { Evening }
 import ../rules/favors { Favor }
 import ../rules/friends { Friend }
@@ -29,10 +29,7 @@ test "in a new game, an adrift friend's card suggests both asking and a treat" {
 test "at a table of three, it suggests nothing, and then a treat once threads lead there" {
   tab = open_game(games.only_gus_and_noor() + [Move.go_on])
   expect advice(tab, "Felix") == ""
-  for _ in 0..4 {
-    for name in ["Gus", "Noor"] { ask(tab, name, "0") }
-  }
-
+  store_save(tab, as_save(games.gus_and_noor_run_out()))
   tab.click("Share it out")
   expect [advice(tab, "Gus"), advice(tab, "Felix")] == [treating, treating]
 }

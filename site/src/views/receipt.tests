@@ -12,11 +12,6 @@ with test_tabs
 
 const first_shares = "$65.00 $95.56 $156.84 $42.23 $15.00 $80.09 $70.85 $45.09 $75.00"
 
-// All sixteen favors are out, the two heavy circles are canceled, and everyone is down for $10.
-fn settled() -> List<Move> {
-  games.four_rounds() + [Move.tell(:coat), :tell(:rent), :tell(:goldfish)] + games.two_circles
-}
-
 fn limits(tab: BrowserTab) -> Text { tab.texts(css(".receipt .note b"))[0] }
 
 const warning = css(".receipt .caution")
@@ -25,6 +20,7 @@ fn warning_of(names: Str) -> List<Text> {
   ["Sharing it out would set {names} adrift, out of reach of next year’s invitation."]
 }
 
+// This plays `games.settled` through the page. Other tests open it from a save.
 test "the check can be shared out once the limits are enough, and one Undo takes it all back" {
   set_time_limit(120s)
   tab = open_tab("/")
@@ -53,7 +49,7 @@ test "the check can be shared out once the limits are enough, and one Undo takes
 }
 
 test "what the friends were down for before doesn't matter" {
-  tab = open_game(settled())
+  tab = open_game(games.settled())
   ask(tab, "Theo", "100")
   ask(tab, "Marcus", "400")
   expect payments(tab).starts_with("$85.66 ")
@@ -62,7 +58,7 @@ test "what the friends were down for before doesn't matter" {
 }
 
 test "it can't be shared out while even $0 would leave someone fed up" {
-  tab = open_game(settled())
+  tab = open_game(games.settled())
   expect not tab.is_disabled(share_out)
   tab.click(css(".token[aria-label*=piano]"))
   choose(tab, "Mention it for $38.02")
@@ -118,11 +114,7 @@ test "the check warns that sharing it out sets Dee adrift, and Undo brings the w
 }
 
 test "the warning names those who are away too, and the press is still allowed" {
-  tab = open_game(games.only_gus_and_noor() + [Move.go_on])
-  for _ in 0..4 {
-    for name in ["Gus", "Noor"] { ask(tab, name, "0") }
-  }
-
+  tab = open_game(games.gus_and_noor_run_out())
   expect tab.count(css(".adrift")) == 0
   expect tab.texts(warning) == warning_of("Dee, Marcus, June, Gus, Noor and Felix")
   tab.click(share_out)
@@ -131,7 +123,7 @@ test "the warning names those who are away too, and the press is still allowed" 
 }
 
 test "there's no warning if nobody would be set adrift" {
-  tab = open_game(settled())
+  tab = open_game(games.settled())
   expect not tab.is_disabled(share_out) and tab.count(warning) == 0
 }
 
@@ -155,7 +147,7 @@ test "in any game, a press sets adrift just the friends whom the check named" (s
 }
 
 test "a tab that missed some moves doesn't set anyone adrift whom its check hadn't named" {
-  tab = open_game(settled())
+  tab = open_game(games.settled())
   newest = games.envelope_asleep() + [Move.ask(:noor, 10_00)]
   save_unheard(tab, newest)
   tab.click(share_out)
@@ -167,7 +159,7 @@ test "a tab that missed some moves doesn't set anyone adrift whom its check hadn
 
 test "all nine come three years running when each check is shared out" {
   set_time_limit(120s)
-  tab = open_game(settled())
+  tab = open_game(games.settled())
   tab.resize(1366, 768)
   for label in [share_out, "Pay the check", go_on] { tab.click(label) }
 
@@ -192,11 +184,7 @@ test "all nine come three years running when each check is shared out" {
 }
 
 test "a table of three shares it out over what's fair, and after a circle under it" {
-  tab = open_game(games.only_gus_and_noor() + [Move.go_on])
-  for _ in 0..4 {
-    for name in ["Gus", "Noor"] { ask(tab, name, "0") }
-  }
-
+  tab = open_game(games.gus_and_noor_run_out())
   tab.click(share_out)
   expect payments(tab) == "$65.00 $72.26 $33.50"
   expect [mood(tab, "Gus"), mood(tab, "Noor")] == ["Grumbling", "Grumbling"]
@@ -207,7 +195,7 @@ test "a table of three shares it out over what's fair, and after a circle under 
 }
 
 test "sharing it out keeps the focus, shows in an open form, and leaves a share free to change" {
-  tab = open_game(settled())
+  tab = open_game(games.settled())
   tab.click("Marcus")
   tab.press_in(share_out, "enter")
   expect tab.is_focused(share_out) and tab.value(share_field) == "156.84"
@@ -217,8 +205,8 @@ test "sharing it out keeps the focus, shows in an open form, and leaves a share 
 }
 
 test "a tab that missed a mention doesn't share out limits that are no longer enough" {
-  tab = open_game(settled())
-  newest = settled() + [Move.mention(:piano, :giver)]
+  tab = open_game(games.settled())
+  newest = games.settled() + [Move.mention(:piano, :giver)]
   save_unheard(tab, newest)
   tab.click(share_out)
   expect stored_save(tab) == as_save(newest)

@@ -1,5 +1,6 @@
 import test_tabs { BrowserTab, css, open_tab }
-import ../helpers { ask, ask_everyone, choose, friend_names, propose }
+import ../helpers { ask, choose, friend_names, open_game, propose }
+import ../rules/games
 
 with test_tabs
 
@@ -52,9 +53,7 @@ test "the list of favors says what became of each" {
 }
 
 test "choosing a friend picks out their threads, and choosing yourself shows them all alike" {
-  tab = open_tab("/")
-  for _ in 0..4 { ask_everyone(tab, "10 10 10 10 10 10 10 10") }
-
+  tab = open_game(games.four_rounds())
   tab.click("Gus")
   expect tab.count(css(".token:not(.dim)")) == 3 and tab.count(css(".token.dim")) == 13
   for favor in ["The cat", "The piano", "The broken guitar"] {
