@@ -73,6 +73,9 @@ pub fn ask_everyone(tab: BrowserTab, dollars: Str) {
   for at, amount in dollars.words().list() { ask(tab, friend_names[at], amount) }
 }
 
+// Asking everyone for this leaves the player dining alone next year.
+pub const what_they_had = "82.48 141.76 34.15 55.42 67.01 83.77 38.02 94.08"
+
 // Cancels the circle with this route, telling any secret that's in the way.
 pub fn cancel(tab: BrowserTab, route: Str) {
   tab.click(css("[role=tab]:last-child"))
@@ -82,6 +85,9 @@ pub fn cancel(tab: BrowserTab, route: Str) {
 }
 
 pub fn choose(tab: BrowserTab, label: Str) { tab.click(css(".choice b", text: label)) }
+
+// Which dinner the masthead says that it is.
+pub fn dinner(tab: BrowserTab) -> Text { tab.texts(css(".masthead p")).join("") }
 
 // What each of the nine pays, in the order that they sit, as the check shows it.
 pub fn payments(tab: BrowserTab) -> Text { tab.texts(css(".receipt .pays")).join(" ") }

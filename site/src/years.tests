@@ -1,16 +1,15 @@
 import test_tabs { BrowserTab, css, open_tab, wait }
 import ./helpers {
-  as_save, ask, ask_everyone, cancel, choose, expect_buttons_in_view, fair_share, friend_names,
-  go_on, open_game, payments, propose, save_unheard, saved_moves, store_save, stored_save,
+  ask, ask_everyone, cancel, choose, dinner, expect_buttons_in_view, fair_share, friend_names,
+  go_on, open_game, payments, propose, what_they_had,
 }
 import ./rules/games
 import ./rules/moves { Move }
 
 with test_tabs
 
-fn dinner(tab: BrowserTab) -> Text { tab.texts(css(".masthead p")).join("") }
-
-fn expect_second_dinner_for_nine(tab: BrowserTab) {
+// This is the table a year after `games.all_nine`.
+pub fn expect_second_dinner_for_nine(tab: BrowserTab) {
   expect dinner(tab) == "The second dinner of three" and tab.count(css(".vacant")) == 0
   expect payments(tab) == "$652.75 $0.00 $0.00 $0.00 $0.00 $0.00 $0.00 $0.00 $0.00"
   expect tab.texts(css(".receipt .had"))[3] == "$41.24"
@@ -48,24 +47,9 @@ test "all nine go on to a second dinner, and remember the first" {
     and tab.is_visible("The same table, please.")
 }
 
-test "a save from when there was one dinner opens at its ending, and goes on" {
-  names = ["dee", "marcus", "priya", "theo", "june", "gus", "noor", "felix"]
-  shares = [100, 155, 40, 15, 80, 72, 44, 75]
-  tens = names.map(name => "\{\"ask\":[\"{name}\",1000]},").join("").repeat(4)
-  told = `{"tell":"coat"},{"tell":"rent"},{"tell":"goldfish"},`
-  circles = `{"cancel":["van","coat","thesis"]},{"cancel":["couch","rent","hospital","bail"]},`
-  asks = List.filled_by(8, at => "\{\"ask\":[\"{names[at]}\",{shares[at]}00]},").join("")
-  tab = open_tab("/")
-  store_save(tab, "\{\"moves\":[{tens}{told}{circles}{asks}\"pay\"]}")
-  tab.reload()
-  expect tab.is_visible("The same table, please.")
-  tab.click(go_on)
-  expect_second_dinner_for_nine(tab)
-}
-
 test "a player who'd dine alone is offered no next dinner" {
   tab = open_tab("/")
-  ask_everyone(tab, "82.48 141.76 34.15 55.42 67.01 83.77 38.02 94.08")
+  ask_everyone(tab, what_they_had)
   tab.click("Pay the check")
   expect tab.is_visible("A table for one.") and not tab.is_visible(go_on)
 }
@@ -210,42 +194,6 @@ test "a game that ends early, with a table for one, shows the dinners that there
   expect tab.is_visible("A table for one.") and not tab.is_visible(go_on)
   expect tab.texts(css(".history tbody :is(th, td)"))
     == ["The first", nine, "$645.66", "The second", "Gus, Noor and you", "$170.76"]
-}
-
-test "Start over asks first, and then takes back all three years" {
-  tab = open_game(games.all_nine_twice() + [Move.go_on])
-  tab.click("Start over")
-  expect tab.is_visible("Start over from the first dinner?")
-  tab.press("escape")
-  expect dinner(tab) == "The third dinner of three"
-  tab.click("Start over")
-  tab.click("Yes, start over")
-  expect dinner(tab) == "The first dinner of three" and tab.is_visible("Favors (0)")
-}
-
-test "a refused move in a save doesn't count as the start of a year" {
-  second: List<Move> = [:go_on, :ask(:noor, 38_02), :go_on, :ask(:gus, 83_77), :pay, :go_on]
-  tab = open_game(games.only_gus_and_noor() + second)
-  tab.click("Play the evening again")
-  tab.click("Yes, play it again")
-  expect payments(tab) == "$170.76 $0.00 $0.00"
-}
-
-test "two tabs that both go on only go on one year, and neither replays a year that it hasn't seen" {
-  first = open_game(games.all_nine())
-  second = open_tab("/")
-  second.click("Play the evening again")
-  first.click(go_on)
-  second.click("Yes, start over")
-  expect dinner(first) == "The second dinner of three" and dinner(second) == dinner(first)
-
-  // This time the other tab goes on just before the press.
-  gone_on = saved_moves(first)
-  first.click("Undo")
-  save_unheard(first, gone_on)
-  first.click(go_on)
-  expect stored_save(first) == as_save(gone_on)
-  expect dinner(first) == "The second dinner of three"
 }
 
 test "the briefing, the form and the help speak of this year and this party" {

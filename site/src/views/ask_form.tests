@@ -1,5 +1,5 @@
 import test_tabs { css, open_tab }
-import ../helpers { as_save, ask, hint, open_game, propose, save_unheard, share_field, stored_save }
+import ../helpers { ask, hint, open_game, propose, share_field }
 import ../rules/favors { Favor }
 import ../rules/games
 import ../rules/moves { Move }
@@ -34,8 +34,8 @@ test "a treat is offered down to $0, and then left out" {
   expect tab.texts(css(".suggestions b")) == ["$82.48", "$92.48"]
 }
 
-const if_pressed = "Ask for more than they had, and they’ll think of what they’re owed."
-const if_eased = "Go easy, and they’ll think of what they owe."
+pub const if_pressed = "Ask for more than they had, and they’ll think of what they’re owed."
+pub const if_eased = "Go easy, and they’ll think of what they owe."
 
 test "June's form promises only a favor that she owes, and Dee's both kinds" {
   tab = open_tab("/")
@@ -80,21 +80,4 @@ test "in any game, the form promises a kind of favor just when that kind then co
     Favor.from_name(tab.attribute(css(".scene"), "data-scene") else "") else panic("no such favor")
   is_that_kind = friend == if is_pressed { favor.giver } else { favor.taker }
   expect is_promised == (is_that_kind and not before.memories.has(favor))
-}
-
-test "a tab that missed some moves doesn't ask if the favor that it promised is gone" {
-  tab = open_tab("/")
-  expect hint(tab, "Theo") == "{if_pressed} {if_eased}"
-  newest = [Move.ask(:priya, 0)]
-  save_unheard(tab, newest)
-  propose(tab, "Theo", "60")
-  expect stored_save(tab) == as_save(newest) and hint(tab, "Theo") == if_eased
-  expect tab.has_text(css(".toast"), "Another tab has played since")
-}
-
-test "it still asks if the promise holds" {
-  tab = open_tab("/")
-  save_unheard(tab, [:ask(:priya, 0)])
-  propose(tab, "Theo", "10")
-  expect tab.texts(css("dialog h2")) == ["The haircut"] and tab.is_visible("Favors (2)")
 }

@@ -1,6 +1,7 @@
 import test_tabs { css, open_tab, wait }
 import ../helpers {
   as_save, ask, ask_everyone, cancel, choose, open_game, payments, propose, store_save,
+  what_they_had,
 }
 import ../rules/games
 
@@ -9,8 +10,6 @@ with test_tabs
 const fed_up = "Still fed up about last year’s bill."
 const broke = "Couldn’t afford last year’s dinner, and won’t risk another."
 const no_chain = "No thread led from you to them."
-
-const what_they_had = "82.48 141.76 34.15 55.42 67.01 83.77 38.02 94.08"
 
 test "the check says what's left to do, and can't be paid until that's done" {
   tab = open_tab("/")
@@ -93,30 +92,6 @@ test "the headline counts the guests" {
     "One empty chair.",
     "The same table, please.",
   ]
-}
-
-test "the ending outlasts a reload, and can be taken back or played again" {
-  tab = open_tab("/")
-  ask_everyone(tab, what_they_had)
-  tab.click("Pay the check")
-  tab.reload()
-  expect tab.is_visible("A table for one.")
-  tab.click("Go back to before you paid")
-  expect payments(tab).starts_with("$48.97 $82.48")
-  tab.click("Pay the check")
-  tab.click("Play the evening again")
-  tab.click("Yes, start over")
-  expect payments(tab).starts_with("$645.66 $0.00") and tab.is_visible("Favors (0)")
-}
-
-test "playing the evening again asks first" {
-  tab = open_tab("/")
-  ask_everyone(tab, what_they_had)
-  tab.click("Pay the check")
-  tab.click("Play the evening again")
-  tab.press("escape")
-  tab.reload()
-  expect tab.is_visible("A table for one.")
 }
 
 test "on a phone, the ending opens on the table" {

@@ -1,7 +1,7 @@
 import test_tabs { BrowserTab, css, open_tab }
 import ../helpers {
-  as_save, ask, ask_everyone, cancel, choose, expect_buttons_in_view, go_on, mood, open_game,
-  payments, save_unheard, saved_moves, share_field, share_out, stored_save,
+  ask, ask_everyone, cancel, choose, expect_buttons_in_view, go_on, mood, open_game, payments,
+  saved_moves, share_field, share_out,
 }
 import ../rules/friends { others }
 import ../rules/games
@@ -14,9 +14,9 @@ const first_shares = "$65.00 $95.56 $156.84 $42.23 $15.00 $80.09 $70.85 $45.09 $
 
 fn limits(tab: BrowserTab) -> Text { tab.texts(css(".receipt .note b"))[0] }
 
-const warning = css(".receipt .caution")
+pub const warning = css(".receipt .caution")
 
-fn warning_of(names: Str) -> List<Text> {
+pub fn warning_of(names: Str) -> List<Text> {
   ["Sharing it out would set {names} adrift, out of reach of next year’s invitation."]
 }
 
@@ -91,15 +91,6 @@ test "paying doesn't wait for the favors" {
   expect tab.count(css(".ending")) == 1
 }
 
-test "an old save that shared it out too early, and then paid, opens unpaid" {
-  tab = open_game(games.envelope_asleep() + [Move.share_out, :pay])
-  expect payments(tab) == "$565.66" + " $10.00".repeat(8)
-
-  // Neither is a step of Undo, which brings back the cat and the piano.
-  tab.click("Undo")
-  expect tab.is_visible("The cat: Noor owes Gus")
-}
-
 test "the check warns that sharing it out sets Dee adrift, and Undo brings the warning back" {
   tab = open_game(games.envelope_asleep())
   expect tab.count(warning) == 0
@@ -144,17 +135,6 @@ test "in any game, a press sets adrift just the friends whom the check named" (s
   lost = others.filter(friend => after.has(friend) and not before.has(friend))
   expect payments(tab).starts_with("$65.00 ") and tab.count(warning) == 0
   expect warned == if lost.is_empty() { [] } else { warning_of(words.names(lost)) }
-}
-
-test "a tab that missed some moves doesn't set anyone adrift whom its check hadn't named" {
-  tab = open_game(games.settled())
-  newest = games.envelope_asleep() + [Move.ask(:noor, 10_00)]
-  save_unheard(tab, newest)
-  tab.click(share_out)
-  expect stored_save(tab) == as_save(newest) and tab.texts(warning) == warning_of("Dee")
-  expect tab.has_text(css(".toast"), "Another tab has played since")
-  tab.click(share_out)
-  expect payments(tab).starts_with("$65.00 $110.40 ")
 }
 
 test "all nine come three years running when each check is shared out" {
@@ -202,14 +182,6 @@ test "sharing it out keeps the focus, shows in an open form, and leaves a share 
   ask(tab, "Marcus", "150")
   expect payments(tab) == "$71.84 $95.56 $150.00 $42.23 $15.00 $80.09 $70.85 $45.09 $75.00"
   expect tab.is_disabled("Pay the check")
-}
-
-test "a tab that missed a mention doesn't share out limits that are no longer enough" {
-  tab = open_game(games.settled())
-  newest = games.settled() + [Move.mention(:piano, :giver)]
-  save_unheard(tab, newest)
-  tab.click(share_out)
-  expect stored_save(tab) == as_save(newest)
 }
 
 test "the help explains the button" {
