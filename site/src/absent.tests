@@ -1,5 +1,6 @@
+// What the page shows and allows while some of the friends are away.
 import test_tabs { BrowserTab, css }
-import ./helpers { choose, open_game, propose }
+import ./helpers { choose, go_on, open_game, propose }
 import ./rules/games
 import ./rules/moves { Move }
 
@@ -7,6 +8,26 @@ with test_tabs
 
 fn without_priya_and_theo(then: List<Move> = []) -> BrowserTab {
   open_game(games.without_priya_and_theo() + [Move.go_on] + then)
+}
+
+test "those who stayed away have empty chairs, aren't on the check and can't be asked" {
+  tab = open_game(games.without_priya_and_theo())
+  tab.click(go_on)
+  expect tab.texts(css(".vacant .place-card > *"))
+    == ["Priya", "Gone for good", "Theo", "Gone for good"]
+  expect tab.texts(css(".receipt .guest"))
+    == ["You", "Dee", "Marcus", "June", "Gus", "Noor", "Felix"]
+  expect tab.is_visible("Table 4 · party of 7") and tab.texts(css(".total dd")) == ["$556.10"]
+  expect tab.texts(css(".receipt .had"))[3] == "$67.02"
+  expect tab.is_visible("Ask Dee, Marcus, June, Gus, Noor and Felix.")
+  tab.click("Dee")
+  expect tab.texts(css(".reckoning dd")) == ["$82.48", "−$40.00", "−$2.00", "$40.48"]
+  expect tab.is_visible("the haircut") and tab.count(css(".ask")) == 1
+  tab.click("Theo")
+  expect tab.count(css(".ask")) == 0
+  expect tab.texts(css(".friend-card p")) == [
+    "Theo couldn’t afford the bill at the first dinner, and will never come back or pass on an invitation.",
+  ]
 }
 
 test "a favor can't be mentioned without both of its people, and says who's missing" {

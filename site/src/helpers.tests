@@ -37,6 +37,9 @@ pub const friend_names: List<Text> = [
   "Dee", "Marcus", "Priya", "Theo", "June", "Gus", "Noor", "Felix",
 ]
 
+// An ending lists a full table like this.
+pub const all_nine_names = "Dee, Marcus, Priya, Theo, June, Gus, Noor, Felix and you"
+
 pub const go_on = "Go to next year’s dinner"
 pub const share_out = "Share it out"
 pub const share_field = css(".ask input")

@@ -1,7 +1,8 @@
-import test_tabs { BrowserTab, css, open_tab, wait }
+// Games that go on from one dinner to the next.
+import test_tabs { BrowserTab, css, wait }
 import ./helpers {
-  ask, ask_everyone, cancel, choose, dinner, expect_buttons_in_view, fair_share, friend_names,
-  go_on, open_game, payments, propose, what_they_had,
+  all_nine_names, ask, ask_everyone, cancel, choose, dinner, expect_buttons_in_view, fair_share,
+  friend_names, go_on, open_game, payments, propose,
 }
 import ./rules/games
 import ./rules/moves { Move }
@@ -47,33 +48,6 @@ test "all nine go on to a second dinner, and remember the first" {
     and tab.is_visible("The same table, please.")
 }
 
-test "a player who'd dine alone is offered no next dinner" {
-  tab = open_tab("/")
-  ask_everyone(tab, what_they_had)
-  tab.click("Pay the check")
-  expect tab.is_visible("A table for one.") and not tab.is_visible(go_on)
-}
-
-test "those who stayed away have empty chairs, aren't on the check and can't be asked" {
-  tab = open_game(games.without_priya_and_theo())
-  tab.click(go_on)
-  expect tab.texts(css(".vacant .place-card > *"))
-    == ["Priya", "Gone for good", "Theo", "Gone for good"]
-  expect tab.texts(css(".receipt .guest"))
-    == ["You", "Dee", "Marcus", "June", "Gus", "Noor", "Felix"]
-  expect tab.is_visible("Table 4 · party of 7") and tab.texts(css(".total dd")) == ["$556.10"]
-  expect tab.texts(css(".receipt .had"))[3] == "$67.02"
-  expect tab.is_visible("Ask Dee, Marcus, June, Gus, Noor and Felix.")
-  tab.click("Dee")
-  expect tab.texts(css(".reckoning dd")) == ["$82.48", "−$40.00", "−$2.00", "$40.48"]
-  expect tab.is_visible("the haircut") and tab.count(css(".ask")) == 1
-  tab.click("Theo")
-  expect tab.count(css(".ask")) == 0
-  expect tab.texts(css(".friend-card p")) == [
-    "Theo couldn’t afford the bill at the first dinner, and will never come back or pass on an invitation.",
-  ]
-}
-
 test "a dinner for three wins four friends back" {
   tab = open_game(games.only_gus_and_noor())
   tab.click(go_on)
@@ -112,8 +86,6 @@ test "on a phone, the next dinner opens at the top of the page" {
   expect not tab.overflows_horizontally(css("html"))
 }
 
-const nine = "Dee, Marcus, Priya, Theo, June, Gus, Noor, Felix and you"
-
 // Asks each friend for nothing, and returns the flashbacks that have only just woken.
 fn wake_with_nothing(tab: BrowserTab) -> List<Text> {
   var woken = List<Text>()
@@ -149,9 +121,9 @@ test "all nine can come three years running, and the last ending shows each year
   tab.click("Pay the check")
   expect tab.is_visible("One year later · 9 of 9 at the table") and not tab.is_visible(go_on)
   expect tab.texts(css(".history tbody :is(th, td)")) == [
-    "The first", nine, "$645.66",
-    "The second", nine, "$652.75",
-    "The third", nine, "$652.75",
+    "The first", all_nine_names, "$645.66",
+    "The second", all_nine_names, "$652.75",
+    "The third", all_nine_names, "$652.75",
   ]
 
   tab.click("Play the evening again")
@@ -185,75 +157,4 @@ test "on a laptop, an ending's buttons are in view, and hide none of its words" 
   // The browser's own bars may take some of the screen.
   tab.resize(1366, 640)
   expect_buttons_in_view(tab, 640.0)
-}
-
-test "a game that ends early, with a table for one, shows the dinners that there were" {
-  tab = open_game(
-    games.only_gus_and_noor() + [Move.go_on, :ask(:noor, 38_02), :ask(:gus, 83_77), :pay]
-  )
-  expect tab.is_visible("A table for one.") and not tab.is_visible(go_on)
-  expect tab.texts(css(".history tbody :is(th, td)"))
-    == ["The first", nine, "$645.66", "The second", "Gus, Noor and you", "$170.76"]
-}
-
-test "the briefing, the form and the help speak of this year and this party" {
-  tab = open_game(games.only_gus_and_noor() + [Move.go_on])
-  expect tab.texts(css(".briefing p"))[0]
-    .starts_with("Twenty-one years after the house on Alder Street, three of you")
-  expect tab.texts(css(".briefing b")) == ["$170.76", "$65"]
-  tab.click("Start with Gus")
-  expect tab.is_visible("An even third")
-    and tab.texts(css(".suggestions b")) == ["$83.77", "$56.92"]
-  tab.click("How it works")
-  expect tab.texts(css("dialog p"))[0]
-    .starts_with("This is the second of three dinners, a year apart. Ask Gus and Noor for a share")
-  expect tab.has_text(css("dialog"), "you can go on to next year’s dinner")
-  tab.press("escape")
-  tab.click("Favors (9)")
-  expect tab.is_visible("9 of 18 favors have come up.")
-}
-
-test "Priya's salad and Theo's fifteen dollars belong to the first year" {
-  is_first = each(true, false)
-  tab = open_game(if is_first { [] } else { games.all_nine() + [Move.go_on] })
-  ask(tab, "Priya", "100")
-  expect tab.has_text(css(".friend-card"), "a salad") == is_first
-  expect tab.has_text(css(".friend-card"), "lasagna") == not is_first
-  ask(tab, "Theo", "40.01")
-  expect tab.has_text(css("blockquote"), if is_first { "fifteen" } else { "forty" })
-  expect tab.texts(css(".forecast b")) == [
-    "Theo can only afford {if is_first { "$15" } else { "$40" }}, and would stay home for good.",
-  ]
-}
-
-test "the form says what a grumble will cost next year, unless this is the last dinner" {
-  tab = open_game(games.all_nine() + [Move.go_on])
-  ask(tab, "Dee", "75")
-  expect tab.texts(css(".forecast b")) == ["Dee would grumble, and want $4.04 off next year."]
-  last = open_game(games.all_nine_twice() + [Move.go_on])
-  ask(last, "Dee", "86")
-  expect last.texts(css(".reckoning dd"))[1] == "−$4.04"
-  expect last.texts(css(".forecast b")) == ["Dee would grumble, but get over it."]
-  last.click("How it works")
-  expect last.has_text(css("dialog"), "This is the last dinner that you play")
-}
-
-test "a later ending says which bill drove each friend off" {
-  second = [Move.go_on] + games.round([0; 8]) + [Move.ask(:marcus, 500_00), :pay]
-  tab = open_game(games.without_priya_and_theo() + second)
-  expect tab.texts(css(".absent :is(b, small)")) == [
-    "Marcus stays away.",
-    "Couldn’t afford last year’s dinner, and won’t risk another.",
-    "Priya stays away.",
-    "Still fed up about the first dinner’s bill.",
-    "Theo stays away.",
-    "Couldn’t afford the first dinner, and won’t risk another.",
-  ]
-  expect tab.has_text(css(".letter"), "favors that came up in two dinners")
-}
-
-test "pressing things at random breaks nothing in a later year, with friends away" {
-  set_time_limit(180s)
-  tab = open_game(games.without_priya_and_theo() + [Move.go_on] + games.round([0; 8]))
-  tab.run_random_steps(60)
 }

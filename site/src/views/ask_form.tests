@@ -1,10 +1,81 @@
 import test_tabs { css, open_tab }
-import ../helpers { ask, hint, open_game, propose, share_field }
+import ../helpers { ask, hint, open_game, payments, propose, share_field }
 import ../rules/favors { Favor }
 import ../rules/games
 import ../rules/moves { Move }
 
 with test_tabs
+
+test "a first ask suggests what they had, or an even ninth" {
+  tab = open_tab("/")
+  tab.click("Gus")
+  expect tab.texts(css(".suggestions b")) == ["$83.77", "$71.74"]
+  tab.click("An even ninth")
+  tab.click("Ask Gus to pay")
+  expect payments(tab) == "$573.92 $0.00 $0.00 $0.00 $0.00 $0.00 $71.74 $0.00 $0.00"
+}
+
+test "the even share that the form suggests goes by the size of the party" {
+  tab = open_game(games.only_gus_and_noor() + [Move.go_on])
+  tab.click("Start with Gus")
+  expect tab.is_visible("An even third")
+    and tab.texts(css(".suggestions b")) == ["$83.77", "$56.92"]
+}
+
+test "an amount that's blank, negative, not money or more than the bill can't be asked for" {
+  tab = open_tab("/")
+  tab.click("Dee")
+  tab.type(share_field, each("", "-1", "ten", "1.005", "645.67", "99999999999999999999"))
+  expect tab.is_disabled("Ask Dee to pay")
+  expect tab.is_visible("Enter an amount from $0 to $645.66, which is all that’s left to pay.")
+  tab.press_in(share_field, "enter")
+  expect payments(tab).starts_with("$645.66 $0.00")
+}
+
+test "all that's left can be asked for, and the form never opens on more than that" {
+  tab = open_tab("/")
+  ask(tab, "Marcus", "600")
+  tab.click("Dee")
+  expect tab.value(share_field) == "45.66"
+  tab.click("Ask Dee to pay")
+  expect payments(tab) == "$0.00 $45.66 $600.00 $0.00 $0.00 $0.00 $0.00 $0.00 $0.00"
+}
+
+test "a half-typed amount doesn't follow the player to another friend" {
+  tab = open_tab("/")
+  tab.click("Dee")
+  tab.type(share_field, "7")
+  tab.click("Gus")
+  expect tab.value(share_field) == "83.77"
+}
+
+test "Theo's trouble comes out once he's asked, and the form then knows his limit" {
+  tab = open_tab("/")
+  ask(tab, "Theo", "55.42")
+  expect tab.texts(css(".friend-card .mood")) == ["Can’t afford it"]
+  expect tab.texts(css(".suggestions b")) == ["$15.00", "$55.42", "$15.00"]
+  tab.click("Their limit")
+  expect tab.texts(css(".forecast b")) == ["Theo would owe you dinner, which is a new thread."]
+}
+
+test "the form says when no share at all would do" {
+  tab = open_tab("/")
+  ask(tab, "Felix", "70")
+  ask(tab, "Priya", "0")
+  expect tab.count(css(".suggestions button")) == 0
+  expect tab.texts(css(".forecast b"))
+    == ["Even $0 would leave Priya fed up. Look to the favors above."]
+}
+
+test "the form says what a grumble will cost next year, unless this is the last dinner" {
+  tab = open_game(games.all_nine() + [Move.go_on])
+  ask(tab, "Dee", "75")
+  expect tab.texts(css(".forecast b")) == ["Dee would grumble, and want $4.04 off next year."]
+  last = open_game(games.all_nine_twice() + [Move.go_on])
+  ask(last, "Dee", "86")
+  expect last.texts(css(".reckoning dd"))[1] == "−$4.04"
+  expect last.texts(css(".forecast b")) == ["Dee would grumble, but get over it."]
+}
 
 test "the form offers and forecasts a treat by the player's line as it would be after the ask" {
   (dollars, forecast, mood) = each(

@@ -1,29 +1,16 @@
 import test_tabs { css, open_tab, wait }
 import ../helpers {
-  as_save, ask, ask_everyone, cancel, choose, open_game, payments, propose, store_save,
+  all_nine_names, ask, ask_everyone, cancel, choose, go_on, open_game, payments, propose,
   what_they_had,
 }
 import ../rules/games
+import ../rules/moves
 
 with test_tabs
 
 const fed_up = "Still fed up about last year’s bill."
 const broke = "Couldn’t afford last year’s dinner, and won’t risk another."
 const no_chain = "No thread led from you to them."
-
-test "the check says what's left to do, and can't be paid until that's done" {
-  tab = open_tab("/")
-  ask_everyone(tab, "100 166 47 15 85 85")
-  expect tab.texts(css(".receipt li"))
-    == ["Ask Noor and Felix.", "Find $82.66 more. Your card only takes $65."]
-  ask(tab, "Noor", "55")
-  ask(tab, "Felix", "27.65")
-  expect tab.is_disabled("Pay the check")
-  ask(tab, "Felix", "27.66")
-  expect tab.texts(css(".receipt li"))
-    == ["Everyone has been asked.", "Your $65 card covers the rest."]
-  expect tab.is_enabled("Pay the check")
-}
 
 test "a well-played evening brings all nine back" {
   tab = open_game(games.settled())
@@ -104,52 +91,6 @@ test "on a phone, the ending opens on the table" {
   expect 0.0 <= tab.bounding_box(css(".dining-table")).y < 100.0
 }
 
-test "once everyone is asked, the check says whether their limits would cover it" {
-  tab = open_tab("/")
-  expect tab.count(css(".receipt .note")) == 0
-  ask_everyone(tab, what_they_had)
-
-  // In order: 50.48, 142.76, nothing from Priya, 15, 77.01, 85.77, 45.02 and 75.
-  expect tab.texts(css(".receipt .note")) == [
-    "Their limits add up to $491.04, and you need $580.66. A circle or a mention may raise them.",
-  ]
-  store_save(tab, as_save(games.settled()))
-  expect tab.texts(css(".receipt .note")) == [
-    "Their limits add up to $630.19, and you need $580.66. That’s enough, if you share it out well.",
-  ]
-}
-
-test "the check doesn't say that sharing it out will do, while no share would please Priya" {
-  tab = open_tab("/")
-  ask_everyone(tab, what_they_had)
-  cancel(tab, "Marcus → Dee → June → Marcus")
-  cancel(tab, "Noor → Gus → Noor")
-
-  // The circles add $84 and $46 to the $491.04 above, less $3.77 that Gus can't afford.
-  expect tab.texts(css(".receipt .note")) == [
-    "Their limits add up to $617.27, and you need $580.66. But even $0 would leave Priya fed up.",
-  ]
-}
-
-test "limits that cover the check to the cent are enough" {
-  tab = open_tab("/")
-  for (name, dollars) in [
-    ("Marcus", "141"), ("Dee", "83"), ("Noor", "38"), ("Gus", "84"), ("June", "68"),
-    ("Priya", "35"), ("Theo", "56"), ("Felix", "95"), ("Marcus", "0"), ("Priya", "0"),
-    ("Priya", "0"),
-  ] {
-    ask(tab, name, dollars)
-  }
-
-  tab.click("The month on the couch: Priya owes Theo")
-  choose(tab, "Mention it for $55.42")
-  tab.click("The calculus final: Marcus owes you")
-  choose(tab, "Mention it for $48.97")
-  expect tab.texts(css(".receipt .note")) == [
-    "Their limits add up to $580.66, and you need $580.66. That’s enough, if you share it out well.",
-  ]
-}
-
 test "nobody owes a dinner to a player who pays only for their own" {
   tab = open_tab("/")
   ask_everyone(tab, "0 0 0 0 0 0 0 0")
@@ -198,4 +139,34 @@ test "a friend would have come with whoever is just before them on a shortest ch
     "Would have come with Felix, who isn’t coming.",
     broke,
   ]
+}
+
+test "a player who'd dine alone is offered no next dinner" {
+  tab = open_tab("/")
+  ask_everyone(tab, what_they_had)
+  tab.click("Pay the check")
+  expect tab.is_visible("A table for one.") and not tab.is_visible(go_on)
+}
+
+test "a game that ends early, with a table for one, shows the dinners that there were" {
+  tab = open_game(
+    games.only_gus_and_noor() + [moves.Move.go_on, :ask(:noor, 38_02), :ask(:gus, 83_77), :pay]
+  )
+  expect tab.is_visible("A table for one.") and not tab.is_visible(go_on)
+  expect tab.texts(css(".history tbody :is(th, td)"))
+    == ["The first", all_nine_names, "$645.66", "The second", "Gus, Noor and you", "$170.76"]
+}
+
+test "a later ending says which bill drove each friend off" {
+  second = [moves.Move.go_on] + games.round([0; 8]) + [moves.Move.ask(:marcus, 500_00), :pay]
+  tab = open_game(games.without_priya_and_theo() + second)
+  expect tab.texts(css(".absent :is(b, small)")) == [
+    "Marcus stays away.",
+    "Couldn’t afford last year’s dinner, and won’t risk another.",
+    "Priya stays away.",
+    "Still fed up about the first dinner’s bill.",
+    "Theo stays away.",
+    "Couldn’t afford the first dinner, and won’t risk another.",
+  ]
+  expect tab.has_text(css(".letter"), "favors that came up in two dinners")
 }

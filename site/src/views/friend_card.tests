@@ -1,4 +1,4 @@
-import test_tabs { BrowserTab, open_tab }
+import test_tabs { BrowserTab, css, open_tab }
 import ../helpers { as_save, ask, open_game, read_card, store_save }
 import ../rules/evening { Evening }
 import ../rules/favors { Favor }
@@ -8,6 +8,19 @@ import ../rules/moves { Move }
 import ../rules/reunion
 
 with test_tabs
+
+test "Priya's salad and Theo's fifteen dollars belong to the first year" {
+  is_first = each(true, false)
+  tab = open_game(if is_first { [] } else { games.all_nine() + [Move.go_on] })
+  ask(tab, "Priya", "100")
+  expect tab.has_text(css(".friend-card"), "a salad") == is_first
+  expect tab.has_text(css(".friend-card"), "lasagna") == not is_first
+  ask(tab, "Theo", "40.01")
+  expect tab.has_text(css("blockquote"), if is_first { "fifteen" } else { "forty" })
+  expect tab.texts(css(".forecast b")) == [
+    "Theo can only afford {if is_first { "$15" } else { "$40" }}, and would stay home for good.",
+  ]
+}
 
 const asking = "Keep asking to turn up a favor of your own."
 const treating = "Treat someone to dinner."

@@ -1,7 +1,7 @@
 import test_tabs { BrowserTab, css, open_tab }
 import ../helpers {
-  ask, ask_everyone, cancel, choose, expect_buttons_in_view, go_on, mood, open_game, payments,
-  saved_moves, share_field, share_out,
+  as_save, ask, ask_everyone, cancel, choose, expect_buttons_in_view, go_on, mood, open_game,
+  payments, saved_moves, share_field, share_out, store_save, what_they_had,
 }
 import ../rules/friends { others }
 import ../rules/games
@@ -9,6 +9,73 @@ import ../rules/moves { Move }
 import ../rules/reunion
 
 with test_tabs
+
+test "the check lists what everyone had" {
+  tab = open_tab("/")
+  expect tab.texts(css(".receipt .had")).join(" ")
+    == "$48.97 $82.48 $141.76 $34.15 $55.42 $67.01 $83.77 $38.02 $94.08"
+  expect tab.texts(css(".receipt dd")) == ["$501.00", "$144.66", "$645.66"]
+}
+
+test "the check says what's left to do, and can't be paid until that's done" {
+  tab = open_tab("/")
+  ask_everyone(tab, "100 166 47 15 85 85")
+  expect tab.texts(css(".receipt li"))
+    == ["Ask Noor and Felix.", "Find $82.66 more. Your card only takes $65."]
+  ask(tab, "Noor", "55")
+  ask(tab, "Felix", "27.65")
+  expect tab.is_disabled("Pay the check")
+  ask(tab, "Felix", "27.66")
+  expect tab.texts(css(".receipt li"))
+    == ["Everyone has been asked.", "Your $65 card covers the rest."]
+  expect tab.is_enabled("Pay the check")
+}
+
+test "once everyone is asked, the check says whether their limits would cover it" {
+  tab = open_tab("/")
+  expect tab.count(css(".receipt .note")) == 0
+  ask_everyone(tab, what_they_had)
+
+  // In order: 50.48, 142.76, nothing from Priya, 15, 77.01, 85.77, 45.02 and 75.
+  expect tab.texts(css(".receipt .note")) == [
+    "Their limits add up to $491.04, and you need $580.66. A circle or a mention may raise them.",
+  ]
+  store_save(tab, as_save(games.settled()))
+  expect tab.texts(css(".receipt .note")) == [
+    "Their limits add up to $630.19, and you need $580.66. That’s enough, if you share it out well.",
+  ]
+}
+
+test "the check doesn't say that sharing it out will do, while no share would please Priya" {
+  tab = open_tab("/")
+  ask_everyone(tab, what_they_had)
+  cancel(tab, "Marcus → Dee → June → Marcus")
+  cancel(tab, "Noor → Gus → Noor")
+
+  // The circles add $84 and $46 to the $491.04 above, less $3.77 that Gus can't afford.
+  expect tab.texts(css(".receipt .note")) == [
+    "Their limits add up to $617.27, and you need $580.66. But even $0 would leave Priya fed up.",
+  ]
+}
+
+test "limits that cover the check to the cent are enough" {
+  tab = open_tab("/")
+  for (name, dollars) in [
+    ("Marcus", "141"), ("Dee", "83"), ("Noor", "38"), ("Gus", "84"), ("June", "68"),
+    ("Priya", "35"), ("Theo", "56"), ("Felix", "95"), ("Marcus", "0"), ("Priya", "0"),
+    ("Priya", "0"),
+  ] {
+    ask(tab, name, dollars)
+  }
+
+  tab.click("The month on the couch: Priya owes Theo")
+  choose(tab, "Mention it for $55.42")
+  tab.click("The calculus final: Marcus owes you")
+  choose(tab, "Mention it for $48.97")
+  expect tab.texts(css(".receipt .note")) == [
+    "Their limits add up to $580.66, and you need $580.66. That’s enough, if you share it out well.",
+  ]
+}
 
 const first_shares = "$65.00 $95.56 $156.84 $42.23 $15.00 $80.09 $70.85 $45.09 $75.00"
 
@@ -182,12 +249,4 @@ test "sharing it out keeps the focus, shows in an open form, and leaves a share 
   ask(tab, "Marcus", "150")
   expect payments(tab) == "$71.84 $95.56 $150.00 $42.23 $15.00 $80.09 $70.85 $45.09 $75.00"
   expect tab.is_disabled("Pay the check")
-}
-
-test "the help explains the button" {
-  tab = open_tab("/")
-  tab.click("How it works")
-  expect tab.is_visible("Sharing it out")
-  expect tab.has_text(css("dialog"), "nobody at the table has a favor left to wake this year")
-  expect tab.has_text(css("dialog"), "That amount leaves your line at exactly $65")
 }

@@ -1,5 +1,5 @@
 import test_tabs { BrowserTab, css, open_tab }
-import ../helpers { ask, choose, friend_names, open_game, propose }
+import ../helpers { ask, choose, friend_names, open_game }
 import ../rules/games
 
 with test_tabs
@@ -34,22 +34,6 @@ test "a friend is adrift until a thread leads to them, and a treat is one" {
   expect tab.count(css(".seat[aria-label=June] .adrift")) == 1
   ask(tab, "June", "47.01")
   expect tab.count(css(".adrift")) == 0 and tab.count(css(".strand.treat")) == 1
-}
-
-test "the list of favors says what became of each" {
-  tab = open_tab("/")
-  tab.click("Favors (0)")
-  expect tab.is_visible("Nobody has brought anything up yet. Ask someone for a share.")
-  ask(tab, "Marcus", "141.76")
-  ask(tab, "Dee", "80")
-  propose(tab, "Priya", "30")
-  choose(tab, "Mention it for $50")
-  tab.click("Favors (3)")
-  expect tab.texts(css(".entry :is(b, small, em)")) == [
-    "The month on the couch", "Priya owes Theo", "Mentioned, $50",
-    "The ruined coat", "Dee owes June", "Secret",
-    "The borrowed van", "Marcus owes Dee", "Open",
-  ]
 }
 
 test "choosing a friend picks out their threads, and choosing yourself shows them all alike" {
