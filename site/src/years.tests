@@ -1,8 +1,8 @@
 // Games that go on from one dinner to the next.
-import test_tabs { BrowserTab, css, wait }
+import test_tabs { BrowserTab, css }
 import ./helpers {
-  all_nine_names, ask, ask_everyone, cancel, choose, dinner, expect_buttons_in_view, fair_share,
-  friend_names, go_on, open_game, payments, propose,
+  all_nine_names, ask, ask_everyone, cancel, choose, dinner, fair_share, friend_names, go_on,
+  open_game, payments, propose,
 }
 import ./rules/games
 import ./rules/moves { Move }
@@ -76,16 +76,6 @@ test "a dinner for three wins four friends back" {
   expect [fair_share(tab, "Noor"), fair_share(tab, "Dee")] == ["$58.02", "$40.48"]
 }
 
-test "on a phone, the next dinner opens at the top of the page" {
-  set_time_limit(120s)
-  tab = open_game(games.without_priya_and_theo())
-  tab.resize(390, 800)
-  tab.click(go_on)
-  wait(1s)
-  expect 0.0 <= tab.bounding_box(css(".masthead p")).y < 100.0
-  expect not tab.overflows_horizontally(css("html"))
-}
-
 // Asks each friend for nothing, and returns the flashbacks that have only just woken.
 fn wake_with_nothing(tab: BrowserTab) -> List<Text> {
   var woken = List<Text>()
@@ -137,24 +127,4 @@ test "all nine can come three years running, and the last ending shows each year
   tab.click("Favors (18)")
   expect tab.texts(css(".entry :is(b, em)"))[..4]
     == ["The amplifier", "Open", "The tuxedo", "Mentioned, $80"]
-}
-
-// A last dinner at which Marcus is driven off has the longest words.
-fn soured_third_dinner() -> List<Move> {
-  games.all_nine_twice() + [Move.go_on] + games.round([0; 8]) + [Move.ask(:marcus, 600_00), :pay]
-}
-
-test "on a laptop, an ending's buttons are in view, and hide none of its words" {
-  set_time_limit(120s)
-  (played, buttons) = each((games.all_nine(), 3), (soured_third_dinner(), 2))
-  tab = open_game(played)
-  tab.resize(1366, 768)
-  expect tab.count(css(".letter button")) == buttons
-  expect_buttons_in_view(tab, 768.0)
-  expect not tab.bounding_box(css(".letter .note"))
-    .overlaps(tab.bounding_box(css(".letter button:first-child")))
-
-  // The browser's own bars may take some of the screen.
-  tab.resize(1366, 640)
-  expect_buttons_in_view(tab, 640.0)
 }

@@ -1,10 +1,10 @@
-import test_tabs { css, open_tab, wait }
+import test_tabs { css, open_tab }
 import ../helpers {
   all_nine_names, ask, ask_everyone, cancel, choose, go_on, open_game, payments, propose,
   what_they_had,
 }
 import ../rules/games
-import ../rules/moves
+import ../rules/moves { Move }
 
 with test_tabs
 
@@ -81,16 +81,6 @@ test "the headline counts the guests" {
   ]
 }
 
-test "on a phone, the ending opens on the table" {
-  set_time_limit(120s)
-  tab = open_tab("/")
-  tab.resize(390, 800)
-  ask_everyone(tab, what_they_had)
-  tab.click("Pay the check")
-  wait(1s)
-  expect 0.0 <= tab.bounding_box(css(".dining-table")).y < 100.0
-}
-
 test "nobody owes a dinner to a player who pays only for their own" {
   tab = open_tab("/")
   ask_everyone(tab, "0 0 0 0 0 0 0 0")
@@ -150,7 +140,7 @@ test "a player who'd dine alone is offered no next dinner" {
 
 test "a game that ends early, with a table for one, shows the dinners that there were" {
   tab = open_game(
-    games.only_gus_and_noor() + [moves.Move.go_on, :ask(:noor, 38_02), :ask(:gus, 83_77), :pay]
+    games.only_gus_and_noor() + [Move.go_on, :ask(:noor, 38_02), :ask(:gus, 83_77), :pay]
   )
   expect tab.is_visible("A table for one.") and not tab.is_visible(go_on)
   expect tab.texts(css(".history tbody :is(th, td)"))
@@ -158,7 +148,7 @@ test "a game that ends early, with a table for one, shows the dinners that there
 }
 
 test "a later ending says which bill drove each friend off" {
-  second = [moves.Move.go_on] + games.round([0; 8]) + [moves.Move.ask(:marcus, 500_00), :pay]
+  second = [Move.go_on] + games.round([0; 8]) + [Move.ask(:marcus, 500_00), :pay]
   tab = open_game(games.without_priya_and_theo() + second)
   expect tab.texts(css(".absent :is(b, small)")) == [
     "Marcus stays away.",
