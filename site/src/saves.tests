@@ -142,7 +142,7 @@ test "a save that's cut off says so, until the first move" {
   expect not tab.is_visible(unreadable)
 }
 
-test "the notice comes for any save that can't be read, and goes though the move can't be saved" {
+test "any unreadable save gets a notice, which goes at the first move even if that isn't saved" {
   tab = open_tab("/")
   store_save(tab, each("", "null", `{"moves":7}`, `{"moves":[{"ask":["zed",1]}]}`))
   tab.reload()

@@ -80,7 +80,7 @@ test "a tab that missed some moves doesn't ask if the favor that it promised is 
   expect tab.has_text(css(".toast"), "Another tab has played since")
 }
 
-test "it still asks if the promise holds" {
+test "a tab that missed some moves still asks if the kind of favor that it promised would wake" {
   tab = open_tab("/")
   save_unheard(tab, [:ask(:priya, 0)])
   propose(tab, "Theo", "10")

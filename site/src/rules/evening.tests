@@ -44,7 +44,7 @@ test "mentioning a favor moves its price from the giver to the taker, once" {
   expect evening.mention(:couch, :taker) fails :not_in_play
 }
 
-test "the part of the giver's dinner that the player was holding moves too" {
+test "a mention takes from the player's line what the giver isn't down for" {
   var evening = Evening()
   _ = evening.ask(:priya, 34_15)
   _ = evening.ask(:theo, 15_00)

@@ -15,7 +15,7 @@ test "canceling the two heavy circles can bring all nine back" {
   expect reunion.guests(evening).size == 9
 }
 
-test "so can one circle, with the couch put on the bill" {
+test "canceling one circle and mentioning the couch can bring all nine back" {
   moves: List<Move> = [:cancel([:van, :coat, :thesis]), :mention(:couch, :taker)]
   evening = replay(everything_out() + moves + ask_and_pay([100, 166, 42, 15, 85, 85, 35, 65]))
   expect evening.is_paid and reunion.guests(evening).size == 9
@@ -47,7 +47,7 @@ test "once the check is paid, nothing more can be done that evening" {
   }
 }
 
-test "it can't be shared out until everyone is asked, though their limits would be enough" {
+test "the check can't be shared out until everyone is asked, though their limits would do" {
   // In the second of these no favor is left to wake either.
   evening = replay(
     each(
@@ -58,12 +58,12 @@ test "it can't be shared out until everyone is asked, though their limits would 
   expect feelings.can_please_everyone(evening) and after(evening, :share_out) is none
 }
 
-test "it can't be shared out once the check is paid" {
+test "a check that's been paid can't be shared out" {
   paid = replay(games.all_nine())
   expect feelings.can_please_everyone(paid) and after(paid, :share_out) is none
 }
 
-test "it has to wait for the favors of those at the table, but not of the player or the absent" {
+test "sharing it out waits for the favors of the friends at the table, and for nobody else's" {
   seated = games.only_gus_and_noor() + [Move.go_on, :ask(:gus, 0), :ask(:noor, 0)]
   expect replay(seated).limits_are_enough() and after(replay(seated), :share_out) is none
 

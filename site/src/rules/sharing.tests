@@ -23,7 +23,7 @@ test "odd cents go in seat order, past anyone whom a cent more wouldn't move" {
   expect divide(11, stances([(0, 90), (10, 90)])) == [1, 10]
 }
 
-test "it can raise nothing, or every limit to the cent" {
+test "the shares can come to nothing, or to every limit to the cent" {
   pair = stances([(50, 15), (-5, 5)])
   expect divide(0, pair) == [0, 0] and divide(20, pair) == [15, 5]
 }

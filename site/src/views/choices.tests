@@ -46,7 +46,7 @@ test "someone who hasn't been asked yet keeps the cost of a mention" {
   expect tab.value(share_field) == "84.15"
 }
 
-test "each price has its own forecast" {
+test "each of a mention's two prices has its own forecast" {
   tab = open_tab("/")
   ask(tab, "Priya", "30")
   propose(tab, "Priya", "30")
@@ -158,7 +158,7 @@ test "a price that the giver and the player can't cover is shown, but can't be c
   expect tab.is_visible(couch) and tab.count(css(".strand.open")) == 2
 }
 
-test "each price is judged by itself, to the cent" {
+test "each of a mention's two prices is allowed or refused by itself, to the cent" {
   tab = open_tab("/")
   ask(tab, "Priya", "30")
   ask(tab, "Marcus", "565.66")

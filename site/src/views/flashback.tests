@@ -136,7 +136,7 @@ test "four more favors wake in the later years, each with a drawing of just its 
   }
 }
 
-test "a first share brings up a flashback in a later year too, and says who has told it before" {
+test "a later year's first share brings up a flashback, which says who has told it before" {
   (name, eyebrow, title) = each(
     ("Marcus", "Marcus brings it up again", "The calculus final"),
     ("Dee", "Dee remembers too", "The haircut"),

@@ -46,7 +46,7 @@ fn expect_to_fit_upright(tab: BrowserTab, height: Int) {
   expect_choices_in_view(tab)
 }
 
-test "on a phone, all of a flashback's choices are in view" {
+test "on an upright phone, the first dinner's flashbacks have all of their choices in view" {
   set_time_limit(120s)
   (width, height) = each((390, 800), (360, 640))
   tab = open_game(games.four_rounds())
@@ -63,7 +63,7 @@ test "on a phone, all of a flashback's choices are in view" {
   }
 }
 
-test "on a phone, the later years' choices are in view too" {
+test "on an upright phone, a later dinner's flashbacks have all of their choices in view" {
   set_time_limit(120s)
   (played, titles): (List<Move>, List<Str>) = each(
     (games.all_nine_twice(), ["The amplifier", "The wedding toast", "The driving lessons"]),
@@ -143,7 +143,7 @@ test "all twenty flashbacks fit a phone that's held sideways" {
   for favor in shown { expect_to_fit_sideways(tab, favor, width, height) }
 }
 
-test "so do flashbacks from random games" {
+test "flashbacks from random games fit a phone that's held sideways" {
   set_time_limit(300s)
   seed = each(0..24)
   (width, height) = sideways[seed % sideways.size]
@@ -153,7 +153,7 @@ test "so do flashbacks from random games" {
   expect_to_fit_sideways(tab, awake[seed % awake.size], width, height)
 }
 
-test "and so do the wordiest choices that a search of 40,000 games found" {
+test "the wordiest choices that a search of 40,000 games found fit a phone that's held sideways" {
   set_time_limit(120s)
   (width, height) = sideways[each(0..sideways.size)]
   played: List<Move> = [
@@ -164,7 +164,7 @@ test "and so do the wordiest choices that a search of 40,000 games found" {
   expect_to_fit_sideways(open_favors_list(played, width, height), :guitar, width, height)
 }
 
-test "on a smaller screen each choice can be scrolled to, and so can the rest" {
+test "on a screen smaller than 667 by 375, each part of a flashback can be scrolled to" {
   set_time_limit(120s)
   (width, height) = each((740, 300), (667, 331), (568, 320), (480, 270))
   tab = open_game(games.four_rounds())

@@ -39,7 +39,7 @@ test "in a new game, an adrift friend's card suggests both asking and a treat" {
   expect advice(tab, "June") == either
 }
 
-test "at a table of three, it suggests nothing, and then a treat once threads lead there" {
+test "an adrift friend's card suggests a treat only once threads lead from them to the table" {
   tab = open_game(games.only_gus_and_noor() + [Move.go_on])
   expect advice(tab, "Felix") == ""
   store_save(tab, as_save(games.gus_and_noor_run_out()))
@@ -86,7 +86,9 @@ fn called_adrift(evening: Evening) -> List<Friend> {
   reunion.adrift(evening).filter(friend => not evening.not_yet_asked().has(friend))
 }
 
-test "in any game, each piece of advice is given just when it could work" (seed: u32) {
+test "in any game, an adrift friend's advice goes by what's left to wake and where threads lead" (
+  seed: u32,
+) {
   set_time_limit(120s)
 
   // In half of the games, someone who's adrift is away.

@@ -13,7 +13,7 @@ test "the help opens and closes" {
   expect not tab.is_visible("Who comes next year")
 }
 
-test "the help explains the button" {
+test "the help explains sharing it out" {
   tab = open_tab("/")
   tab.click("How it works")
   expect tab.is_visible("Sharing it out")

@@ -115,7 +115,7 @@ test "the check can be shared out once the limits are enough, and one Undo takes
   expect tab.count(css(".entry.is-spent")) == 7
 }
 
-test "what the friends were down for before doesn't matter" {
+test "sharing it out ignores what the friends were down for before" {
   tab = open_game(games.settled())
   ask(tab, "Theo", "100")
   ask(tab, "Marcus", "400")
@@ -124,7 +124,7 @@ test "what the friends were down for before doesn't matter" {
   expect payments(tab) == first_shares
 }
 
-test "it can't be shared out while even $0 would leave someone fed up" {
+test "the check can't be shared out while even $0 would leave someone fed up" {
   tab = open_game(games.settled())
   expect not tab.is_disabled(share_out)
   tab.click(css(".token[aria-label*=piano]"))
@@ -133,7 +133,7 @@ test "it can't be shared out while even $0 would leave someone fed up" {
   expect tab.has_text(css(".receipt .note"), "But even $0 would leave Noor fed up.")
 }
 
-test "it can't be shared out while a favor could still wake, and the check says in whom" {
+test "the check can't be shared out while a favor could still wake, and says in whom" {
   tab = open_game(games.envelope_asleep())
   expect limits(tab) == "$621.50" and tab.is_disabled(share_out)
   expect tab.texts(css(".receipt .asleep")) == [
@@ -145,7 +145,7 @@ test "it can't be shared out while a favor could still wake, and the check says 
   expect payments(tab) == "$65.00 $110.40 $159.68 $2.06 $15.00 $82.92 $101.68 $45.93 $62.99"
 }
 
-test "the check names nobody's favors while something else holds the button back too" {
+test "the check doesn't say whose favors could still wake until the limits are enough" {
   tab = open_game(games.envelope_asleep())
   tab.click("Undo")
   expect limits(tab) == "$579.27" and tab.count(css(".receipt .asleep")) == 0
@@ -171,7 +171,7 @@ test "the check warns that sharing it out sets Dee adrift, and Undo brings the w
   expect tab.texts(warning) == warning_of("Dee")
 }
 
-test "the warning names those who are away too, and the press is still allowed" {
+test "the check warns of setting absent friends adrift, and can still be shared out" {
   tab = open_game(games.gus_and_noor_run_out())
   expect tab.count(css(".adrift")) == 0
   expect tab.texts(warning) == warning_of("Dee, Marcus, June, Gus, Noor and Felix")
@@ -180,7 +180,7 @@ test "the warning names those who are away too, and the press is still allowed" 
   expect tab.texts(css(".seat:has(.adrift) b")) == ["Dee", "Marcus", "June", "Gus", "Noor", "Felix"]
 }
 
-test "there's no warning if nobody would be set adrift" {
+test "the check gives no warning if sharing it out would set nobody adrift" {
   tab = open_game(games.settled())
   expect not tab.is_disabled(share_out) and tab.count(warning) == 0
 }
