@@ -1,6 +1,6 @@
 // What the page shows and allows while some of the friends are away.
-import test_tabs { BrowserTab, css }
-import ./helpers { choose, go_on, open_game, propose }
+import test_tabs { BrowserTab, css, open_tab }
+import ./helpers { ask_everyone, choose, go_on, mood, open_game, propose, read_card }
 import ./rules/games
 import ./rules/moves { Move }
 
@@ -28,6 +28,21 @@ test "those who stayed away have empty chairs, aren't on the check and can't be 
   expect tab.texts(css(".friend-card p")) == [
     "Theo couldn’t afford the bill at the first dinner, and will never come back or pass on an invitation.",
   ]
+}
+
+test "at a dinner for two, an absent friend's card says whether they're gone for good" {
+  tab = open_tab("/")
+  ask_everyone(tab, "10 198.21 34.15 55.42 67.01 83.77 38.02 94.08")
+  tab.click("Pay the check")
+  expect tab.is_visible("Dinner for two.") and tab.is_visible("Dee comes.")
+  tab.click(go_on)
+  expect tab.is_visible("Table 4 · party of 2") and tab.texts(css(".total dd")) == ["$131.45"]
+  expect read_card(tab, "Dee", "[aria-label='An even half'] b") == "$65.72"
+  expect [mood(tab, "Marcus"), mood(tab, "Gus")] == ["Gone for good", "Not here"]
+  expect read_card(tab, "Marcus", "p").contains("was fed up with the bill at the first dinner")
+  expect read_card(tab, "Gus", "p").contains("has nothing against coming back")
+  expect read_card(tab, "Gus", ".note")
+    .contains("to Gus without passing someone who’s gone for good")
 }
 
 test "a favor can't be mentioned without both of its people, and says who's missing" {
@@ -74,6 +89,18 @@ test "June can be told of the goldfish, though Theo, who raised it, has gone" {
   )
   choose(tab, "Tell June")
   expect tab.texts(css(".choice b")) == ["Mention it for $20", "Mention it for $45", "Let it lie"]
+}
+
+test "both of the airport run's prices warn that the invitation would no longer reach Felix" {
+  tab = without_priya_and_theo()
+  propose(tab, "Felix", "75")
+  expect tab.texts(css("dialog h2")) == ["The airport run"]
+  for price in ["$40", "$25"] {
+    expect tab.has_text(
+      css(".choice", showing: "Mention it for {price}"),
+      "Felix couldn’t afford that share. The invitation would have no way to reach Felix.",
+    )
+  }
 }
 
 test "a circle says who's missing, and they accept nothing" {

@@ -74,3 +74,15 @@ test "playing the evening again asks first" {
   tab.reload()
   expect tab.is_visible("A table for one.")
 }
+
+test "playing the second dinner again keeps the first, whose ending is then one Undo away" {
+  tab = open_game(games.then_noor_and_felix())
+  tab.click("Play the evening again")
+  expect tab.is_visible("Play the second dinner again?")
+  tab.click("Yes, play it again")
+  expect payments(tab) == "$170.76 $0.00 $0.00"
+  tab.click("Favors (9)")
+  expect tab.has_text(css(".entry", showing: "The piano"), "Open")
+  tab.click("Undo")
+  expect dinner(tab) == "After the first dinner of three" and tab.count(css(".ending")) == 1
+}

@@ -52,6 +52,12 @@ pub fn gus_and_noor_run_out() -> List<Move> {
   only_gus_and_noor() + [Move.go_on] + four_rounds(dollars: 0)
 }
 
+// Gus and Noor come to the second dinner, and Noor and Felix to the third.
+pub fn then_noor_and_felix() -> List<Move> {
+  only_gus_and_noor()
+    + [Move.go_on, :cancel([:cat, :piano]), :ask(:noor, 18_00), :ask(:gus, 88_00), :pay]
+}
+
 // All nine come to the second dinner and to the third, and the tuxedo is mentioned.
 pub fn all_nine_twice() -> List<Move> {
   second =

@@ -1,5 +1,5 @@
 import test_tabs { css, open_tab }
-import ../helpers { ask, choose, payments, propose, share_field }
+import ../helpers { ask, choose, fair_share, payments, propose, share_field }
 
 with test_tabs
 
@@ -19,6 +19,20 @@ test "mentioning the couch does what its button said that it would" {
   expect payments(tab) == "$556.09 $0.00 $0.00 $84.15 $5.42 $0.00 $0.00 $0.00 $0.00"
   expect tab.texts(css(".reckoning dd")) == ["$34.15", "+$50.00", "$84.15", "$84.15"]
   expect tab.value(share_field) == "84.15"
+}
+
+test "mentioning the couch lowers Theo's fair share, and raises Priya's limit" {
+  tab = open_tab("/")
+  propose(tab, "Priya", "30")
+  choose(tab, "Mention it for $50")
+  expect fair_share(tab, "Theo") == "$5.42"
+  expect tab.texts(css(".reckoning :is(dt, dd)"))[2..4]
+    == ["Cashed in the month on the couch", "−$50.00"]
+  tab.click("Priya")
+  tab.type(share_field, "94.15")
+  expect tab.texts(css(".forecast b")) == ["Priya would grumble, and want $10 off next year."]
+  tab.type(share_field, "94.16")
+  expect tab.texts(css(".forecast b")) == ["Priya would be fed up, and stay home for good."]
 }
 
 test "a favor that's been mentioned offers no way to spend it again" {

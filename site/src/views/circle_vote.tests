@@ -1,5 +1,6 @@
 import test_tabs { css, open_tab }
-import ../helpers { ask, cancel, choose, payments, propose }
+import ../helpers { ask, cancel, choose, open_game, payments, propose }
+import ../rules/games
 
 with test_tabs
 
@@ -41,6 +42,19 @@ test "a circle that one person refuses can't be canceled" {
   tab.click(css(".entry"))
   expect tab.texts(css(".vote :is(b, strong)"))
     == ["Priya refuses", "$35", "$500", "Felix accepts", "$120", "$60"]
+  expect tab.count(css(".choice")) == 0
+}
+
+test "a circle of all nine shows each one's vote, and can't be canceled" {
+  tab = open_game(games.four_rounds())
+  tab.click("Circles (10)")
+  tab.click(css(".entries li:last-child .entry"))
+  expect tab.texts(css("dialog :is(.eyebrow, h2)")) == ["A circle of 9", "Someone refuses"]
+  expect tab.texts(css(".vote b")).sorted() == [
+    "Dee refuses", "Felix refuses", "Gus refuses", "June doesn’t know", "Marcus accepts",
+    "Noor refuses", "Priya accepts", "Theo doesn’t know", "You accept",
+  ]
+  expect tab.texts(css(".vote button")).sorted() == ["Tell June", "Tell Theo"]
   expect tab.count(css(".choice")) == 0
 }
 

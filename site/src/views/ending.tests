@@ -160,3 +160,12 @@ test "a later ending says which bill drove each friend off" {
   ]
   expect tab.has_text(css(".letter"), "favors that came up in two dinners")
 }
+
+test "a table of three that hasn't shrunk is a few of the old crowd" {
+  tab = open_game(games.then_noor_and_felix())
+  expect tab.texts(css(".letter li:not(.absent) b")) == ["Noor comes.", "Felix comes."]
+  expect tab.texts(css(".letter :is(h2, .moral)")) == [
+    "A few of the old crowd.",
+    "Someone proposes a toast to absent friends. Starting from the first dinner, there was a way to keep all nine.",
+  ]
+}

@@ -17,6 +17,19 @@ test "the check lists what everyone had" {
   expect tab.texts(css(".receipt dd")) == ["$501.00", "$144.66", "$645.66"]
 }
 
+test "the check sorts by what everyone had, and keeps that order as the shares change" {
+  by_had: List<Text> = ["Priya", "Noor", "You", "Theo", "June", "Dee", "Gus", "Felix", "Marcus"]
+  guests = css(".receipt .guest")
+  tab = open_tab("/")
+  tab.click("Had")
+  expect tab.texts(guests) == by_had
+  ask(tab, "Gus", "80")
+  expect tab.texts(guests) == by_had
+  expect payments(tab) == "$0.00 $0.00 $565.66 $0.00 $0.00 $0.00 $80.00 $0.00 $0.00"
+  tab.click("Had")
+  expect tab.texts(guests) == by_had.reversed()
+}
+
 test "the check says what's left to do, and can't be paid until that's done" {
   tab = open_tab("/")
   ask_everyone(tab, "100 166 47 15 85 85")
@@ -218,6 +231,7 @@ test "all nine come three years running when each check is shared out" {
   expect payments(tab) == "$65.00 $83.81 $220.00 $37.57 $40.00 $68.34 $35.10 $33.36 $69.57"
   for label in ["Pay the check", go_on] { tab.click(label) }
 
+  expect tab.texts(css(".briefing p"))[0].starts_with("Twenty-two years after")
   ask_everyone(tab, "0 0 0 0 0 0 0 0")
   tab.click("The wedding toast: Priya owes June")
   choose(tab, "Mention it for $65")
@@ -225,6 +239,13 @@ test "all nine come three years running when each check is shared out" {
   expect payments(tab) == "$65.00 $82.07 $151.17 $100.83 $40.00 $46.60 $67.08 $35.33 $64.67"
   tab.click("Pay the check")
   expect tab.is_visible("One year later · 9 of 9 at the table")
+  expect tab.has_text(
+    css(".letter li", showing: "Theo comes."),
+    "Has kept the job, and the haircut",
+  )
+  expect tab.texts(css(".letter .note")) == [
+    "Of the 20 favors that came up in three dinners, you mentioned 2, canceled 7 and let 11 lie.",
+  ]
   expect tab.texts(css(".letter button"))
     == ["Play the evening again", "Go back to before you paid"]
   expect_buttons_in_view(tab, 768.0)
