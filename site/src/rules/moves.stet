@@ -6,6 +6,7 @@ import ./favors { Favor, Side }
 import ./feelings
 import ./friends { Friend }
 import ./rulebook
+import ./safeguards
 
 pub type Move =
   | ask(Friend, Size)
@@ -54,15 +55,8 @@ pub fn play(edit evening: Evening, move: Move) {
     }
   }
 
-  // Whatever the move, a favor is only canceled if its giver is let off, in the same move, a debt
-  // that they value at least as much.
-  claim every lost: Favor {
-    if evening.fate(lost) == :canceled and old evening.fate(lost) != :canceled {
-      any debt: Favor {
-        move.spends(debt) and debt.taker == lost.giver and debt.to_taker >= lost.to_giver
-      }
-    }
-  }
+  // Each of an evening's methods keeps this. Here it's kept by a whole move, however many it calls.
+  claim safeguards.cancels_fairly(old evening, evening)
 
   if evening.is_paid and move != :go_on { fail Refusal.already_paid }
   match move {

@@ -105,13 +105,15 @@ pub spec fn fate_after(before: Evening, was: Fate, move: Move, favor: Favor) -> 
   }
 }
 
-// All that this friend knows of, and that could wake by this year, has come up.
+// The friend knows of this favor, and it could wake by this year, but it hasn't come up.
+pub spec fn is_left_to_wake(evening: Evening, friend: Friend, favor: Favor) -> Bool {
+  favor.is_remembered_by(friend)
+    and favor.can_wake_in(evening.bill.year)
+    and not evening.memories.has(favor)
+}
+
 pub spec fn has_none_left(evening: Evening, friend: Friend) -> Bool {
-  every favor: Favor {
-    evening.memories.has(favor)
-      or not favor.is_remembered_by(friend)
-      or not favor.can_wake_in(evening.bill.year)
-  }
+  every favor: Favor { not is_left_to_wake(evening, friend, favor) }
 }
 
 // Asking a friend wakes one favor, if they have any left. No other move wakes one.

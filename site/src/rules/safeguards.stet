@@ -49,7 +49,8 @@ pub spec fn mentions_in_full(before: Evening, after: Evening) -> Bool {
   }
 }
 
-// Whoever loses a favor loses no other, and is let off a debt that they value at least as much.
+// Nobody is cheated by a circle. Whoever loses a favor loses no other, and is let off a debt that
+// they value at least as much.
 pub spec fn cancels_fairly(before: Evening, after: Evening) -> Bool {
   every lost: Favor {
     if is_newly_canceled(before, after, lost) {

@@ -35,13 +35,7 @@ pub fn Evening.ask(edit self, friend: Friend, cents: Size) -> Favor? {
   }
 
   // Every proposed share wakes a favor, until the friend has none left to remember.
-  spec has_run_out = every favor: Favor {
-    not favor.is_remembered_by(friend)
-      or not favor.can_wake_in(old @bill.year)
-      or (old @memories).has(favor)
-  }
-
-  claim if succeeds { (result is none) == has_run_out }
+  claim if succeeds { (result is none) == rulebook.has_none_left(old self, friend) }
   claim if succeeds and result is some(favor) {
     not old @memories.has(favor) and @memories.get(favor) == Memory { raised_by: friend }
   }
@@ -109,10 +103,6 @@ pub fn Evening.mention(edit self, favor: Favor, side: Side) {
 
   claim identical(self, Evening { ..old self, shares: @shares, memories: @memories })
 
-  // The giver never pays more for it, and the taker is never charged more than the price.
-  claim @shares.of(favor.giver) <= old @shares.of(favor.giver)
-  claim @shares.of(favor.taker) <= old @shares.of(favor.taker) + favor.price(side, @bill)
-
   // If the giver was down for that much, the whole price moves from the one to the other.
   claim if succeeds and old @shares.of(favor.giver) >= favor.price(side, @bill) {
     @shares.of(favor.giver) == old @shares.of(favor.giver) - favor.price(side, @bill)
@@ -144,6 +134,7 @@ pub fn Evening.mention(edit self, favor: Favor, side: Side) {
 
 // Cancels every favor in a circle. No money moves.
 pub fn Evening.cancel(edit self, circle: [Favor]) {
+  // These say when it's allowed and what changes. `safeguards.cancels_fairly` says that it's fair.
   spec everyone_accepts = every at in 0..circle.size {
     circle[(at + 1) % circle.size].to_taker >= circle[at].to_giver
   }
@@ -159,20 +150,6 @@ pub fn Evening.cancel(edit self, circle: [Favor]) {
   claim if succeeds {
     every favor: Favor {
       @fate(favor) == if circle.has(favor) { some(Fate.canceled) } else { old @fate(favor) }
-    }
-  }
-
-  // Nobody is cheated. Whoever loses a favor is let off one that they value at least as much, and
-  // nobody loses two.
-  claim if succeeds {
-    every lost in circle {
-      any debt in circle { debt.taker == lost.giver and debt.to_taker >= lost.to_giver }
-    }
-  }
-
-  claim if succeeds {
-    every a in circle {
-      every b in circle { a == b or a.giver != b.giver }
     }
   }
 
@@ -192,6 +169,7 @@ pub fn Evening.cancel(edit self, circle: [Favor]) {
     @memories[favor].fate = :canceled
   }
 
+  // For `cancels_fairly`: each favor that was lost is repaid by the next one in the circle.
   prove every favor: Favor {
     safeguards.is_newly_canceled(old self, self, favor) == circle.has(favor)
   }

@@ -4,10 +4,7 @@ part of evening
 // The favors that a friend could still bring up tonight.
 pub fn Evening.asleep_in(self, friend: Friend) -> List<Favor> {
   claim every favor: Favor {
-    result.has(favor)
-      == (favor.is_remembered_by(friend)
-        and favor.can_wake_in(@bill.year)
-        and not @memories.has(favor))
+    result.has(favor) == rulebook.is_left_to_wake(self, friend, favor)
   }
 
   claim result.is_empty() == rulebook.has_none_left(self, friend)
@@ -42,10 +39,7 @@ fn Evening.comes_to_mind(self, friend: Friend, cents: Int) -> Favor? {
 // The favor whose flashback the player sees, on asking a friend for `cents`.
 pub fn Evening.brings_up(self, friend: Friend, cents: Int) -> Favor? {
   // Every friend gets their say, whatever has come up before their turn.
-  spec has_news = any favor: Favor {
-    favor.is_remembered_by(friend) and favor.can_wake_in(@bill.year) and not @memories.has(favor)
-  }
-
+  spec has_news = not rulebook.has_none_left(self, friend)
   claim (result is not none) == (has_news or not @asked.has(friend))
 
   // They know of it, and they only repeat a favor if they have no other.
