@@ -4,13 +4,13 @@ import storage
 import widgets/dialog
 import widgets/toasts
 import ./rules/answers
+import ./rules/drift
 import ./rules/evening { Evening }
 import ./rules/favors { Favor, Side }
 import ./rules/forecast
 import ./rules/friends { Friend }
 import ./rules/money
 import ./rules/moves { Move }
-import ./rules/reunion
 
 data Saved { moves: List<Move> = [] }
 Saved is Json
@@ -30,7 +30,7 @@ live played = moves.without_refused(@saved.value.moves)
 
 pub live has_begun = not @played.is_empty()
 pub live circles = answers.ranked_circles(@evening)
-pub live adrift = reunion.adrift(@evening)
+pub live adrift = drift.adrift(@evening)
 
 pub type Leaf = person | favors | circles
 

@@ -1,10 +1,10 @@
 // What a move would change, so that the player can be told before making it.
+import ./drift
 import ./evening { Evening }
 import ./favors { Side }
 import ./feelings
 import ./friends { Friend }
 import ./moves { Move }
-import ./reunion
 
 pub type Change =
   | pays(Friend, extra_cents: Int)
@@ -33,8 +33,8 @@ pub fn changes(before: Evening, move: Move) -> List<Change> {
 }
 
 fn newly_adrift(before: Evening, after: Evening) -> List<Friend> {
-  was_adrift = reunion.adrift(before)
-  reunion.adrift(after).filter(friend => not was_adrift.has(friend))
+  was_adrift = drift.adrift(before)
+  drift.adrift(after).filter(friend => not was_adrift.has(friend))
 }
 
 // Whom the check warns of, in the order that they sit. It's nobody if the button can't be pressed.

@@ -1,8 +1,10 @@
 import ./answers
+import ./drift
 import ./favors { kept_from }
 import ./forecast { Change }
 import ./friends { others }
 import ./games { everything_out, round, settled }
+import ./outcomes
 import ./reunion
 
 // Asks the eight friends, in the order that they sit, for whole dollars, and then pays.
@@ -24,7 +26,7 @@ test "canceling one circle and mentioning the couch can bring all nine back" {
 test "canceling every circle leaves Noor content, and with no reason to come" {
   moves = settled() + [Move.cancel([:cat, :piano])]
   evening = replay(moves + ask_and_pay([100, 166, 47, 15, 85, 85, 55, 75]))
-  expect reunion.outcome(evening, :noor) == :drifted
+  expect outcomes.outcome(evening, :noor) == :drifted
   expect reunion.guests(evening).size == 8
 }
 
@@ -125,7 +127,7 @@ test "in any game, circles leave nobody worse off, and what the page predicts is
 
   guests = reunion.guests(evening)
   for friend in others {
-    expect guests.has(friend) == (reunion.outcome(evening, friend) is :comes(_))
+    expect guests.has(friend) == (outcomes.outcome(evening, friend) is :comes(_))
   }
 }
 
@@ -184,7 +186,7 @@ test "in any game, every forecast comes true" (start: Opening, steps: List<Step>
     move = as_move(evening, step) else continue
     now = after(evening, move) else copy evening
     expect_comes_true(forecast.changes(evening, move), evening, now)
-    expect reunion.adrift(now) == plainly_adrift(now)
+    expect drift.adrift(now) == plainly_adrift(now)
     evening = now
   }
 }

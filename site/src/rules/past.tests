@@ -1,6 +1,8 @@
+import ./drift
 import ./friends { others }
 import ./games
 import ./moves { Move }
+import ./outcomes
 import ./reunion
 
 fn year_after(played: List<Move>, then: List<Move> = []) -> Evening {
@@ -63,12 +65,12 @@ test "a circle isn't canceled while one of its people is away" {
 test "whoever a bill drove off stays away for the same reason, and passes nothing on" {
   second = year_after(games.without_priya_and_theo(), [:ask(:felix, 0)])
   expect second.past.driven_off.keys() == [:priya, :theo]
-  expect (reunion.outcome(second, :priya), reunion.outcome(second, :theo)) == (:fed_up, :broke)
+  expect (outcomes.outcome(second, :priya), outcomes.outcome(second, :theo)) == (:fed_up, :broke)
 
   // Dee's only chain is by way of Felix, Priya and Theo.
   expect reunion.guests(second) == [:you, :felix]
-  expect reunion.outcome(second, :dee) == :cut_off(:theo)
-  expect reunion.adrift(second) == [:dee, :marcus, :june, :gus, :noor]
+  expect outcomes.outcome(second, :dee) == :cut_off(:theo)
+  expect drift.adrift(second) == [:dee, :marcus, :june, :gus, :noor]
 }
 
 test "the invitation reaches any other absent friend, and travels through them" {

@@ -28,7 +28,7 @@ spec fn has_debt_with(evening: Evening, friend: Friend, group: [Friend]) -> Bool
   }
 }
 
-spec fn is_real(evening: Evening, thread: Thread) -> Bool {
+pub spec fn is_real(evening: Evening, thread: Thread) -> Bool {
   match thread.cause {
     :favor(favor) =>
       evening.is_in_play(favor) and thread.giver == favor.giver and thread.taker == favor.taker
@@ -77,7 +77,7 @@ pub fn threads(evening: Evening) -> List<Thread> {
   for_favors + for_dinner
 }
 
-fn is_tied(threads: [Thread], friend: Friend, group: [Friend]) -> Bool {
+pub fn is_tied(threads: [Thread], friend: Friend, group: [Friend]) -> Bool {
   claim result == any thread in threads {
     (thread.giver == friend and group.has(thread.taker))
       or (thread.taker == friend and group.has(thread.giver))
@@ -156,233 +156,4 @@ pub fn guests(evening: Evening) -> List<Friend> {
   }
 
   reached
-}
-
-// Those whom an earlier bill drove off can't be won back, so they don't count, even as a link.
-fn within_hope(evening: Evening) -> List<Friend> {
-  others.filter(friend => not evening.past.driven_off.has(friend))
-}
-
-// The friends whom no chain of threads joins to the player, whatever anyone's mood tonight.
-pub fn adrift(evening: Evening) -> List<Friend> {
-  joined = reach(threads(evening), within_hope(evening))
-  within_hope(evening).filter(friend => not joined.has(friend))
-}
-
-// Whether a chain would lead to this friend, if everyone at the table owed the player dinner.
-pub fn a_treat_could_reach(evening: Evening, friend: Friend) -> Bool {
-  treats = evening.company().map(guest => Thread { giver: :you, taker: guest, cause: :treat })
-  reach(threads(evening) + treats, within_hope(evening)).has(friend)
-}
-
-spec fn are_joined(threads: [Thread], a: Friend, b: Friend) -> Bool {
-  any thread in threads {
-    (thread.giver == a and thread.taker == b) or (thread.giver == b and thread.taker == a)
-  }
-}
-
-// Whether a chain of at most `length` threads leads from the player to a friend, through anyone.
-spec fn has_chain(threads: [Thread], friend: Friend, length: Int) -> Bool {
-  claim if result and friend != :you {
-    any other: Friend { are_joined(threads, friend, other) }
-  }
-
-  if length <= 0 { return length == 0 and friend == :you }
-  any before: Friend {
-    (before == friend or are_joined(threads, friend, before))
-      and has_chain(threads, before, length - 1)
-  }
-}
-
-// Whether `before` comes just before `friend` on a shortest chain from the player.
-spec fn is_just_before(threads: [Thread], before: Friend, friend: Friend) -> Bool {
-  are_joined(threads, friend, before) and any length: Int {
-    has_chain(threads, before, length) and not has_chain(threads, friend, length)
-  }
-}
-
-// A chain may be longer than it needs to be.
-proof fn chain_fits(threads: [Thread], friend: Friend, length: Int, longer: Int) {
-  claim if length <= longer and has_chain(threads, friend, length) {
-    has_chain(threads, friend, longer)
-  }
-
-  decreases max(0, longer - length)
-
-  if length < longer { chain_fits(threads, friend, length, longer - 1) }
-}
-
-// No chain leaves a group that has the player in it, and no thread to anyone else.
-proof fn chains_stay_in(threads: [Thread], group: [Friend], length: Int) {
-  require group.has(:you)
-  require every friend: Friend { group.has(friend) or not is_tied(threads, friend, group) }
-  claim every friend: Friend { group.has(friend) or not has_chain(threads, friend, length) }
-
-  if length > 0 { chains_stay_in(threads, group, length - 1) }
-}
-
-// The friend just before this one on a shortest chain from the player, whatever anyone's mood.
-fn link_to(threads: [Thread], friend: Friend) -> Friend? {
-  claim if friend != :you {
-    (result is none) == every length: Int { not has_chain(threads, friend, length) }
-  }
-
-  // A tie goes to the first in seat order.
-  claim if friend != :you and result is some(link) {
-    is_just_before(threads, link, friend) and every other: Friend {
-      Int(other) >= Int(link) or not is_just_before(threads, other, friend)
-    }
-  }
-
-  // Those who are within `length` threads of the player are near, and the rest are far.
-  var near: List<Friend> = [:you], far = others, length: ProofOnly<Int> = proof_only(0)
-  loop {
-    invariant length >= 0 and (friend == :you or not near.has(friend)) and near.has(:you)
-    invariant every other: Friend { near.has(other) == has_chain(threads, other, length) }
-    invariant every other: Friend { far.has(other) == not near.has(other) }
-    decreases far.size
-
-    link = Friend.all.first_where(other => near.has(other) and is_tied(threads, friend, [other]))
-    if link is not none {
-      prove has_chain(threads, friend, length + 1)
-      prove every other: Friend {
-        every steps: Int {
-          friend == :you
-            or near.has(other)
-            or not has_chain(threads, other, steps)
-            or has_chain(threads, friend, steps)
-        }
-      } by {
-        // A chain that reaches someone who's far is long enough to reach the friend as well.
-        chain_fits(threads, other, steps, length)
-
-        // The friend's own chain is one thread longer than the link's.
-        chain_fits(threads, friend, length + 1, steps)
-      }
-
-      return link
-    }
-
-    next = far.filter(other => is_tied(threads, other, near))
-    if next.is_empty() {
-      prove every steps: Int { friend == :you or not has_chain(threads, friend, steps) } by {
-        chains_stay_in(threads, near, steps)
-      }
-
-      return none
-    }
-
-    far = far.filter(other => not is_tied(threads, other, near))
-    near.append(next)
-    length = proof_only(length + 1)
-  }
-}
-
-// Of the willing who stay away, one who has `drifted` has no thread at all, one who's `unreached`
-// has no chain from the player, and one who's `cut_off` has only chains that someone has broken.
-pub type Outcome = comes(Thread) | fed_up | broke | drifted | unreached | cut_off(from: Friend)
-
-// What becomes of one of the player's eight friends.
-pub fn outcome(evening: Evening, friend: Friend) -> Outcome {
-  claim never panics
-  claim terminates
-
-  // The letter in the ending agrees with the table beside it, and gives a debt that's really open.
-  claim if friend != :you { (result is :comes(_)) == guests(evening).has(friend) }
-  claim if result is :comes(thread) {
-    is_real(evening, thread) and (thread.giver == friend or thread.taker == friend)
-  }
-
-  // A bill is blamed just when it's why they stay away.
-  claim if friend != :you {
-    (result is :fed_up | :broke) == not feelings.is_willing(evening, friend)
-  }
-
-  // For anyone else who stays away, it says whether they had no thread, or no chain.
-  claim if friend != :you and result is :drifted | :unreached | :cut_off(_) {
-    (result == :drifted) == every other: Friend { not are_joined(threads(evening), friend, other) }
-  }
-
-  claim if friend != :you and result is :unreached | :cut_off(_) {
-    (result == :unreached) == every length: Int { not has_chain(threads(evening), friend, length) }
-  }
-
-  // The letter says that whoever it names isn't coming.
-  claim if friend != :you and result is :cut_off(from) { not guests(evening).has(from) }
-
-  // Whoever is named comes just before them on a shortest chain, and is the first such by seat.
-  claim if friend != :you and result is :cut_off(from) {
-    is_just_before(threads(evening), from, friend) and every other: Friend {
-      Int(other) >= Int(from) or not is_just_before(threads(evening), other, friend)
-    }
-  }
-
-  match feelings.mood(evening, friend) {
-    :fed_up => return :fed_up
-    :broke => return :broke
-    else => {}
-  }
-
-  own = threads(evening).filter(thread => friend == thread.giver or friend == thread.taker)
-  for guest in guests(evening) {
-    if own.first_where(thread => thread.joins(friend, guest)) is some(thread) {
-      return :comes(thread)
-    }
-  }
-
-  if own.is_empty() { return :drifted }
-  :cut_off(link_to(threads(evening), friend) else return :unreached)
-}
-
-// Whether following "would have come with" arrives, within `steps`, at someone who wasn't willing.
-spec fn leads_to_the_bill(evening: Evening, friend: Friend, steps: Int) -> Bool {
-  if outcome(evening, friend) is :cut_off(from) {
-    steps > 0 and leads_to_the_bill(evening, from, steps - 1)
-  } else {
-    friend != :you and not feelings.is_willing(evening, friend)
-  }
-}
-
-// Neither call can panic or hang, so this only rules out running out of memory.
-spec fn has_an_ending(evening: Evening) -> Bool {
-  guests(evening) returns _ and every friend: Friend { outcome(evening, friend) returns _ }
-}
-
-// The blame never goes round in a circle, or stops at someone who had nothing against the bill.
-pub proof fn blame_ends_at_the_bill(evening: Evening, friend: Friend) {
-  require has_an_ending(evening)
-  claim if friend != :you and outcome(evening, friend) is :cut_off(_) {
-    any steps: Int { leads_to_the_bill(evening, friend, steps) }
-  }
-
-  prove every length: Int {
-    if has_chain(threads(evening), friend, length) and not guests(evening).has(friend) {
-      leads_to_the_bill(evening, friend, length)
-    }
-  } by {
-    blame_follows_the_chain(evening, friend, length)
-  }
-}
-
-// Each friend who's named is a step nearer to the player, and isn't coming either.
-proof fn blame_follows_the_chain(evening: Evening, friend: Friend, length: Int) {
-  require has_an_ending(evening) and length <= Int.max_value()
-  claim if has_chain(threads(evening), friend, length) and not guests(evening).has(friend) {
-    leads_to_the_bill(evening, friend, length)
-  }
-
-  if length > 0 and outcome(evening, friend) is :cut_off(from) {
-    prove every steps: Int {
-      if has_chain(threads(evening), friend, length) and has_chain(threads(evening), from, steps) {
-        has_chain(threads(evening), friend, steps) or has_chain(threads(evening), from, length - 1)
-      }
-    } by {
-      chain_fits(threads(evening), friend, length, steps)
-
-      // A chain too short to reach the friend has fewer than `length` threads.
-      chain_fits(threads(evening), from, steps, length - 1)
-    }
-
-    blame_follows_the_chain(evening, from, length - 1)
-  }
 }

@@ -1,3 +1,6 @@
+import ./drift { adrift }
+import ./outcomes { outcome }
+
 // Felix owes the player for the airport and Priya for the bail, and nothing else has come up.
 fn chain_through_felix(felix_pays: Size) -> Evening {
   var evening = Evening()
@@ -33,17 +36,4 @@ test "a treat is a new thread, and a secret isn't one until it's told" {
   expect guests(evening) == [:you, :dee]
   evening.tell(:coat)
   expect guests(evening) == [:you, :dee, :june]
-}
-
-test "the link is on a shortest chain, and a tie goes to the first by seat, not the first reached" {
-  // Felix is three threads away by Dee and Noor, and by Marcus and Gus. Priya is four away.
-  pairs: List<(Friend, Friend)> = [
-    (:you, :dee), (:dee, :noor), (:noor, :felix),
-    (:marcus, :you), (:gus, :marcus), (:felix, :gus),
-    (:felix, :priya), (:theo, :june),
-  ]
-  ties = pairs.map(((giver, taker)) => Thread { giver, taker, cause: :treat })
-  expect link_to(ties, :felix) == :gus
-  expect link_to(ties, :priya) == :felix
-  expect link_to(ties, :theo) is none
 }

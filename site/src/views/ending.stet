@@ -2,6 +2,7 @@
 import ../art/people { Portrait }
 import ../game
 import ../rules/friends { Friend, friend_count, others }
+import ../rules/outcomes
 import ../rules/reunion
 import ./dining_table { NextYearsTable }
 import ./epilogues
@@ -48,7 +49,7 @@ fn go_back() {
 }
 
 view Epilogue(friend: Friend) {
-  outcome = reunion.outcome(game.evening, friend)
+  outcome = outcomes.outcome(game.evening, friend)
   is_coming = outcome is :comes(_)
 
   <li class.absent={not is_coming}>

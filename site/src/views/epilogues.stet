@@ -1,6 +1,6 @@
 // What's said about each friend, a year later.
 import ../rules/friends { Friend }
-import ../rules/reunion { Outcome }
+import ../rules/outcomes { Outcome }
 import ../rules/years { Year }
 import ./stories
 import ./words

@@ -3,10 +3,10 @@ import icons { Icon }
 import ../art/people { Portrait }
 import ../game
 import ../rules/bill { order }
+import ../rules/drift
 import ../rules/feelings
 import ../rules/friends { Friend }
 import ../rules/money
-import ../rules/reunion
 import ./ask_form { AskForm }
 import ./dining_table { absence, face_for }
 import ./small_talk
@@ -66,7 +66,7 @@ view Adrift(friend: Friend) {
     ", so next year’s invitation won’t get there. "
     {remedies(
       game.evening.can_wake_players_favor(),
-      reunion.a_treat_could_reach(game.evening, friend),
+      drift.a_treat_could_reach(game.evening, friend),
     )}
   </p>
 }

@@ -1,11 +1,11 @@
 import test_tabs { BrowserTab, css, open_tab }
 import ../helpers { as_save, ask, open_game, read_card, store_save }
+import ../rules/drift
 import ../rules/evening { Evening }
 import ../rules/favors { Favor }
 import ../rules/friends { Friend }
 import ../rules/games
 import ../rules/moves { Move }
-import ../rules/reunion
 
 with test_tabs
 
@@ -83,7 +83,7 @@ fn leads_to_the_table(evening: Evening, friend: Friend) -> Bool {
 
 // A card doesn't call a guest adrift until they've been asked.
 fn called_adrift(evening: Evening) -> List<Friend> {
-  reunion.adrift(evening).filter(friend => not evening.not_yet_asked().has(friend))
+  drift.adrift(evening).filter(friend => not evening.not_yet_asked().has(friend))
 }
 
 test "in any game, an adrift friend's advice goes by what's left to wake and where threads lead" (

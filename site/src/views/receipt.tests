@@ -3,6 +3,7 @@ import ../helpers {
   as_save, ask, ask_everyone, cancel, choose, expect_buttons_in_view, go_on, mood, open_game,
   payments, saved_moves, share_field, share_out, store_save, what_they_had,
 }
+import ../rules/drift
 import ../rules/friends { others }
 import ../rules/games
 import ../rules/moves { Move }
@@ -211,7 +212,7 @@ test "in any game, a press sets adrift just the friends whom the check named" (s
   warned = tab.texts(warning)
   tab.click(share_out)
   pressed = saved_moves(tab)
-  (before, after) = (reunion.adrift(moves.replay(played)), reunion.adrift(moves.replay(pressed)))
+  (before, after) = (drift.adrift(moves.replay(played)), drift.adrift(moves.replay(pressed)))
   lost = others.filter(friend => after.has(friend) and not before.has(friend))
   expect payments(tab).starts_with("$65.00 ") and tab.count(warning) == 0
   expect warned == if lost.is_empty() { [] } else { warning_of(words.names(lost)) }
