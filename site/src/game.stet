@@ -30,7 +30,7 @@ live played = moves.without_refused(@saved.value.moves)
 
 pub live has_begun = not @played.is_empty()
 pub live circles = answers.ranked_circles(@evening)
-pub live adrift = drift.adrift(@evening)
+pub live called_adrift = drift.called_adrift(@evening)
 
 pub type Leaf = person | favors | circles
 

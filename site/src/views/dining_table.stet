@@ -90,7 +90,7 @@ view Seat(friend: Friend) {
     if is_present { <Portrait friend={friend} face={face_for(mood)}/> } else { <EmptyChair/> }
     if friend != :you and is_present and not mood.would_return {
       <span class="tag">{mood.label}</span>
-    } else if mood != :waiting and game.adrift.has(friend) {
+    } else if game.called_adrift.has(friend) {
       <span class="tag adrift">"Adrift"</span>
     }
     <span class="place-card">

@@ -25,7 +25,7 @@ pub view FriendCard(friend: Friend) {
     </header>
     <blockquote>"“{small_talk.remark(friend, @mood, game.year)}”"</blockquote>
     <Reckoning friend={friend}/>
-    if game.adrift.has(friend) and @mood != :waiting { <Adrift friend={friend}/> }
+    if game.called_adrift.has(friend) { <Adrift friend={friend}/> }
     <AskForm friend={friend} key={friend}/>
     if @mood != :waiting and game.evening.not_yet_asked().first() is some(next) {
       <button class="ghost" on.click={game.select(next)}>
@@ -53,25 +53,24 @@ pub view AbsentCard(friend: Friend) {
         none => "{friend.label} can’t be asked tonight, but has nothing against coming back. Next year’s invitation can reach {friend.label} along the threads, and go on from there."
       }
     </p>
-    if game.adrift.has(friend) { <Adrift friend={friend}/> }
+    if game.called_adrift.has(friend) { <Adrift friend={friend}/> }
   </article>
 }
 
 view Adrift(friend: Friend) {
+  advised = drift.advice(game.evening, friend)
+
   <p class="note">
     "Adrift: no chain of open favors leads from you to {friend.label}"
     if not game.evening.past.driven_off.is_empty() {
       " without passing someone who’s gone for good"
     }
     ", so next year’s invitation won’t get there. "
-    {remedies(
-      game.evening.can_wake_players_favor(),
-      drift.a_treat_could_reach(game.evening, friend),
-    )}
+    {remedies(advised.keep_asking, advised.treat_someone)}
   </p>
 }
 
-table remedies(can_ask: Bool, can_treat: Bool) -> Str {
+table remedies(keep_asking: Bool, treat_someone: Bool) -> Str {
   true  | true  => "Keep asking to turn up a favor of your own, or treat someone to dinner."
   true  | false => "Keep asking to turn up a favor of your own."
   false | true  => "Treat someone to dinner."

@@ -11,8 +11,3 @@ pub fn Evening.circles(self) -> List<List<Favor>> { circles.find(@open_favors())
 pub fn Evening.missing_from(self, favors: [Favor]) -> List<Friend> {
   others.filter(friend => not @is_present(friend) and favors.any(favor => favor.involves(friend)))
 }
-
-// Whether asking could still turn up a favor that the player gave or took.
-pub fn Evening.can_wake_players_favor(self) -> Bool {
-  @company().any(friend => @asleep_in(friend).any(favor => favor.involves(:you)))
-}
