@@ -7,10 +7,10 @@ import ./rules/answers
 import ./rules/drift
 import ./rules/evening { Evening }
 import ./rules/favors { Favor, Side }
-import ./rules/forecast
 import ./rules/friends { Friend }
 import ./rules/money
 import ./rules/moves { Move }
+import ./rules/promises { keeps_promise }
 
 data Saved { moves: List<Move> = [] }
 Saved is Json
@@ -66,7 +66,7 @@ fn make(move: Move) -> Evening? {
   attempt = @saved.change(it => {
     before = moves.replay(it.moves)
     after = moves.after(before, move) else return Attempt.refused
-    if not forecast.keeps_promise(shown, before, move) { return Attempt.would_break_promise }
+    if not keeps_promise(shown, before, move) { return Attempt.would_break_promise }
 
     // A move that changed nothing would be a step of Undo that did nothing.
     if after != before { it.moves.push(copy move) }

@@ -1,7 +1,6 @@
 // What a move would change, so that the player can be told before making it.
 import ./drift
 import ./evening { Evening }
-import ./favors { Side }
 import ./feelings
 import ./friends { Friend }
 import ./moves { Move }
@@ -32,52 +31,6 @@ pub fn changes(before: Evening, move: Move) -> List<Change> {
   found
 }
 
-fn newly_adrift(before: Evening, after: Evening) -> List<Friend> {
-  was_adrift = drift.adrift(before)
-  drift.adrift(after).filter(friend => not was_adrift.has(friend))
-}
-
-// Whom the check warns of, in the order that they sit. It's nobody if the button can't be pressed.
-pub fn set_adrift_by_sharing(evening: Evening) -> List<Friend> {
-  newly_adrift(evening, moves.after(evening, :share_out) else return [])
-}
-
-// Whether asking for `cents` wakes a favor in which the friend is on this side.
-fn wakes_kind(evening: Evening, friend: Friend, cents: Int, side: Side) -> Bool {
-  evening.brings_up(friend, cents) is some(favor)
-    and not evening.memories.has(favor)
-    and favor.person(side) == friend
-}
-
-// Whether the form promises a favor that the friend gave, if they're asked for more than they had,
-// or one that they took, if they aren't.
-pub fn promises(evening: Evening, friend: Friend, side: Side) -> Bool {
-  // Before a first share, it promises a kind just when every such share would wake one.
-  claim every cents: Int {
-    if (cents > evening.bill.tab(friend)) == (side == :giver) {
-      result == (not evening.asked.has(friend) and wakes_kind(evening, friend, cents, side))
-    }
-  }
-
-  not evening.asked.has(friend)
-    and evening.asleep_in(friend).any(favor => favor.person(side) == friend)
-}
-
-// Whether what the page promised of a move, while it showed one evening, is true of another.
-pub fn keeps_promise(shown: Evening, actual: Evening, move: Move) -> Bool {
-  // A tab that's up to date is never held back.
-  claim if identical(shown, actual) { result }
-
-  match move {
-    :ask(friend, cents) => {
-      side: Side = if cents > shown.bill.tab(friend) { :giver } else { :taker }
-      not promises(shown, friend, side) or wakes_kind(actual, friend, cents, side)
-    }
-    :share_out => set_adrift_by_sharing(actual) == set_adrift_by_sharing(shown)
-    else => true
-  }
-}
-
 fn change_of_heart(before: Evening, after: Evening, friend: Friend) -> Change? {
   if feelings.limit(after, friend) < 0 <= feelings.limit(before, friend) {
     return :beyond_pleasing(friend)
@@ -90,6 +43,16 @@ fn change_of_heart(before: Evening, after: Evening, friend: Friend) -> Change? {
     :broke => :broke(friend)
     else => :won_back(friend)
   }
+}
+
+fn newly_adrift(before: Evening, after: Evening) -> List<Friend> {
+  was_adrift = drift.adrift(before)
+  drift.adrift(after).filter(friend => not was_adrift.has(friend))
+}
+
+// Whom the check warns of, in the order that they sit. It's nobody if the button can't be pressed.
+pub fn set_adrift_by_sharing(evening: Evening) -> List<Friend> {
+  newly_adrift(evening, moves.after(evening, :share_out) else return [])
 }
 
 test "the van can't be paid for with one dinner" {

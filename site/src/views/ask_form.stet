@@ -2,9 +2,9 @@
 import ../game
 import ../rules/favors { Side }
 import ../rules/feelings
-import ../rules/forecast
 import ../rules/friends { Friend }
 import ../rules/money
+import ../rules/promises { promises_kind }
 import ./words
 
 type Dollars = Decimal(2)
@@ -76,7 +76,7 @@ pub view AskForm(friend: Friend) {
       }
     </div>
     if @cents is some(cents) {
-      <Forecast friend={friend} cents={cents}/>
+      if @is_asked { <Forecast friend={friend} cents={cents}/> } else { <Hint friend={friend}/> }
     } else {
       <p class="forecast mood-broke" role="alert">
         "Enter an amount from $0 to {money.exact(@most)}, which is all that’s left to pay."
@@ -101,21 +101,23 @@ table promise(side: Side) -> Str {
   :taker => "Go easy, and they’ll think of what they owe."
 }
 
-view Forecast(friend: Friend, cents: Int) {
-  if not game.evening.asked.has(friend) {
-    promised = Side.all.filter(side => forecast.promises(game.evening, friend, side))
-    <p class="forecast">
-      if game.evening.asleep_in(friend).is_empty() {
-        "All that {friend.label} remembers has already come up, so asking wakes nothing new."
-      } else if promised.is_empty() {
-        "Asking wakes a favor."
-      } else {
-        {promised.map(side => promise(side)).join(" ")}
-      }
-    </p>
-    return
-  }
+// Before a friend's first share, the form says how to steer what they bring up.
+view Hint(friend: Friend) {
+  promised = Side.all.filter(side => promises_kind(game.evening, friend, side))
 
+  <p class="forecast">
+    if game.evening.asleep_in(friend).is_empty() {
+      "All that {friend.label} remembers has already come up, so asking wakes nothing new."
+    } else if promised.is_empty() {
+      "Asking wakes a favor."
+    } else {
+      {promised.map(side => promise(side)).join(" ")}
+    }
+  </p>
+}
+
+// Once they've been asked, it says how they'd take another share.
+view Forecast(friend: Friend, cents: Int) {
   mood = feelings.mood_at(game.evening, friend, cents)
   over = cents - feelings.fair_share(game.evening, friend)
 

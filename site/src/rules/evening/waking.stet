@@ -27,13 +27,16 @@ pub fn Evening.still_remembering(self) -> List<Friend> {
 }
 
 // Someone who's asked for more than they had thinks of what they're owed, and anyone else thinks of
-// what they owe. Failing that, they bring up whatever they remember.
+// what they owe.
+pub fn Evening.side_in_mind(self, friend: Friend, cents: Int) -> Side {
+  if cents > @bill.tab(friend) { :giver } else { :taker }
+}
+
+// With no favor left on that side, they bring up whatever they remember.
 fn Evening.comes_to_mind(self, friend: Friend, cents: Int) -> Favor? {
   asleep = @asleep_in(friend)
-  is_pressed = cents > @bill.tab(friend)
-  fitting =
-    asleep.first_where(favor => friend == if is_pressed { favor.giver } else { favor.taker })
-  fitting else try asleep.first()
+  side = @side_in_mind(friend, cents)
+  asleep.first_where(favor => favor.person(side) == friend) else try asleep.first()
 }
 
 // The favor whose flashback the player sees, on asking a friend for `cents`.
