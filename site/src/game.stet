@@ -57,27 +57,47 @@ pub fn show(overlay: Overlay) { @overlay = overlay }
 
 pub fn close() { @overlay = none }
 
-type Attempt = made(on: Evening) | refused | would_break_promise
+// A tab may miss another's saves, as it does while it's frozen. So `make` and `rewind`, which are
+// all that change the save, both read it afresh, and hold back a press that's been overtaken.
+fn say_overtaken(outcome: Str) { toasts.show("Another tab has played since, so {outcome}.") }
 
-// Returns the evening that the move was made on, or none if it wasn't made. If another tab has just
-// played, that may not be the evening that this one was showing.
+type Attempt = made(on: Evening) | refused | overtaken
+
+// A move only adds to the game, so it's made on top of another tab's moves, unless they've broken
+// what the page promised of it. Returns the evening that it was made on, or none if it wasn't made.
 fn make(move: Move) -> Evening? {
   shown = copy @evening
   attempt = @saved.change(it => {
     before = moves.replay(it.moves)
     after = moves.after(before, move) else return Attempt.refused
-    if not keeps_promise(shown, before, move) { return Attempt.would_break_promise }
+    if not keeps_promise(shown, before, move) { return Attempt.overtaken }
 
     // A move that changed nothing would be a step of Undo that did nothing.
     if after != before { it.moves.push(copy move) }
     Attempt.made(before)
   })
 
-  if attempt is :would_break_promise {
-    toasts.show("Another tab has played since, so no share was changed.")
+  if attempt is :overtaken { say_overtaken("no share was changed") }
+  if attempt is :made(before) { before } else { none }
+}
+
+// Cuts the game down to its first `kept` moves, and returns whether it did. That would throw away
+// another tab's moves for good, so unlike `make`, it needs the very game that the player saw.
+fn rewind(seen: [Move], kept: Size) -> Bool {
+  is_same_game = @saved.change(it => {
+    if moves.without_refused(it.moves) != seen { return false }
+    it.moves = seen[..kept]
+    true
+  })
+
+  if not is_same_game {
+    say_overtaken("nothing was taken back")
+  } else if kept == 0 {
+    // The button that was pressed is now disabled, or gone with the ending.
+    Window.focus("table")
   }
 
-  if attempt is :made(before) { before } else { none }
+  is_same_game
 }
 
 pub fn ask(friend: Friend, cents: Size) {
@@ -119,25 +139,6 @@ fn sit_down() {
   @leaf = :person
   Window.focus("table")
   Window.scroll_to("masthead")
-}
-
-// Cuts the game down to its first `kept` moves. A tab may miss another's saves while it's frozen,
-// so this returns false, and does nothing, if the game is no longer the one that the player saw.
-fn rewind(seen: [Move], kept: Size) -> Bool {
-  is_same_game = @saved.change(it => {
-    if moves.without_refused(it.moves) != seen { return false }
-    it.moves = seen[..kept]
-    true
-  })
-
-  if not is_same_game {
-    toasts.show("Another tab has played since, so nothing was taken back.")
-  } else if kept == 0 {
-    // The button that was pressed is now disabled, or gone with the ending.
-    Window.focus("table")
-  }
-
-  is_same_game
 }
 
 pub fn undo() {
