@@ -51,7 +51,7 @@ body { background: var(--room) }
 .mood-waiting, .mood-away { --mood: #8a7a6e }
 .mood-treated, .mood-content { --mood: var(--good) }
 .mood-grumbling { --mood: var(--uneasy) }
-.mood-fed_up, .mood-broke { --mood: var(--bad) }
+.mood-fed_up, .mood-broke, .mood-gone_fed_up, .mood-gone_broke { --mood: var(--bad) }
 
 /* The outline that all the drawings share. */
 .ink { fill: none; stroke: #33231f; stroke-width: 2; stroke-linecap: round; stroke-linejoin: round }

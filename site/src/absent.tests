@@ -30,6 +30,14 @@ test "those who stayed away have empty chairs, aren't on the check and can't be 
   ]
 }
 
+test "a friend who's gone for good keeps the face that they left with" {
+  tab = without_priya_and_theo()
+  for (name, face) in [("Priya", "angry"), ("Theo", "worried")] {
+    expect mood(tab, name) == "Gone for good"
+    expect tab.attribute(css(".friend-card .portrait"), "data-face") == face
+  }
+}
+
 test "at a dinner for two, an absent friend's card says whether they're gone for good" {
   tab = open_tab("/")
   ask_everyone(tab, "10 198.21 34.15 55.42 67.01 83.77 38.02 94.08")

@@ -11,6 +11,7 @@ import ./rules/friends { Friend }
 import ./rules/money
 import ./rules/moves { Move }
 import ./rules/promises { keeps_promise }
+import ./rules/years { Year }
 
 data Saved { moves: List<Move> = [] }
 Saved is Json
@@ -146,40 +147,35 @@ pub fn undo() {
   if not seen.is_empty() { _ = rewind(seen, seen.size - 1) }
 }
 
-pub action confirm_start_over() {
-  skip if running
+pub type Restart = this_dinner | whole_game
 
-  await confirm_rewind(0)
-}
+data Question { title: Text, detail: Text, accept: Text }
 
-pub action confirm_play_again() {
-  skip if running
-
-  await confirm_rewind(moves.before_tonight(@played))
-}
-
-fn confirm_rewind(kept: Size) {
-  seen = copy @played
-  (title, detail, accept): (Text, Str, Str) = if kept > 0 {
-    (
-      "Play the {@year.name} dinner again?",
-      "The check goes back to the waiter, and the favors go back to how they stood when you sat down. What came before stays as it was.",
-      "Yes, play it again",
-    )
-  } else if @year != :first {
-    (
-      "Start over from the first dinner?",
-      "Every year’s check goes back to the waiter, and every favor goes back to sleep.",
-      "Yes, start over",
-    )
-  } else {
-    (
-      "Start the evening over?",
-      "The check goes back to the waiter, and every favor goes back to sleep.",
-      "Yes, start over",
-    )
+// At the first dinner, the two restarts come to the same thing.
+table question(restart: Restart, year: Year) -> Question {
+  _            | :first => Question {
+    title: "Start the evening over?",
+    detail: "The check goes back to the waiter, and every favor goes back to sleep.",
+    accept: "Yes, start over",
   }
+  :whole_game  | _      => Question {
+    title: "Start over from the first dinner?",
+    detail: "Every year’s check goes back to the waiter, and every favor goes back to sleep.",
+    accept: "Yes, start over",
+  }
+  :this_dinner | _      => Question {
+    title: "Play the {year.name} dinner again?",
+    detail: "The check goes back to the waiter, and the favors go back to how they stood when you sat down. What came before stays as it was.",
+    accept: "Yes, play it again",
+  }
+}
 
+pub action confirm_restart(restart: Restart) {
+  skip if running
+
+  seen = copy @played
+  kept = if restart == :this_dinner { moves.before_tonight(seen) } else { 0 }
+  Question { title, detail, accept } = question(restart, @year)
   if await dialog.confirm(title, detail: detail, accept: accept, is_destructive: true) {
     if rewind(seen, kept) { sit_down() }
   }

@@ -33,6 +33,7 @@ test "starting over asks first" {
   tab = open_tab("/")
   ask(tab, "June", "60")
   tab.click("Start over")
+  expect tab.is_visible("Start the evening over?")
   tab.press("escape")
   expect payments(tab).starts_with("$585.66")
   tab.click("Start over")
@@ -70,6 +71,7 @@ test "playing the evening again asks first" {
   ask_everyone(tab, what_they_had)
   tab.click("Pay the check")
   tab.click("Play the evening again")
+  expect tab.is_visible("Start the evening over?")
   tab.press("escape")
   tab.reload()
   expect tab.is_visible("A table for one.")

@@ -1,4 +1,5 @@
 // What each friend looks like.
+import ../rules/feelings { Mood }
 import ../rules/friends { Friend }
 
 pub table skin(friend: Friend) -> Literal {
@@ -45,4 +46,13 @@ pub table Face | brows: Str                     | mouth: Str                    
   worried      | "M-13-6l8-4M5-10l8 4"          | "M-7 15q3-4 7-1t7-1"                  | false
   shocked      | "M-13-10q4-4 8-2M5-12q4-2 8 2" | "M-4 15a4 5 0 1 0 8 0a4 5 0 1 0-8 0z" | true
   asleep       | "M-13-7h7M6-7h7"               | "M-3 14q3 2 6 0"                      | false
+}
+
+pub table face_for(mood: Mood) -> Face {
+  :waiting or :away       => :calm
+  :treated                => :beaming
+  :content                => :glad
+  :grumbling              => :wary
+  :fed_up or :gone_fed_up => :angry
+  :broke or :gone_broke   => :worried
 }

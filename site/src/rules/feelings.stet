@@ -191,6 +191,7 @@ pub fn opening_share(evening: Evening, friend: Friend) -> Int {
   max(0, cents)
 }
 
+// The last two are for a friend whom an earlier bill drove off.
 pub table Mood | label: Str        | would_return: Bool {
   waiting      | "Not asked yet"   | true
   away         | "Not here"        | true
@@ -199,6 +200,8 @@ pub table Mood | label: Str        | would_return: Bool {
   grumbling    | "Grumbling"       | true
   fed_up       | "Fed up"          | false
   broke        | "Can’t afford it" | false
+  gone_fed_up  | "Gone for good"   | false
+  gone_broke   | "Gone for good"   | false
 }
 
 // How a friend would feel about paying `cents`, as the favors stand, once the player's line has
@@ -251,7 +254,7 @@ pub fn mood(evening: Evening, friend: Friend) -> Mood {
   }
 
   if evening.past.driven_off.get(friend) is some(parting) {
-    return if parting.is_broke { :broke } else { :fed_up }
+    return if parting.is_broke { :gone_broke } else { :gone_fed_up }
   }
 
   if not evening.is_present(friend) { return :away }

@@ -45,8 +45,8 @@ pub fn outcome(evening: Evening, friend: Friend) -> Outcome {
   }
 
   match feelings.mood(evening, friend) {
-    :fed_up => return :fed_up
-    :broke => return :broke
+    :fed_up | :gone_fed_up => return :fed_up
+    :broke | :gone_broke => return :broke
     else => {}
   }
 

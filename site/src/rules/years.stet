@@ -6,3 +6,5 @@ pub table next(year: Year) -> Year? {
   :second => :third
   :third  => none
 }
+
+pub fn Year.is_last(self) -> Bool { next(self) is none }

@@ -125,14 +125,16 @@ view Forecast(friend: Friend, cents: Int) {
     <b>
       match mood {
         :treated => "{friend.label} would owe you dinner, which is a new thread."
-        :content | :waiting | :away => "{friend.label} would be content."
-        :grumbling if game.year == :third => "{friend.label} would grumble, but get over it."
+        :content => "{friend.label} would be content."
+        :grumbling if game.year.is_last() => "{friend.label} would grumble, but get over it."
         :grumbling => "{friend.label} would grumble, and want {money.spoken(over)} off next year."
         :fed_up
           if feelings.limit(game.evening, friend)
             < 0 => "Even $0 would leave {friend.label} fed up. Look to the favors above."
         :fed_up => "{friend.label} would be fed up, and stay home for good."
         :broke => "{friend.label} can only afford {money.spoken(friend.purse(game.year))}, and would stay home for good."
+        // No share puts anyone in these moods.
+        :waiting | :away | :gone_fed_up | :gone_broke => {}
       }
     </b>
     if game.evening.asleep_in(friend).is_empty() {

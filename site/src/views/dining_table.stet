@@ -1,28 +1,14 @@
 // The round table, seen from above, with a chair for each of the nine.
-import ../art/looks { Face }
+import ../art/looks { face_for }
 import ../art/people { Portrait }
 import ../game
-import ../rules/feelings { Mood }
+import ../rules/feelings
 import ../rules/friends { Friend }
 import ../rules/money
 import ../rules/reunion
 import ./furniture { CheckOnTray, Cloth, EmptyChair }
 import ./seating
 import ./threads { Threads, Token }
-
-pub table face_for(mood: Mood) -> Face {
-  :waiting or :away => :calm
-  :treated          => :beaming
-  :content          => :glad
-  :grumbling        => :wary
-  :fed_up           => :angry
-  :broke            => :worried
-}
-
-// What an empty chair's place card says.
-pub fn absence(mood: Mood) -> Str {
-  if mood.would_return { mood.label } else { "Gone for good" }
-}
 
 pub view DiningTable() {
   open = game.evening.open_favors()
@@ -81,7 +67,7 @@ view Seat(friend: Friend) {
     class="seat plain mood-{mood.name}"
     class.vacant={not is_present}
     aria-label={friend.label}
-    aria-description={if is_present { "Pays {share}. {mood.label}." } else { "{absence(mood)}." }}
+    aria-description={if is_present { "Pays {share}. {mood.label}." } else { "{mood.label}." }}
     aria-pressed={game.selected == friend}
     on.click={game.select(friend)}
     style.left="{at.x / 10.0}%"
@@ -95,7 +81,7 @@ view Seat(friend: Friend) {
     }
     <span class="place-card">
       <b>{friend.label}</b>
-      if is_present { <span class="amount">{share}</span> } else { <span>{absence(mood)}</span> }
+      if is_present { <span class="amount">{share}</span> } else { <span>{mood.label}</span> }
     </span>
   </button>
 }

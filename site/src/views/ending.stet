@@ -33,7 +33,7 @@ pub view Ending() {
         if can_go_on {
           <button class="primary" on.click={game.go_on()}>"Go to next year’s dinner"</button>
         }
-        <button class.primary={not can_go_on} on.click={game.confirm_play_again()}>
+        <button class.primary={not can_go_on} on.click={game.confirm_restart(:this_dinner)}>
           "Play the evening again"
         </button>
         <button on.click={go_back()}>"Go back to before you paid"</button>

@@ -17,7 +17,7 @@ table arrival(friend: Friend) -> Str {
   :felix  => "Is an hour late, with a new band’s T-shirts."
 }
 
-table absence(friend: Friend) -> Str {
+table excuse(friend: Friend) -> Str {
   :you    => ""
   :dee    => "Says that it’s a busy weekend for moves."
   :marcus => "Has a conference, he thinks."
@@ -30,7 +30,7 @@ table absence(friend: Friend) -> Str {
 }
 
 pub fn glimpse(friend: Friend, outcome: Outcome, year: Year) -> Str {
-  if outcome is not :comes(_) { return absence(friend) }
+  if outcome is not :comes(_) { return excuse(friend) }
   if friend == :theo and year != :first {
     "Has kept the job, and the haircut."
   } else {

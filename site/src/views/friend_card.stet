@@ -1,5 +1,6 @@
 // One friend's side of things, and the form that asks them for a share.
 import icons { Icon }
+import ../art/looks { face_for }
 import ../art/people { Portrait }
 import ../game
 import ../rules/bill { order }
@@ -8,7 +9,6 @@ import ../rules/feelings
 import ../rules/friends { Friend }
 import ../rules/money
 import ./ask_form { AskForm }
-import ./dining_table { absence, face_for }
 import ./small_talk
 import ./stories
 
@@ -41,7 +41,7 @@ pub view AbsentCard(friend: Friend) {
   <article class="friend-card away mood-{mood.name}">
     <header>
       <Portrait friend={friend} face={face_for(mood)}/>
-      <h2>{friend.label} <span class="mood">{absence(mood)}</span></h2>
+      <h2>{friend.label} <span class="mood">{mood.label}</span></h2>
     </header>
     <p>
       match game.evening.past.driven_off.get(friend) {

@@ -61,7 +61,7 @@ pub view Help() {
     <h3>"From one year to the next"</h3>
     <ul>
       <li>
-        if game.year == :third {
+        if game.year.is_last() {
           "This is the last dinner that you play, though the ending still shows who comes next year."
         } else {
           "Unless you’d dine alone, you can go on to next year’s dinner. The favors carry over as they stand, and two more can wake."

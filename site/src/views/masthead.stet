@@ -16,7 +16,7 @@ pub view Masthead() {
         label="Start over"
         icon={icons.rotate_ccw}
         is_enabled={game.has_begun}
-        on.use={game.confirm_start_over()}
+        on.use={game.confirm_restart(:whole_game)}
       />
       <Tool label="How it works" icon={icons.circle_question_mark} on.use={game.show(:help)}/>
     </div>

@@ -240,9 +240,9 @@ pub fn Evening.pay(edit self) {
   @is_paid = true
 }
 
-// There's another dinner after the first two, unless the player would dine alone.
+// There's another dinner after any but the last, unless the player would dine alone.
 pub fn Evening.can_go_on(self) -> Bool {
-  @is_paid and @bill.year != :third and reunion.guests(self).size > 1
+  @is_paid and not @bill.year.is_last() and reunion.guests(self).size > 1
 }
 
 // Sits this evening's guests down to next year's dinner, with the favors as they stand.
@@ -263,7 +263,7 @@ pub fn Evening.go_on(edit self) {
   }
 
   if not @can_go_on() { fail Refusal.no_next_dinner }
-  year = years.next(@bill.year) else panic("the third dinner is the last")
+  year = years.next(@bill.year) else panic("nobody goes on from the last dinner")
   bill = Bill(year, reunion.guests(self))
   spec guest = reunion.guests(self)[1]
   prove guest != :you and bill.party.has(guest)
