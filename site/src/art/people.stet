@@ -81,7 +81,7 @@ view Years(friend: Friend) {
 }
 
 // A head and shoulders, in a round frame.
-pub view Portrait(friend: Friend, face: Face, is_young: Bool = false) {
+pub view Portrait(friend: Friend, face: Face) {
   <svg class="portrait" viewBox="-46 -46 92 92" aria-hidden="true" data-face={face.name}>
     <rect x="-46" y="-46" width="92" height="92" fill="#fbefd9"/>
     <rect x="-46" y="-46" width="92" height="92" fill={shirt(friend)} opacity="0.25"/>
@@ -89,6 +89,6 @@ pub view Portrait(friend: Friend, face: Face, is_young: Bool = false) {
       <path d="M-38 56q0-28 28-29h20q28 1 28 29z" fill={shirt(friend)}/>
       <path d="M-8 18v10q8 10 16 0v-10z" fill={skin(friend)}/>
     </g>
-    <g transform="translate(0 -2)"><Head friend={friend} face={face} is_young={is_young}/></g>
+    <g transform="translate(0 -2)"><Head friend={friend} face={face}/></g>
   </svg>
 }

@@ -30,15 +30,16 @@ pub fn Shares.from_lines(take lines: List<Int>) -> Shares {
 
 pub fn Shares.of(self, friend: Friend) -> Int { @lines[Int(friend)] }
 
-// Has `to` take over part of what `from` is paying, as far as there's that much to take.
-pub fn Shares.shift(edit self, from: Friend, to: Friend, most: Size) {
-  spec moved = if from == to { 0 } else { min(most, old @of(from)) }
+// Has `to` take over part of what `from` is paying.
+pub fn Shares.shift(edit self, from: Friend, to: Friend, cents: Size) {
+  require cents <= @of(from)
+
+  spec moved = if from == to { 0 } else { cents }
   claim @of(from) == old @of(from) - moved and @of(to) == old @of(to) + moved
   claim every other: Friend { other == from or other == to or @of(other) == old @of(other) }
 
-  amount = min(most, @of(from))
-  @lines[Int(from)] -= amount
-  @lines[Int(to)] += amount
+  @lines[Int(from)] -= cents
+  @lines[Int(to)] += cents
 }
 
 // The most that a friend can be asked for, which would leave the player paying nothing.
