@@ -82,6 +82,11 @@ dialog::backdrop { background: #160c0fc0 }
 
 .note { margin: 0; color: var(--faded-ink); font-size: 0.85rem }
 
+/* The check and the list of dinners are printed straight on their paper, with no data table's box. */
+.bare-table :is(div, table, tr, th, td) { background: none; box-shadow: none; font-size: inherit }
+.bare-table div:has(> table) { border: 0; border-radius: 0 }
+.bare-table :is(th, td) { height: auto; padding: 0.3rem 0 }
+
 /* The lists of favors and of circles. */
 .entries { display: grid; margin: 0.4rem 0 0; padding: 0; list-style: none }
 .entries li { margin: 0; border-top: 1px solid var(--rule) }

@@ -23,7 +23,7 @@ pub view History() {
 
   live table = data_table.table(@lines, line => line.dinner, columns)
 
-  <div class="history">
+  <div class="history bare-table">
     <data_table.Table table={@table} label="Each year’s dinner" cards={false}/>
   </div>
 }

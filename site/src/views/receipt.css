@@ -13,9 +13,7 @@ header { padding-bottom: 0.6rem; border-bottom: 1px dashed var(--faded-ink); tex
 header h2 { margin: 0; font-size: 1.5rem; font-style: italic; font-weight: 500 }
 header p { margin: 0.1rem 0 0; color: var(--faded-ink); font-size: 0.75rem }
 
-.receipt :global(:is(div, table, tr, th, td)) { background: none; box-shadow: none; font-size: inherit }
-.receipt :global(div:has(> table)) { border: 0; border-radius: 0 }
-.receipt :global(:is(th, td)) { height: auto; padding: 0.3rem 0; border: 0 }
+.receipt :global(:is(th, td)) { border: 0 }
 .receipt :global(th button) { margin: 0; padding: 0; font-size: inherit }
 
 .had { color: var(--faded-ink) }

@@ -19,7 +19,7 @@ const columns: List<data_table.Column> = [
 ]
 
 pub view Receipt() {
-  <section class="receipt" aria-label="The check">
+  <section class="receipt bare-table" aria-label="The check">
     <header>
       <h2>"Trattoria Lucia"</h2>
       <p>"Table 4 · party of {game.bill.party.size}"</p>
