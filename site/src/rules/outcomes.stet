@@ -3,7 +3,7 @@ import ./chains { are_joined, chain_fits, has_chain, is_just_before, link_to }
 import ./evening { Evening }
 import ./feelings
 import ./friends { Friend }
-import ./reunion { Thread, guests, is_real, threads }
+import ./reunion { Thread, guests, is_real, owes, threads }
 
 // Of the willing who stay away, one who has `drifted` has no thread at all, one who's `unreached`
 // has no chain from the player, and one who's `cut_off` has only chains that someone has broken.
@@ -51,6 +51,14 @@ pub fn outcome(evening: Evening, friend: Friend) -> Outcome {
   }
 
   own = threads(evening).filter(thread => friend == thread.giver or friend == thread.taker)
+
+  // A guest has a debt with another, and every debt is a thread, so the loop finds one for them.
+  prove every other: Friend {
+    if owes(evening, friend, other) or owes(evening, other, friend) {
+      any thread in own { thread.joins(friend, other) }
+    }
+  }
+
   for guest in guests(evening) {
     if own.first_where(thread => thread.joins(friend, guest)) is some(thread) {
       return :comes(thread)

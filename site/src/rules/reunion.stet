@@ -15,7 +15,7 @@ pub fn Thread.joins(self, a: Friend, b: Friend) -> Bool {
 }
 
 // Whether `taker` still owes `giver`, for a favor that's in play or for tonight's dinner.
-spec fn owes(evening: Evening, taker: Friend, giver: Friend) -> Bool {
+pub spec fn owes(evening: Evening, taker: Friend, giver: Friend) -> Bool {
   (giver == :you and feelings.is_treated(evening, taker)) or any favor: Favor {
     evening.is_in_play(favor) and favor.giver == giver and favor.taker == taker
   }
